@@ -1,12 +1,15 @@
 // What an edition holds at its cutoff, and what becomes of it.
 import bytes { Bytes }
+import json { Json }
 import ./page { Content, Page }
 
 // A print run, with the names of its pages in print order.
 pub data Edition { cutoff: Moment, pages: List<Text> }
 
+pub type Editor = Text where not it.is_blank(), "must name an editor"
+
 // A standby version of a page. It can't be used until an editor has put their name to it.
-pub data Fallback { text: Text, pictures: List<Text> = [], approved_by: Text? = none }
+pub data Fallback { text: Text, pictures: List<Text> = [], approved_by: Editor? = none }
 
 // A named place in the paper: the page that's being made for it, and what stands by.
 pub data Slot { page: Page, fallback: Fallback? = none, is_urgent: Bool = false }
@@ -24,6 +27,8 @@ pub type Fate =
   | printed(fallbacks: List<Text>)
   | refused(reason: Text)
 
+pub Edition is Json
+pub Fallback is Json
 pub Edition is Bytes
 pub Slot is Bytes
 pub Fate is Bytes
