@@ -1,0 +1,153 @@
+// All that's known about the paper, and the one way that it changes. Nothing here uses a port.
+import bytes { Bytes }
+import ./edition { Edition, Fate, Slot }
+import ./page { Content, Outcome, Page }
+import ./plan { Plan }
+
+// An edition whose cutoff has come. It's kept for good, so that its name can't be used again.
+pub data Closed { edition: Edition, fate: Fate }
+
+pub type Paper {
+  pub readonly slots: Map<Text, Slot> = Map(),
+  pub readonly open: Map<Text, Edition> = Map(),
+  pub readonly closed: Map<Text, Closed> = Map(),
+}
+  claim every name, _ in @open { not @closed.has(name) }
+  claim every _, planned in @open {
+    every name in planned.pages { @slots.has(name) }
+  }
+
+pub Paper is Bytes { is_saved = true }
+
+pub type Receipt = printed | refused(reason: Text)
+
+pub type Event =
+  | time_passed
+  | submitted(Plan)
+  | worked(page: Text, Outcome)
+  | delivered(edition: Text, Receipt)
+
+// Why a plan isn't accepted.
+pub type TooLate = cutoff_passed(edition: Text) | already_closed(edition: Text)
+
+pub TooLate is Shown {
+  fn text(self) -> LogLine {
+    match self {
+      :cutoff_passed(name) => "the cutoff of edition {name} is in the past"
+      :already_closed(name) => "edition {name} is past its cutoff, so it can't be changed"
+    }
+  }
+}
+
+pub fn Paper.new() -> Paper { Paper {} }
+
+// Editions that are due freeze before the event is looked at. So it doesn't matter how long after a
+// cutoff the next event comes, or whether the worker was running in between.
+pub fn Paper.apply(edit self, event: Event, now: Moment) {
+  // A due edition is made from the pages as they stood before this event.
+  claim if event is not :delivered(_, _) {
+    every name, due in old @open {
+      if due.cutoff <= now {
+        @closed.get(name) == Closed { edition: due, fate: due.freeze(old @slots) }
+      }
+    }
+  }
+
+  // No edition closes early.
+  claim every name, _ in @closed {
+    (old @closed).has(name) or ((old @open).get(name) is some(due) and due.cutoff <= now)
+  }
+
+  // After that, only the printer's answer changes it. So a printed or blocked edition stays so.
+  claim every name, was in old @closed {
+    @closed.get(name) is some(closed)
+      and (closed == was
+        or (was.fate is :frozen(_)
+          and closed.fate is :printed(_) | :refused(_)
+          and event is :delivered(answered, _)
+          and answered == name))
+  }
+
+  // Cutoffs and deliveries lose no work, so a page that's late is there for the next edition.
+  claim if event is :time_passed | :delivered(_, _) { @slots == old @slots }
+
+  @freeze_due(now)
+  match event {
+    :time_passed => {}
+    :submitted(new_plan) => @adopt(new_plan, now)
+    :worked(name, outcome) => @record_work(name, outcome)
+    :delivered(name, receipt) => @record_receipt(name, receipt)
+  }
+}
+
+pub fn Paper.next_cutoff(self) -> Moment? { @open.map((_, planned) => planned.cutoff).min() }
+
+// Returns the name of the first open edition that carries this page.
+pub fn Paper.next_edition_for(self, page_name: Str) -> Text? {
+  carriers = @open.keys().filter(name => @open[name].pages.has(page_name))
+  carriers.min_by(name => @open[name].cutoff)
+}
+
+fn Paper.freeze_due(edit self, now: Moment) {
+  claim @slots == old @slots
+  claim every name: Text {
+    @closed.get(name)
+      == if (old @open).get(name) is some(due) and due.cutoff <= now {
+        some(Closed { edition: due, fate: due.freeze(@slots) })
+      } else {
+        (old @closed).get(name)
+      }
+  }
+
+  for name, due in @open {
+    if due.cutoff <= now {
+      @closed[name] = Closed { edition: due, fate: due.freeze(@slots) }
+    }
+  }
+
+  @open.retain((_, planned) => planned.cutoff > now)
+}
+
+// The plan takes the place of the last one. It may go on listing closed editions, as they were.
+fn Paper.adopt(edit self, new_plan: Plan, now: Moment) {
+  var open = Map<Text, Edition>()
+  for name, planned in new_plan.editions {
+    invariant every kept, same in open {
+      new_plan.editions.get(kept) == same and not @closed.has(kept)
+    }
+
+    if @closed.get(name) is some(closed) {
+      if planned != closed.edition { fail TooLate.already_closed(name) }
+    } else {
+      if planned.cutoff <= now { fail TooLate.cutoff_passed(name) }
+      open[name] = planned
+    }
+  }
+
+  var slots = Map<Text, Slot>()
+  for name, planned in new_plan.pages {
+    invariant every done, _ in new_plan.pages { _rest.has(done) or slots.has(done) }
+
+    draft = Content { text: planned.text, pictures: planned.pictures }
+    var current = @slots.get(name)?.page else Page.new(draft)
+    current.revise(draft)
+    slots[name] = Slot { page: current, fallback: planned.fallback, is_urgent: planned.is_urgent }
+  }
+
+  @open = open
+  @slots = slots
+}
+
+fn Paper.record_work(edit self, name: Str, outcome: Outcome) {
+  edit slot = @slots.get(name) else return  // The desk dropped the page during the call.
+  _ = slot.page.record(outcome)
+}
+
+fn Paper.record_receipt(edit self, name: Str, receipt: Receipt) {
+  edit closed = @closed.get(name) else return
+  :frozen(sheets) = closed.fate else return
+  closed.fate = match receipt {
+    :printed => :printed(edition.fallback_pages(sheets))
+    :refused(reason) => :refused(reason)
+  }
+}

@@ -1,0 +1,98 @@
+import ./samples { at, bare, covered, good_outcome, minute }
+
+const two_editions: List<(Text, Edition)> = [
+  ("first", at(10, ["front"])),
+  ("second", at(20, ["front"])),
+]
+
+fn Paper.submit(
+  edit self,
+  now: Int,
+  editions: [(Text, Edition)],
+  pages: [(Text, plan.PlannedPage)],
+) {
+  @apply(:submitted(Plan.new(Map.of_pairs(editions), Map.of_pairs(pages))), minute(now))
+}
+
+// Does the work that the page can start now, so two calls complete a new page.
+fn Paper.advance(edit self, now: Int, name: Str) {
+  for work in @slots[name].page.needed_work() {
+    @apply(:worked(name, good_outcome(work)), minute(now))
+  }
+}
+
+fn Paper.complete(edit self, now: Int, name: Str) {
+  for _ in 0..2 { @advance(now, name) }
+}
+
+// Returns the text of each page of a frozen edition.
+fn Paper.texts(self, name: Str) -> List<Text>? {
+  :frozen(sheets) = (try @closed.get(name)).fate else return none
+  sheets.map(sheet => sheet.content.text)
+}
+
+fn started(front: plan.PlannedPage) -> Paper {
+  var made = Paper.new()
+  made.submit(0, two_editions, [("front", front)])
+  made
+}
+
+test "a proof just before cutoff is in time, and one at cutoff is held for the next edition" {
+  var state = started(covered("storm"))
+  state.advance(1, "front")
+  (lead, expected) = each((1ms, "STORM"), (0ms, "standby"))
+  state.apply(:worked("front", :passed(Content { text: "STORM", pictures: [] })), minute(10) - lead)
+  state.apply(:time_passed, minute(20))
+  expect state.texts("first") == [expected] and state.texts("second") == ["STORM"]
+}
+
+test "an unfinished replacement gives way to the fallback, and not to the older version" {
+  var state = started(covered("storm"))
+  state.complete(1, "front")
+  state.submit(9, two_editions, [("front", covered("flood"))])
+  state.complete(11, "front")
+  state.apply(:time_passed, minute(20))
+  expect state.texts("first") == ["standby"] and state.texts("second") == ["FLOOD"]
+}
+
+test "a fallback that's approved after cutoff doesn't unblock the edition" {
+  var state = started(bare("storm"))
+  state.submit(10, two_editions, [("front", covered("storm"))])
+  state.apply(:time_passed, minute(20))
+  expect state.closed["first"].fate == :blocked(["front"]) and state.texts("second") == ["standby"]
+}
+
+test "an open edition can be moved, but not into the past, and a closed one can't" {
+  var state = started(covered("storm"))
+  pages: List<(Text, plan.PlannedPage)> = [("front", covered("storm"))]
+  expect state.submit(5, [("first", at(5, ["front"]))], pages) fails TooLate.cutoff_passed("first")
+  state.submit(5, [("first", at(15, ["front"]))], pages)
+  expect state.next_cutoff() == minute(15)
+  expect state.submit(15, [("first", at(30, ["front"]))], pages) fails TooLate.already_closed(
+    "first"
+  )
+}
+
+test "a printed edition isn't opened again, even if the clock goes back" {
+  var state = started(covered("storm"))
+  state.apply(:time_passed, minute(10))
+  state.apply(:delivered("first", :printed), minute(11))
+  state.submit(1, two_editions, [("front", covered("storm"))])
+  state.apply(:time_passed, minute(10))
+  expect state.closed["first"].fate == :printed(["front"]) and state.open.keys() == ["second"]
+}
+
+test "a late page waits for the next edition that carries it" {
+  var state = Paper.new()
+  editions: List<(Text, Edition)> = [
+    ("third", at(30, ["front"])),
+    ("second", at(20, ["arts"])),
+    ("first", at(10, ["front"])),
+  ]
+  state.submit(0, editions, [("front", covered("storm")), ("arts", covered("opera"))])
+  expect state.next_edition_for("front") == "first"
+  state.complete(11, "front")
+  expect state.next_edition_for("front") == "third"
+  state.apply(:time_passed, minute(30))
+  expect state.texts("second") == ["standby"] and state.texts("third") == ["STORM"]
+}
