@@ -1,6 +1,7 @@
 // All that's known about the paper, and the one way that it changes. Nothing here uses a port.
 import bytes { Bytes }
 import ./edition { Edition, Fate, Slot }
+import ./notice { Notice }
 import ./page { Content, Outcome, Page }
 import ./plan { Plan }
 
@@ -11,6 +12,8 @@ pub type Paper {
   pub readonly slots: Map<Text, Slot> = Map(),
   pub readonly open: Map<Text, Edition> = Map(),
   pub readonly closed: Map<Text, Closed> = Map(),
+  // These are saved with the change that caused them, so a crash can't lose an alert.
+  pub readonly unannounced: List<Notice> = [],
 }
   claim every name, _ in @open { not @closed.has(name) }
   claim every _, planned in @open {
@@ -26,6 +29,7 @@ pub type Event =
   | submitted(Plan)
   | worked(page: Text, Outcome)
   | delivered(edition: Text, Receipt)
+  | announced(List<Notice>)
 
 // Why a plan isn't accepted.
 pub type TooLate = cutoff_passed(edition: Text) | already_closed(edition: Text)
@@ -69,11 +73,23 @@ pub fn Paper.apply(edit self, event: Event, now: Moment) {
   }
 
   // Cutoffs and deliveries lose no work, so a page that's late is there for the next edition.
-  claim if event is :time_passed | :delivered(_, _) { @slots == old @slots }
+  claim if event is not :submitted(_) | :worked(_, _) { @slots == old @slots }
 
+  // Blocking an edition leaves an alert, which stays until it has been announced.
+  claim every name, closed in @closed {
+    if not (old @closed).has(name) and closed.fate is :blocked(missing) {
+      @unannounced.has(:blocked(name, missing))
+    }
+  }
+
+  claim every waiting in old @unannounced {
+    @unannounced.has(waiting) or (event is :announced(told) and told.has(waiting))
+  }
+
+  if event is :announced(told) { @unannounced.retain(waiting => not told.has(waiting)) }
   @freeze_due(now)
   match event {
-    :time_passed => {}
+    :time_passed | :announced(_) => {}
     :submitted(new_plan) => @adopt(new_plan, now)
     :worked(name, outcome) => @record_work(name, outcome)
     :delivered(name, receipt) => @record_receipt(name, receipt)
@@ -99,10 +115,19 @@ fn Paper.freeze_due(edit self, now: Moment) {
       }
   }
 
-  for name, due in @open {
-    if due.cutoff <= now {
-      @closed[name] = Closed { edition: due, fate: due.freeze(@slots) }
+  claim every name, closed in @closed {
+    if not (old @closed).has(name) and closed.fate is :blocked(missing) {
+      @unannounced.has(:blocked(name, missing))
     }
+  }
+
+  claim every waiting in old @unannounced { @unannounced.has(waiting) }
+
+  for name, due in @open {
+    if due.cutoff > now { continue }
+    fate = due.freeze(@slots)
+    @unannounced.push(notice_of(name, fate))
+    @closed[name] = Closed { edition: due, fate }
   }
 
   @open.retain((_, planned) => planned.cutoff > now)
@@ -140,7 +165,13 @@ fn Paper.adopt(edit self, new_plan: Plan, now: Moment) {
 
 fn Paper.record_work(edit self, name: Str, outcome: Outcome) {
   edit slot = @slots.get(name) else return  // The desk dropped the page during the call.
-  _ = slot.page.record(outcome)
+  if not slot.page.record(outcome) { return }
+  match outcome {
+    :edited(_, _) | :prepared(_, _) => {}
+    :passed(_) => @unannounced.push(:page_complete(name, @next_edition_for(name)))
+    :rejected(work, reason) =>
+      @unannounced.push(:page_rejected(name, page.stage_name(work), reason))
+  }
 }
 
 fn Paper.record_receipt(edit self, name: Str, receipt: Receipt) {
@@ -149,5 +180,16 @@ fn Paper.record_receipt(edit self, name: Str, receipt: Receipt) {
   closed.fate = match receipt {
     :printed => :printed(edition.fallback_pages(sheets))
     :refused(reason) => :refused(reason)
+  }
+
+  @unannounced.push(notice_of(name, closed.fate))
+}
+
+fn notice_of(name: Str, fate: Fate) -> Notice {
+  match fate {
+    :frozen(sheets) => :frozen(name, edition.fallback_pages(sheets))
+    :blocked(missing) => :blocked(name, missing)
+    :printed(_) => :printed(name)
+    :refused(reason) => :print_refused(name, reason)
   }
 }

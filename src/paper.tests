@@ -96,3 +96,23 @@ test "a late page waits for the next edition that carries it" {
   state.apply(:time_passed, minute(30))
   expect state.texts("second") == ["standby"] and state.texts("third") == ["STORM"]
 }
+
+test "the desk is told of each turn once, and a notice waits until it's announced" {
+  var state = started(bare("storm"))
+  state.complete(11, "front")
+  told = copy state.unannounced
+  expect told == [:blocked("first", ["front"]), :page_complete("front", "second")]
+
+  state.apply(:announced(told), minute(20))
+  for _ in 0..2 { state.apply(:delivered("second", :printed), minute(21)) }
+  expect state.unannounced == [:frozen("second", []), :printed("second")]
+}
+
+test "a rejection is announced only if it's of the current draft" {
+  var state = started(covered("flood"))
+  for text in ["storm", "flood"] {
+    state.apply(:worked("front", :rejected(:edit_copy(text), "no {text}s")), minute(1))
+  }
+
+  expect state.unannounced == [:page_rejected("front", "copy", "no floods")]
+}

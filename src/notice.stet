@@ -1,0 +1,46 @@
+// What the desk is told.
+import bytes { Bytes }
+import json
+import printf
+
+pub type Notice =
+  | page_complete(page: Text, next_edition: Text?)
+  | page_rejected(page: Text, stage: Text, reason: Text)
+  | frozen(edition: Text, fallbacks: List<Text>)
+  | blocked(edition: Text, missing: List<Text>)
+  | printed(edition: Text)
+  | print_refused(edition: Text, reason: Text)
+
+pub Notice is Bytes
+
+// An alert needs someone at the desk to act.
+pub table is_alert(notice: Notice) -> Bool {
+  :page_rejected(_, _, _) or :blocked(_, _) or :print_refused(_, _) => true
+  :page_complete(_, _) or :frozen(_, _) or :printed(_)              => false
+}
+
+// A reason comes from another service, so it's quoted, and can't pass for a line of ours.
+pub fn Notice.message(self) -> Text {
+  match self {
+    :page_complete(page, some(edition)) => "page {page} is complete, and goes in edition {edition}"
+    :page_complete(page, none) => "page {page} is complete, and is held for a later edition"
+    :page_rejected(page, stage, reason) => "page {page} was rejected at {stage}: {quoted(reason)}"
+    :frozen(edition, fallbacks) => "edition {edition} is frozen, {with_fallbacks(fallbacks)}"
+    :blocked(edition, missing) => "edition {edition} is blocked: {what_blocks(missing)}"
+    :printed(edition) => "edition {edition} is printed"
+    :print_refused(edition, reason) => "the printer refused edition {edition}: {quoted(reason)}"
+  }
+}
+
+pub fn quoted(reason: Str) -> Text { printf.replace_control_chars(json.quote(reason)) }
+
+pub fn with_fallbacks(pages: [Text]) -> Text {
+  if pages.is_empty() { "with no fallbacks" } else { "with the fallback for {pages.join(", ")}" }
+}
+
+pub fn what_blocks(missing: [Text]) -> Text {
+  "no complete page or approved fallback for {missing.join(", ")}"
+}
+
+expect Notice.page_rejected("front", "proof", "typo\nALERT").message()
+  == `page front was rejected at proof: "typo\nALERT"`
