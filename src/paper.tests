@@ -116,3 +116,110 @@ test "a rejection is announced only if it's of the current draft" {
 
   expect state.unannounced == [:page_rejected("front", "copy", "no floods")]
 }
+
+// ## A model, written from the spec
+
+// With only two of each, a generated answer is often for a draft that has come and gone.
+type Word = storm | flood
+type Place = front | sport
+type Standby = absent | unapproved | approved
+type Answer = text(Word) | picture(Word) | proof(text: Word, picture: Word) | all_stages
+
+type Step =
+  | revise(Place, text: Word, picture: Word, Standby)
+  | answer(Place, Answer)
+  | wait_five_minutes
+
+data ModelPage {
+  text: Word = :storm,
+  picture: Word = :storm,
+  standby: Standby = :approved,
+  is_edited: Bool = false,
+  is_prepared: Bool = false,
+  is_proofed: Bool = false,
+}
+
+fn ModelPage.revise(edit self, text: Word, picture: Word, standby: Standby) {
+  if text != @text { (@is_edited, @is_proofed) = (false, false) }
+  if picture != @picture { (@is_prepared, @is_proofed) = (false, false) }
+  (@text, @picture, @standby) = (text, picture, standby)
+}
+
+fn ModelPage.answer(edit self, answer: Answer) {
+  match answer {
+    :text(text) => if text == @text { @is_edited = true }
+    :picture(picture) => if picture == @picture { @is_prepared = true }
+    :proof(text, picture) => if @is_edited
+        and @is_prepared
+        and (text, picture) == (@text, @picture) {
+      @is_proofed = true
+    }
+    :all_stages => (@is_edited, @is_prepared, @is_proofed) = (true, true, true)
+  }
+}
+
+fn ModelPage.in_print(self) -> Content? {
+  if @is_proofed {
+    return Content { text: @text.name.upper_ascii(), pictures: [@picture.name] }
+  }
+
+  if @standby is :approved { Content { text: "standby", pictures: [] } } else { none }
+}
+
+fn ModelPage.planned(self) -> plan.PlannedPage {
+  fallback: edition.Fallback? = match @standby {
+    :absent => none
+    :unapproved => edition.Fallback { text: "standby" }
+    :approved => edition.Fallback { text: "standby", approved_by: "Ann" }
+  }
+
+  plan.PlannedPage { text: @text.name, pictures: [@picture.name], fallback }
+}
+
+fn Paper.answer(edit self, now: Int, name: Str, answer: Answer) {
+  work: page.Work = match answer {
+    :text(text) => :edit_copy(text.name)
+    :picture(picture) => :prepare_pictures([picture.name])
+    :proof(text, picture) =>
+      :proof(Content { text: text.name.upper_ascii(), pictures: [picture.name] })
+    :all_stages => return @complete(now, name)
+  }
+
+  @apply(:worked(name, good_outcome(work)), minute(now))
+}
+
+test "each edition holds what the model had at its cutoff" (steps: List<Step>) {
+  cutoffs = [5, 10, 20]
+  editions = cutoffs.map(cutoff => ("at-{cutoff}", at(cutoff, ["front", "sport"])))
+  var model = [ModelPage {}, ModelPage {}], at_cutoff = Map<Int, List<Content?>>()
+  var state = Paper.new(), now = 0
+  for step in [Step.revise(:front, :storm, :storm, :approved)] + steps {
+    match step {
+      :revise(place, text, picture, standby) => {
+        model[Int(place)].revise(text, picture, standby)
+        state.submit(now, editions, [("front", model[0].planned()), ("sport", model[1].planned())])
+      }
+      :answer(place, answer) => {
+        model[Int(place)].answer(answer)
+        state.answer(now, place.name, answer)
+      }
+      :wait_five_minutes => {
+        now += 5
+        at_cutoff[now] = model.map(modeled => modeled.in_print())
+      }
+    }
+  }
+
+  state.apply(:time_passed, minute(now + 20))
+  for cutoff in cutoffs {
+    expected = at_cutoff.get(cutoff) else model.map(modeled => modeled.in_print())
+    match state.closed["at-{cutoff}"].fate {
+      :frozen(sheets) => expect sheets.map(sheet => some(sheet.content)) == expected
+      :blocked(missing) => {
+        gaps = Place.all.filter(place => expected[Int(place)] is none)
+        expect not gaps.is_empty() and missing == gaps.map(place => "{place.name}")
+      }
+      :printed(_) | :refused(_) => panic("nothing was delivered")
+    }
+  }
+}
