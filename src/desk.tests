@@ -1,0 +1,33 @@
+// The desk's side of the tests that run the real main. Each begins on 2027-03-01 at 09:00 UTC.
+import json
+import server/scenarios { CommandResult, run_command, write_file }
+
+pub fn bare(name: Str, text: Str) -> Text {
+  json.quote(name) + `: {"text": ` + json.quote(text) + `, "pictures": ["pier"]}`
+}
+
+pub fn covered(name: Str, text: Str) -> Text {
+  fallback = `, "fallback": {"text": "standby", "approved_by": "Ann"}}`
+  bare(name, text).trim_suffix("}") + fallback
+}
+
+// `cutoff` is the minutes and seconds after 09:00.
+pub fn edition_at(name: Str, cutoff: Str, pages: [Text]) -> Text {
+  listed = pages.map(page => json.quote(page)).join(", ")
+  "\"{name}\": \{\"cutoff\": \"2027-03-01T09:{cutoff}Z\", \"pages\": [{listed}]\}"
+}
+
+pub fn plan_of(editions: [Text], pages: [Text]) -> Text {
+  "\{\"editions\": \{{editions.join(", ")}\}, \"pages\": \{{pages.join(", ")}\}\}"
+}
+
+pub fn try_submit(plan: Str) -> CommandResult {
+  write_file("plan.json", plan)
+  run_command("submit desk plan.json")
+}
+
+pub fn submit_plan(editions: [Text], pages: [Text]) {
+  expect try_submit(plan_of(editions, pages)) == CommandResult {}
+}
+
+pub fn shown_status() -> Text { run_command("status desk").stdout }

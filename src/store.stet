@@ -1,0 +1,47 @@
+// The paper, as it's saved in the desk's folder. The worker and the desk's commands all change it
+// through `change`, so they take turns, and each sees what the others have done.
+import bytes
+import io
+import ./paper { Event, Paper }
+
+// A command that was suspended in the middle of a change mustn't hang the others.
+const turn_wait = 10s
+
+pub type Unusable = no_plan | damaged
+
+pub Unusable is Shown {
+  fn text(self) -> LogLine {
+    match self {
+      :no_plan => "no plan has been submitted to that folder"
+      :damaged => "the folder's saved state can't be read"
+    }
+  }
+}
+
+fn state_file(folder: Path) -> Path { "{folder}/state" }
+
+// Starting afresh from a damaged file would forget which editions have been printed.
+fn decode(saved: [u8]) -> Paper { bytes.try_decode<Paper>(saved) else fail Unusable.damaged }
+
+pub fn load(folder: Path) -> Paper {
+  saved = io.read(state_file(folder)) catch io.Error { reason: :missing, .. } {
+    fail Unusable.no_plan
+  }
+
+  decode(saved)
+}
+
+// Saves all of the events or none, and returns the paper as it was saved. They happen at the time
+// when this run gets its turn, so nothing can be slipped in behind a cutoff.
+pub fn change(folder: Path, events: [Event]) -> Paper {
+  var state = Paper.new()
+  io.update(state_file(folder), wait: turn_wait, contents => {
+    if contents is none and events is not [:submitted(_)] { fail Unusable.no_plan }
+    state = if contents is some(saved) { decode(saved) } else { Paper.new() }
+    now = Clock.now()
+    for event in events { state.apply(event, now) }
+    bytes.encode(state)
+  })
+
+  state
+}
