@@ -1,18 +1,36 @@
 // The command line. README.md describes each command.
 import cli
+import client
+import error
 import io
+import settings
+import sockets
+import web
 import ./plan
+import ./printer { Printer }
+import ./production { Production }
 import ./status
 import ./store
+import ./worker { Services }
 
 // Moves newspaper pages through copy, picture and proof, and prints each edition at its cutoff.
 data Options { command: Command }
 
 type Command =
   | submit(desk: cli.File, plan: cli.File)  // replace the plan that's kept in the folder DESK
+  | run(desk: cli.File, Limits)             // work on that plan until stopped
   | status(desk: cli.File)                  // show where each edition and page stands
 
+data Limits {
+  jobs: Jobs = 8,          // how many calls to the production service to make at once
+  timeout: Timeout = 20s,  // how long to wait for each call
+}
+
+type Jobs = Size where it >= 1, "must be at least 1"
+type Timeout = Duration where it > 0s, "must be more than 0s"
+
 Options is cli.Cli { command as "COMMAND" }
+Limits is cli.Cli { timeout as "--timeout DURATION" }
 
 fn submit(folder: Path, plan_file: Path) {
   new_plan = plan.parse(io.read(plan_file))
@@ -26,9 +44,42 @@ fn show_status(folder: Path) {
   io.write_stdout(status.report(state))
 }
 
+fn connect(timeout: Duration) -> Services {
+  production_url = settings.url("PRODUCTION_URL") else fail error.other("PRODUCTION_URL isn't set")
+  var production_api = web.Client { site: web.site(production_url), timeout }
+  if settings.has("PRODUCTION_TOKEN") {
+    production_api.auth = web.bearer_from_env("PRODUCTION_TOKEN", production_url)
+  }
+
+  printer_url = settings.url("PRINTER_URL") else fail error.other("PRINTER_URL isn't set")
+  var printer_api = web.Client { site: web.site(printer_url), timeout }
+  if settings.has("PRINTER_TOKEN") {
+    printer_api.auth = web.bearer_from_env("PRINTER_TOKEN", printer_url)
+  }
+
+  Services { production: Production { api: production_api }, printer: Printer { api: printer_api } }
+}
+
+fn run_worker(folder: Path, limits: Limits) {
+  services = connect(limits.timeout)
+  _ = store.load(folder)  // A mistyped folder is reported now, and not waited on all night.
+  _lock = io.lock("{folder}/worker.lock", 0s) catch io.Error { reason: :busy, .. } {
+    fail error.other("another worker is using that folder")
+  }
+
+  // The worker reports failed calls itself.
+  with Http = client.new_pool(quiet: true) {
+    grace = limits.timeout + worker.last_save_limit
+    _ = sockets.until_signal([:int, :term, :hup], grace, () => {
+      worker.run(folder, services, limits.jobs)
+    })
+  }
+}
+
 fn run(command: Command) {
   match command {
     :submit(desk, plan_file) => submit(desk.path(), plan_file.path())
+    :run(desk, limits) => run_worker(desk.path(), limits)
     :status(desk) => show_status(desk.path())
   }
 }

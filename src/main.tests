@@ -1,12 +1,26 @@
 // These tests run the real main on a simulated machine.
 import server/scenarios {
-  CommandResult, check_all_or_nothing, check_concurrent, read_file, run_command, wait, write_file,
+  CommandResult, HostProcess, Peers, check_all_or_nothing, check_concurrent, peer_address,
+  read_file, run_command, start_command, wait, write_file,
 }
 import ./desk { bare, covered, edition_at, plan_of, shown_status, submit_plan, try_submit }
+import ./fakes { Newsroom }
 
 with scenarios
 
-fn at_desk(scene: fn()) { scenarios.run(main, autostart: false, scene) }
+with Peers = Newsroom {}
+
+fn at_desk(scene: fn()) {
+  variables: [Str] = [
+    "PRODUCTION_URL={peer_address("production")}",
+    "PRODUCTION_TOKEN=production-token",
+    "PRINTER_URL={peer_address("printer")}",
+    "PRINTER_TOKEN=printer-token",
+  ]
+  scenarios.run(main, autostart: false, settings: variables, scene)
+}
+
+// ## The desk's commands
 
 fn refusal(message: Str) -> CommandResult {
   CommandResult { exit_code: 1, stderr: "page-runner: {message}\n" }
@@ -79,5 +93,43 @@ test "two commands at once act as if one ran after the other" {
   // A command gives up, and says so, if the other is suspended in the middle of its change.
   with_two_plans(() => {
     check_concurrent("submit desk a.json", other, reads: ["status desk"], busy: ["it's busy"])
+  })
+}
+
+// ## The worker
+
+fn stop(process: HostProcess) {
+  process.signal(:term)
+  expect process.wait_for_exit(30s) == 0
+}
+
+// Returns the lines without their times.
+fn messages(output: Str) -> List<Text> { output.lines().map(line => "{line.cut(' ').1 else ""}") }
+
+fn alerts() -> List<Text> { messages(read_file("desk/alerts.log") else "") }
+
+test "pages go through the stages, and their edition is printed once, at its cutoff" {
+  at_desk(() => {
+    submit_plan(
+      [edition_at("first", "01:00", ["sport", "front"])],
+      [bare("front", "storm"), covered("sport", "draw")],
+    )
+    process = start_command("run desk --jobs 1")
+    wait(55s)
+    expect Peers.print_runs.is_empty()
+    wait(1m)
+    stop(process)
+
+    expect Peers.print_runs["first"] == ["DRAW", "STORM"] and Peers.delivery_count == 1
+    expect Peers.stage_calls == [
+      "copy front", "picture front", "proof front", "copy sport", "picture sport", "proof sport",
+    ]
+    expect messages(process.stdout()) == [
+      "page front is complete, and goes in edition first",
+      "page sport is complete, and goes in edition first",
+      "edition first is frozen, with no fallbacks",
+      "edition first is printed",
+    ]
+    expect alerts().is_empty() and process.stderr() == ""
   })
 }

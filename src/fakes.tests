@@ -1,0 +1,70 @@
+// The two services, as SERVICES.md describes them. The printer also checks the rules on each call.
+import json { Json }
+import server/scenarios { FakeResponse, PeerRequest, Peers }
+
+data Sent is Json { text: Text = "", pictures: List<Text> = [] }
+data SentPage { name: Text, text: Text, pictures: List<Text>, fallback_approved_by: Text? }
+data SentEdition is Json { pages: List<SentPage> }
+
+pub shared type Newsroom {
+  // The stage and the page of each call, in order, such as "copy front".
+  pub stage_calls: List<Text> = [],
+  // The text of each page of each print run.
+  pub print_runs: Map<Text, List<Text>> = Map(),
+  pub delivery_count: Int = 0,
+  pub first_bodies: Map<Text, Text> = Map(),
+  pub proofed: List<(Text, Text, List<Text>)> = [],
+}
+
+pub Newsroom is Peers {
+  fn respond(edit self, request: PeerRequest) -> FakeResponse {
+    if request.header("authorization") != "Bearer {request.peer}-token" {
+      return FakeResponse { status: 401 }
+    }
+
+    match (request.peer[..], request.route[..]) {
+      ("production", ["POST", stage]) => @work(stage, request)
+      ("printer", ["PUT", "editions", name]) => @print(name, request.body)
+      else => FakeResponse { status: 404 }
+    }
+  }
+}
+
+// Text with "slow" in it takes 15 s at copy and again at proof, and text with "typo" fails proof.
+fn Newsroom.work(edit self, stage: Str, request: PeerRequest) -> FakeResponse {
+  page = request.text_at("page")
+  var sent = json.try_decode<Sent>(request.body) else return FakeResponse { status: 400 }
+  @stage_calls.push("{stage} {page}")
+  match stage {
+    "copy" => sent.text = sent.text.upper_ascii()
+    "picture" => sent.pictures = sent.pictures.map(picture => "{picture}-cmyk")
+    "proof" if sent.text.contains("TYPO") => return FakeResponse {
+      status: 422,
+      body: `{"reason": "a typo"}`,
+    }
+    "proof" => @proofed.push((page, sent.text, sent.pictures))
+    else => return FakeResponse { status: 404 }
+  }
+
+  FakeResponse {
+    body: json.encode(sent),
+    delay_ms: if sent.text.contains("SLOW") { 15_000 } else { 0 },
+  }
+}
+
+fn Newsroom.print(edit self, name: Str, body: Str) -> FakeResponse {
+  sent = json.try_decode<SentEdition>(body) else return FakeResponse { status: 400 }
+  for page in sent.pages {
+    if page.fallback_approved_by is some(editor) {
+      expect (page.text, editor) == ("standby", "Ann")
+    } else {
+      expect @proofed.has((page.name, page.text, page.pictures))
+    }
+  }
+
+  // A repeat is the same to the byte, so the service can always tell that it is one.
+  expect @first_bodies.get_or_insert(name, body) == body
+  @delivery_count += 1
+  @print_runs[name] = sent.pages.map(page => page.text)
+  FakeResponse { status: 201, body: json.object().put("edition", name).finish() }
+}
