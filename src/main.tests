@@ -1,7 +1,8 @@
 // These tests run the real main on a simulated machine.
 import server/scenarios {
-  CommandResult, HostProcess, Peers, check_all_or_nothing, check_concurrent, peer_address,
-  read_file, run_command, start_command, wait, write_file,
+  Behavior, CommandResult, HostProcess, Peers, check_all_or_nothing, check_concurrent, checkpoint,
+  peer_address, read_file, run_command, set_peer, set_peer_behavior, start_command, wait,
+  write_file,
 }
 import ./desk { bare, covered, edition_at, plan_of, shown_status, submit_plan, try_submit }
 import ./fakes { Newsroom }
@@ -131,5 +132,129 @@ test "pages go through the stages, and their edition is printed once, at its cut
       "edition first is printed",
     ]
     expect alerts().is_empty() and process.stderr() == ""
+  })
+}
+
+// Runs the worker for this long, and stops it cleanly. Returns what it said.
+fn work_for(time: Duration) -> List<Text> {
+  process = start_command("run desk")
+  wait(time)
+  stop(process)
+  messages(process.stdout())
+}
+
+fn first_and_second(pages: [Text]) -> List<Text> {
+  [edition_at("first", "01:00", pages), edition_at("second", "02:00", pages)]
+}
+
+test "a replacement that finishes late gives way to the fallback, and goes in the next edition" {
+  at_desk(() => {
+    editions = first_and_second(["front", "sport"])
+    submit_plan(editions, [covered("front", "storm"), bare("sport", "draw")])
+    process = start_command("run desk")
+    wait(40s)
+    submit_plan(editions, [covered("front", "slow flood"), bare("sport", "draw")])
+    wait(90s)
+    stop(process)
+
+    expect Peers.print_runs["first"] == ["standby", "DRAW"]
+    expect Peers.print_runs["second"] == ["SLOW FLOOD", "DRAW"]
+    expect process.stdout().contains("page front is complete, and goes in edition second")
+    expect Peers.stage_calls.count(call => call == "picture front") == 1
+  })
+}
+
+test "a proof that's under way when the text changes doesn't count for the new text" {
+  at_desk(() => {
+    editions = [edition_at("first", "01:00", ["front"])]
+    submit_plan(editions, [covered("front", "slow storm")])
+    process = start_command("run desk")
+    wait(20s)
+    expect Peers.stage_calls.has("proof front")
+    submit_plan(editions, [covered("front", "typo")])
+    wait(50s)
+    stop(process)
+
+    expect Peers.print_runs["first"] == ["standby"]
+    expect alerts() == [`ALERT page front was rejected at proof: "a typo"`]
+    expect shown_status().contains(`proof REJECTED "a typo"`)
+  })
+}
+
+test "a page with no fallback blocks its edition and alerts the desk once, and the next goes on" {
+  at_desk(() => {
+    editions = first_and_second(["front", "sport"])
+    submit_plan(editions, [bare("front", "storm"), covered("sport", "draw")])
+    wait(70s)  // No worker is running at the first cutoff.
+    alert = "ALERT edition first is blocked: no complete page or approved fallback for front"
+    expect work_for(1m).has(alert)
+    expect work_for(10s).is_empty()
+    expect alerts() == [alert]
+    expect Peers.print_runs.keys() == ["second"] and Peers.print_runs["second"] == ["STORM", "DRAW"]
+  })
+}
+
+test "a production service that fails or stalls is tried again, and doesn't hold up a cutoff" {
+  at_desk(() => {
+    submit_plan(first_and_second(["front"]), [covered("front", "storm")])
+    set_peer("production", each(:stall, :down, :drop, :status(500), :status(401)))
+    process = start_command("run desk --jobs 2 --timeout 7s")
+    wait(62s)
+    expect Peers.print_runs["first"] == ["standby"]
+    expect alerts().count(line => line.starts_with("ALERT copy of page front keeps failing")) == 1
+
+    set_peer("production", :ok)
+    wait(1m)
+    stop(process)
+    expect Peers.print_runs["second"] == ["STORM"]
+  })
+}
+
+test "a service that asks for a pause gets it" {
+  at_desk(() => {
+    submit_plan([], [covered("front", "storm")])
+    set_peer_behavior("production", Behavior {
+      response: :status(429),
+      headers: [("retry-after", "30")],
+    })
+
+    since = checkpoint()
+    _ = work_for(45s)
+    expect since.outgoing_calls("POST /copy").size == 2
+  })
+}
+
+test "many pages move at once, up to --jobs" {
+  at_desk(() => {
+    submit_plan([], List.filled_by(20, i => bare("p{i}", "slow")))
+    _ = work_for(10s)
+    expect Peers.stage_calls.count(call => call.starts_with("copy")) == 8
+  })
+}
+
+test "an edition that the printer refuses is an alert, and isn't sent again" {
+  at_desk(() => {
+    submit_plan([edition_at("first", "00:10", ["front"])], [covered("front", "storm")])
+    set_peer_behavior("printer", Behavior {
+      response: :status(422),
+      body: `{"reason": "too wide"}`,
+    })
+
+    since = checkpoint()
+    _ = work_for(1m)
+    expect since.outgoing_calls("PUT").size == 1
+    expect alerts() == [`ALERT the printer refused edition first: "too wide"`]
+  })
+}
+
+test "a worker needs a plan, and the folder to itself" {
+  at_desk(() => {
+    expect run_command("run desk") == refusal("no plan has been submitted to that folder")
+    submit_plan([], [])
+    expect run_command("run desk --jobs 0").exit_code == 2
+    process = start_command("run desk")
+    wait(1s)
+    expect run_command("run desk") == refusal("another worker is using that folder")
+    stop(process)
   })
 }
