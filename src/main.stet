@@ -5,6 +5,7 @@ import error
 import io
 import settings
 import sockets
+import tasks
 import web
 import ./plan
 import ./printer { Printer }
@@ -60,20 +61,23 @@ fn connect(timeout: Duration) -> Services {
   Services { production: Production { api: production_api }, printer: Printer { api: printer_api } }
 }
 
-fn run_worker(folder: Path, limits: Limits) {
-  services = connect(limits.timeout)
-  _ = store.load(folder)  // A mistyped folder is reported now, and not waited on all night.
-  _lock = io.lock("{folder}/worker.lock", 0s) catch io.Error { reason: :busy, .. } {
+// Loading first reports a mistyped folder now, so that it isn't waited on all night.
+fn claim_folder(folder: Path) -> io.Lock {
+  _ = store.load(folder)
+  io.lock("{folder}/worker.lock", 0s) catch io.Error { reason: :busy, .. } {
     fail error.other("another worker is using that folder")
   }
+}
 
-  // The worker reports failed calls itself.
-  with Http = client.new_pool(quiet: true) {
-    grace = limits.timeout + worker.last_save_limit
-    _ = sockets.until_signal([:int, :term, :hup], grace, () => {
-      worker.run(folder, services, limits.jobs)
-    })
-  }
+fn run_worker(folder: Path, limits: Limits) {
+  services = connect(limits.timeout)
+  grace = limits.timeout + worker.last_save_limit
+  _ = sockets.until_signal([:int, :term, :hup], grace, () => {
+    _lock = tasks.uncanceled(forever, () => claim_folder(folder))
+
+    // The worker reports failed calls itself.
+    with Http = client.new_pool(quiet: true) { worker.run(folder, services, limits.jobs) }
+  })
 }
 
 fn run(command: Command) {

@@ -1,9 +1,10 @@
 // These tests run the real main on a simulated machine.
 import server/scenarios {
   Behavior, CommandResult, HostProcess, Peers, check_all_or_nothing, check_concurrent, checkpoint,
-  peer_address, read_file, run_command, set_peer, set_peer_behavior, start_command, wait,
-  write_file,
+  peer_address, read_file, run_command, set_disk_fault, set_peer, set_peer_behavior, start_command,
+  wait, write_file,
 }
+import tasks
 import ./desk { bare, covered, edition_at, plan_of, shown_status, submit_plan, try_submit }
 import ./fakes { Newsroom }
 
@@ -256,5 +257,114 @@ test "a worker needs a plan, and the folder to itself" {
     wait(1s)
     expect run_command("run desk") == refusal("another worker is using that folder")
     stop(process)
+  })
+}
+
+// ## Stops, restarts and faults
+
+test "a clean stop waits for the printer's answer, so the next run doesn't send the edition" {
+  at_desk(() => {
+    submit_plan([edition_at("first", "00:10", ["front"])], [covered("front", "storm")])
+    set_peer("printer", :slow(15s))
+    expect work_for(12s).has("edition first is printed")
+    expect work_for(1m).is_empty()
+    expect Peers.delivery_count == 1
+  })
+}
+
+test "a restart carries on from the stages that were done" {
+  at_desk(() => {
+    submit_plan([edition_at("first", "01:00", ["front"])], [covered("front", "slow")])
+    _ = work_for(20s)
+    _ = work_for(50s)
+    expect Peers.stage_calls.sorted()
+      == ["copy front", "picture front", "proof front", "proof front"]
+    expect Peers.print_runs["first"] == ["SLOW"]
+  })
+}
+
+test "an edition whose answers are lost is sent unchanged, across a restart and a replacement" {
+  at_desk(() => {
+    editions = [edition_at("first", "00:10", ["front"])]
+    submit_plan(editions, [covered("front", "storm")])
+    set_peer("printer", each(:slow(25s), :late(1s)))
+    _ = work_for(90s)
+    expect alerts().any(line => line.starts_with("ALERT delivery of edition first keeps failing"))
+
+    submit_plan(editions, [covered("front", "flood")])
+    set_peer("printer", :ok)
+    expect work_for(30s).has("edition first is printed")
+    expect Peers.delivery_count > 3 and Peers.print_runs["first"] == ["STORM"]
+  })
+}
+
+test "nothing is printed until it's saved, and the worker outlasts a full disk" {
+  at_desk(() => {
+    submit_plan([edition_at("first", "00:10", ["front"])], [covered("front", "storm")])
+    process = start_command("run desk")
+    wait(5s)
+    set_disk_fault(:full)
+    wait(30s)
+    expect Peers.print_runs.is_empty()
+    expect process.stdout().count("ALERT can't use the desk's folder") == 1
+
+    set_disk_fault(:ok)
+    wait(5s)
+    stop(process)
+    expect Peers.print_runs["first"] == ["STORM"] and alerts().size == 1
+  })
+}
+
+test "no submission is lost while the worker is saving beside it" {
+  at_desk(() => {
+    editions = [edition_at("first", "00:40", ["front"])]
+    submit_plan(editions, [covered("front", "storm")])
+    simulate(only: [], () => {
+      _ = tasks.all(() => work_for(1s), () => submit_plan(editions, [covered("front", "flood")]))
+    })
+
+    _ = work_for(45s)
+    expect Peers.print_runs["first"] == ["FLOOD"]
+  })
+}
+
+// The fake printer checks that each page was proofed or approved, and that each repeat is the same.
+test "whatever fails, the edition is printed with one set of pages, and no alert is lost" {
+  set_time_limit(120s)
+  at_desk(() => {
+    submit_plan(
+      [edition_at("first", "00:03", ["front"]), edition_at("second", "00:04", ["sport"])],
+      [covered("front", "storm"), bare("sport", "typo")],
+    )
+    simulate(() => {
+      process = start_command("run desk")
+      wait(6s)
+      process.signal(:term)
+      _ = process.wait_for_exit(1m)
+    })
+
+    _ = work_for(5s)
+    expect Peers.print_runs.keys() == ["first"]
+    expect shown_status().contains("edition first: printed")
+    expect alerts().any(line => line.starts_with("ALERT edition second is blocked"))
+
+    delivery_count = Peers.delivery_count
+    _ = work_for(2s)
+    expect Peers.delivery_count == delivery_count
+  })
+}
+
+test "with both services flaky all night, every edition is printed" {
+  at_desk(() => {
+    names = List.filled_by(6, i => "p{i}")
+    submit_plan(first_and_second(names), names.map(name => covered(name, name)))
+    for service in ["production", "printer"] { set_peer(service, :flaky(40), optional: true) }
+    simulate(only: [], () => {
+      for _ in 0..3 { _ = work_for(45s) }
+    })
+
+    set_peer("printer", :ok)
+    _ = work_for(5s)
+    expect Peers.print_runs.keys().sorted() == ["first", "second"]
   })
 }
