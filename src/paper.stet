@@ -99,7 +99,7 @@ pub fn Paper.apply(edit self, event: Event, now: Moment) {
 pub fn Paper.next_cutoff(self) -> Moment? { @open.map((_, planned) => planned.cutoff).min() }
 
 // Returns the name of the first open edition that carries this page.
-pub fn Paper.next_edition_for(self, page_name: Str) -> Text? {
+fn Paper.next_edition_for(self, page_name: Str) -> Text? {
   carriers = @open.keys().filter(name => @open[name].pages.has(page_name))
   carriers.min_by(name => @open[name].cutoff)
 }

@@ -35,10 +35,15 @@ pub fn needed_calls(state: Paper) -> List<Call> {
 }
 
 fn pages_by_priority(state: Paper) -> List<Text> {
-  state.slots.keys().sorted_by(name => {
-    cutoff = state.next_edition_for(name).map(next => state.open[next].cutoff)
-    priority(state.slots[name], cutoff)
-  })
+  var cutoffs = Map<Text, Moment>()
+  for _, planned in state.open {
+    for name in planned.pages {
+      edit nearest = cutoffs.get_or_insert(name, planned.cutoff)
+      nearest = min(nearest, planned.cutoff)
+    }
+  }
+
+  state.slots.keys().sorted_by(name => priority(state.slots[name], cutoffs.get(name)))
 }
 
 // The lowest goes first. A page with no fallback comes before an urgent one, since it can cost the
