@@ -27,7 +27,7 @@ data Limits {
   timeout: Timeout = 20s,  // how long to wait for each call
 }
 
-type Jobs = Size where it >= 1, "must be at least 1"
+type Jobs = Int where it >= 1
 type Timeout = Duration where it > 0s, "must be more than 0s"
 
 Options is cli.Cli { command as "COMMAND" }

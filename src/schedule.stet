@@ -56,12 +56,12 @@ data Retry { failures: Size, at: MonotonicTime }
 
 // The calls that are under way or waiting for a retry. It isn't saved, as any call can be repeated.
 pub type Dispatcher {
-  max_stages: Size,
+  max_stages: Int,
   running: Set<Call> = Set(),
   retries: Map<Call, Retry> = Map(),
 }
 
-pub fn Dispatcher.new(max_stages: Size) -> Dispatcher { Dispatcher { max_stages } }
+pub fn Dispatcher.new(max_stages: Int) -> Dispatcher { Dispatcher { max_stages } }
 
 // Returns the calls to make now. Deliveries aren't limited, so they never wait behind the stages.
 pub fn Dispatcher.start(edit self, needed: [Call], now: MonotonicTime) -> List<Call> {

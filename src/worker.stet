@@ -33,7 +33,7 @@ fn replies(take request: queue.Request<Reply>) -> queue.Response<Reply> { Replie
 type Worker { folder: Path, dispatcher: Dispatcher, reporter: Reporter, unsaved: List<Event> = [] }
 
 // Works until it's canceled, and then saves the answers that have come.
-pub fn run(folder: Path, services: Services, max_stages: Size) {
+pub fn run(folder: Path, services: Services, max_stages: Int) {
   var worker = Worker {
     folder,
     dispatcher: Dispatcher.new(max_stages),
