@@ -3,7 +3,7 @@ import bytes { Bytes }
 import ./edition { Edition, Fate, Slot }
 import ./notice { Notice }
 import ./page { Content, Outcome, Page }
-import ./plan { Plan }
+import ./plan { Plan, PlannedPage }
 
 // An edition whose cutoff has come. It's kept for good, so that its name can't be used again.
 pub data Closed { edition: Edition, fate: Fate }
@@ -75,6 +75,14 @@ pub fn Paper.apply(edit self, event: Event, now: Moment) {
   // Cutoffs and deliveries lose no work, so a page that's late is there for the next edition.
   claim if event is not :submitted(_) | :worked(_, _) { @slots == old @slots }
 
+  // A plan's drafts and fallbacks replace the old ones, and an unchanged page keeps its work.
+  claim if succeeds and event is :submitted(new_plan) {
+    every name, slot in @slots {
+      new_plan.pages.get(name) is some(planned)
+        and follows_plan(slot, planned, (old @slots).get(name))
+    }
+  }
+
   // Blocking an edition leaves an alert, which stays until it has been announced.
   claim every name, closed in @closed {
     if not (old @closed).has(name) and closed.fate is :blocked(missing) {
@@ -94,6 +102,17 @@ pub fn Paper.apply(edit self, event: Event, now: Moment) {
     :worked(name, outcome) => @record_work(name, outcome)
     :delivered(name, receipt) => @record_receipt(name, receipt)
   }
+}
+
+spec fn follows_plan(slot: Slot, planned: PlannedPage, earlier: Slot?) -> Bool {
+  slot.fallback == planned.fallback
+    and slot.page.draft.text == planned.text
+    and slot.page.draft.pictures == planned.pictures
+    and if earlier is some(was) and was.page.draft == slot.page.draft {
+      slot.page == was.page
+    } else {
+      slot.page.proof is :waiting
+    }
 }
 
 pub fn Paper.next_cutoff(self) -> Moment? { @open.map((_, planned) => planned.cutoff).min() }
@@ -152,6 +171,9 @@ fn Paper.adopt(edit self, new_plan: Plan, now: Moment) {
   var slots = Map<Text, Slot>()
   for name, planned in new_plan.pages {
     invariant every done, _ in new_plan.pages { _rest.has(done) or slots.has(done) }
+    invariant every done, slot in slots {
+      new_plan.pages.get(done) is some(asked) and follows_plan(slot, asked, @slots.get(done))
+    }
 
     draft = Content { text: planned.text, pictures: planned.pictures }
     var current = @slots.get(name)?.page else Page.new(draft)
