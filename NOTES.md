@@ -19,3 +19,26 @@
 5. An incomplete page with no approved fallback blocks the whole edition, and the desk is alerted.
 6. A replacement that finishes late isn't lost. It goes in the next edition.
 7. A call that fails or stalls is tried again, and never holds up a cutoff or a delivery.
+
+## Other rules
+- A plan is accepted or refused as a whole. It's refused if it has an unknown field, gives an open
+  edition a cutoff that has passed, or changes the cutoff or the page list of a closed one.
+- A plan may leave out closed editions. An open edition that it leaves out is canceled, and a page
+  that it leaves out is dropped with its work. Of two submissions, the later one wins.
+- Names are ASCII letters, digits, `-` and `_`. An edition lists at least one page, and none twice.
+- A fallback is approved if the plan gives its `approved_by`, which is taken on trust. It's printed
+  as it stands, without going through the stages.
+- A stage counts from the moment that its answer is saved. Exactly at the cutoff is late.
+- Copy and picture run side by side. New text repeats copy and proof, and new pictures repeat
+  picture and proof. A stage that was rejected runs again only when its input changes.
+- A page that no open edition lists is still worked on, after all the others.
+- A failed call is retried for as long as it's needed, after about 1 s at first and at most 15 s,
+  unless the service asks for longer. Its third failure in a row alerts the desk, and from then on
+  it gives way to other calls.
+- An edition is sent within about a second of its cutoff. Editions are delivered independently, so
+  one that's being retried can be printed after a later one. One that's refused isn't sent again.
+- A clean stop waits for a delivery that's under way, and abandons production calls, which the next
+  run makes again. After a crash, an alert may be repeated.
+- If the worker can't save, it alerts the desk, starts no calls and keeps trying.
+- Only one worker can use a folder at a time. A `submit` that has waited 10 s for another command's
+  change gives up, and says that the state is busy.
