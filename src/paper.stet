@@ -83,6 +83,10 @@ pub fn Paper.apply(edit self, event: Event, now: Moment) {
     }
   }
 
+  claim if succeeds and event is :submitted(new_plan) {
+    every name, _ in new_plan.pages { @slots.has(name) }
+  }
+
   // Blocking an edition leaves an alert, which stays until it has been announced.
   claim every name, closed in @closed {
     if not (old @closed).has(name) and closed.fate is :blocked(missing) {
