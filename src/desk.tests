@@ -13,8 +13,12 @@ pub fn covered(name: Str, text: Str) -> Text {
 
 // `cutoff` is the minutes and seconds after 09:00.
 pub fn edition_at(name: Str, cutoff: Str, pages: [Text]) -> Text {
+  edition_due(name, "2027-03-01T09:{cutoff}Z", pages)
+}
+
+pub fn edition_due(name: Str, cutoff: Str, pages: [Text]) -> Text {
   listed = pages.map(page => json.quote(page)).join(", ")
-  "\"{name}\": \{\"cutoff\": \"2027-03-01T09:{cutoff}Z\", \"pages\": [{listed}]\}"
+  "\"{name}\": \{\"cutoff\": \"{cutoff}\", \"pages\": [{listed}]\}"
 }
 
 pub fn plan_of(editions: [Text], pages: [Text]) -> Text {

@@ -14,6 +14,10 @@ pub shared type Newsroom {
   pub delivery_count: Int = 0,
   pub first_bodies: Map<Text, Text> = Map(),
   pub proofed: List<(Text, Text, List<Text>)> = [],
+  // A production call that starts before this is never answered, and nor is one for a stuck page.
+  pub hangs_until: Moment = Moment.epoch(),
+  pub stuck_pages: List<Text> = [],
+  pub answer_delay: Duration = 0s,
 }
 
 pub Newsroom is Peers {
@@ -35,6 +39,10 @@ fn Newsroom.work(edit self, stage: Str, request: PeerRequest) -> FakeResponse {
   page = request.text_at("page")
   var sent = json.try_decode<Sent>(request.body) else return FakeResponse { status: 400 }
   @stage_calls.push("{stage} {page}")
+  if request.at < @hangs_until or @stuck_pages.has(page) {
+    return FakeResponse { status: 0, delay_ms: 24h.ms() }
+  }
+
   match stage {
     "copy" => sent.text = sent.text.upper_ascii()
     "picture" => sent.pictures = sent.pictures.map(picture => "{picture}-cmyk")
@@ -48,7 +56,7 @@ fn Newsroom.work(edit self, stage: Str, request: PeerRequest) -> FakeResponse {
 
   FakeResponse {
     body: json.encode(sent),
-    delay_ms: if sent.text.contains("SLOW") { 15_000 } else { 0 },
+    delay_ms: if sent.text.contains("SLOW") { 15_000 } else { @answer_delay.ms() },
   }
 }
 

@@ -5,7 +5,9 @@ import server/scenarios {
   wait, write_file,
 }
 import tasks
-import ./desk { bare, covered, edition_at, plan_of, shown_status, submit_plan, try_submit }
+import ./desk {
+  bare, covered, edition_at, edition_due, plan_of, shown_status, submit_plan, try_submit,
+}
 import ./fakes { Newsroom }
 
 with scenarios
@@ -64,6 +66,30 @@ test "a plan that's refused changes nothing" {
       == refusal("edition second lists page back, which isn't in the plan")
     expect try_submit(`{"editions": `).exit_code == 1
     expect shown_status() == before
+  })
+}
+
+test "a plan with a past cutoff and a run with no jobs leave the submitted plan as it was" {
+  at_desk(() => {
+    next_week = edition_due("next-week", "2099-01-13T23:00:00Z", ["travel"])
+    pages: [Text] = [
+      `"front": {"text": "Storm hits the coast"}`,
+      `"travel": {"text": "By rail", "fallback": {"text": "By sea", "approved_by": "Ann"}}`,
+    ]
+    submit_plan([edition_due("tonight", "2099-01-06T23:00:00Z", ["front"]), next_week], pages)
+
+    late = edition_due("tonight", "2020-01-06T23:00:00Z", ["front"])
+    expect try_submit(plan_of([late, next_week], pages))
+      == refusal("the cutoff of edition tonight is in the past")
+    no_jobs = run_command("run desk --jobs 0")
+    expect no_jobs.exit_code == 2 and no_jobs.stdout == "" and no_jobs.stderr.contains("jobs")
+    expect shown_status() == """
+      edition tonight: open until 2099-01-06T23:00:00.000Z, 0 of 1 complete
+      edition next-week: open until 2099-01-13T23:00:00.000Z, 0 of 1 complete
+      page front: copy waiting, picture waiting, proof waiting, NO APPROVED FALLBACK
+      page travel: copy waiting, picture waiting, proof waiting, fallback approved
+
+      """
   })
 }
 
@@ -137,8 +163,8 @@ test "pages go through the stages, and their edition is printed once, at its cut
 }
 
 // Runs the worker for this long, and stops it cleanly. Returns what it said.
-fn work_for(time: Duration) -> List<Text> {
-  process = start_command("run desk")
+fn work_for(time: Duration, command: Str = "run desk") -> List<Text> {
+  process = start_command(command)
   wait(time)
   stop(process)
   messages(process.stdout())
@@ -257,6 +283,60 @@ test "a worker needs a plan, and the folder to itself" {
     wait(1s)
     expect run_command("run desk") == refusal("another worker is using that folder")
     stop(process)
+  })
+}
+
+// ## Which pages go first when calls stall
+
+// Returns names such as a1, a2 and a3. These tests also use a page's name as its text.
+fn numbered(prefix: Str, count: Int) -> List<Text> { List.filled_by(count, i => "{prefix}{i + 1}") }
+
+// Pages a1 to a4 have no fallback, and b1 to b80 do. The worker runs until just after 09:02:30.
+fn work_through_hang(editions: [Text], hang: Duration) {
+  pages = numbered("a", 4).map(name => bare(name, name))
+    + numbered("b", 80).map(name => covered(name, name))
+  submit_plan(editions, pages)
+  Peers.hangs_until = Clock.now() + hang
+  Peers.answer_delay = 2s
+  _ = work_for(155s)
+}
+
+test "after a hang, tonight's pages still go before next week's" {
+  at_desk(() => {
+    editions = [
+      edition_at("tonight", "02:30", numbered("a", 4)),
+      edition_due("next-week", "2027-03-08T09:00:00Z", numbered("b", 80)),
+    ]
+    work_through_hang(editions, 90s)
+    expect Peers.print_runs.keys() == ["tonight"]
+    expect Peers.print_runs["tonight"] == numbered("A", 4)
+  })
+}
+
+test "after a hang, pages with no fallback still go before those that have one" {
+  (hang, last_page) = each((70s, "B80"), (90s, "standby"))
+  at_desk(() => {
+    editions = [edition_at("tonight", "02:30", numbered("a", 4) + numbered("b", 80))]
+    work_through_hang(editions, hang)
+    expect Peers.print_runs.keys() == ["tonight"]
+    printed = Peers.print_runs["tonight"]
+    expect printed.size == 84 and printed[..4] == numbered("A", 4)
+    expect printed[4] == "B1" and printed[83] == last_page
+    for at, text in numbered("B", 80) {
+      expect printed[4 + at] == text or printed[4 + at] == "standby"
+    }
+  })
+}
+
+test "pages that always stall don't shut out the healthy ones behind them" {
+  (jobs, stuck_count) = each((8, 20), (1, 2))
+  at_desk(() => {
+    Peers.stuck_pages = numbered("x", stuck_count)
+    names = numbered("x", stuck_count) + numbered("g", 10)
+    submit_plan([edition_at("tonight", "03:00", names)], names.map(name => covered(name, name)))
+    _ = work_for(185s, "run desk --timeout 2s --jobs {jobs}")
+    expect Peers.print_runs["tonight"]
+      == List.filled(stuck_count, Text("standby")) + numbered("G", 10)
   })
 }
 
