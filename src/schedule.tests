@@ -1,3 +1,4 @@
+import random
 import ./plan { Plan, PlannedPage }
 import ./samples { at, bare, covered, minute }
 
@@ -50,4 +51,87 @@ test "a call that failed waits its time, and gives way once it keeps failing" {
   expect dispatcher.start(needed, now) == [copy_of("b")]
   dispatcher.finish(copy_of("b"))
   expect dispatcher.start(needed[..1], now) == [copy_of("a")]
+}
+
+// ## Who gets a free place
+
+// What an onlooker knows of one production call.
+data Watched {
+  call: Call,
+  is_needed: Bool = true,
+  failures: Int = 0,
+  rounds_to_retry: Int = 0,
+  place: Place = :not_held,
+}
+
+type Place = not_held | held_untroubled | held_troubled
+
+// The rule in README.md's words, for one place at a time. `calls` has the most pressing first.
+fn next_to_start(calls: [Watched], jobs: Int, was_last_troubled: Bool) -> Int? {
+  if calls.count(watched => watched.place is not :not_held) == jobs { return none }
+
+  ready = List.filled_by(calls.size, at => at).filter(at => {
+    calls[at].is_needed and calls[at].place is :not_held and calls[at].rounds_to_retry == 0
+  })
+
+  troubled_places = calls.count(watched => watched.place is :held_troubled)
+  is_untroubled_turn = if jobs == 1 { was_last_troubled } else { troubled_places >= jobs / 2 }
+  if is_untroubled_turn and ready.first_where(at => calls[at].failures < 3) is some(at) {
+    return at
+  }
+
+  ready.first()
+}
+
+// A second passes, in which the call may end, and the desk may drop or restore its page. Most calls
+// fail, so that troubled and untroubled ones often compete.
+fn Watched.move_on(
+  edit self,
+  edit dispatcher: Dispatcher,
+  edit rng: random.Rng,
+  now: MonotonicTime,
+) {
+  if @rounds_to_retry > 0 { @rounds_to_retry -= 1 }
+  if not @is_needed {
+    self = Watched { call: @call, is_needed: false, place: @place }
+  }
+
+  if @place is not :not_held and rng.below(3) > 0 {
+    @place = :not_held
+    if rng.below(6) == 0 {
+      @failures = 0
+      dispatcher.finish(@call)
+    } else {
+      @failures += 1
+      @rounds_to_retry = rng.below(3)
+      dispatcher.retry_at(@call, now + 1s * @rounds_to_retry)
+    }
+  }
+
+  @is_needed = rng.below(if @is_needed { 25 } else { 2 }) > 0
+}
+
+test "whatever has failed, each free place goes to the call whose turn it is" (seed: u64) {
+  jobs = each(1, 2, 3, 4, 5, 8)
+  var rng = random.new(seed), now = Clock.monotonic(), dispatcher = Dispatcher.new(jobs)
+  var calls = List.filled_by(12, i => Watched { call: copy_of("p{i}") }), was_last_troubled = false
+  for round in 0..60 {
+    var expected = List<Call>()
+    while next_to_start(calls, jobs, was_last_troubled) is some(at) {
+      was_last_troubled = calls[at].failures >= 3
+      calls[at].place = if was_last_troubled { :held_troubled } else { :held_untroubled }
+      expected.push(calls[at].call)
+    }
+
+    // A delivery starts at once, however often it has failed, and is no part of the turns.
+    delivery = Call.delivery("e{round / 5}", [])
+    stages = calls.filter(watched => watched.is_needed).map(watched => watched.call)
+    started = dispatcher.start([delivery] + stages, now)
+    expect started.has(delivery) and started.filter(call => call != delivery) == expected
+    dispatcher.retry_at(delivery, now)
+
+    now += 1s
+    for edit watched in calls { watched.move_on(edit dispatcher, edit rng, now) }
+    if rng.below(10) == 0 { rng.shuffle(edit calls) }
+  }
 }
