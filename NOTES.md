@@ -19,6 +19,9 @@
 5. An incomplete page with no approved fallback blocks the whole edition, and the desk is alerted.
 6. A replacement that finishes late isn't lost. It goes in the next edition.
 7. A call that fails or stalls is tried again, and never holds up a cutoff or a delivery.
+8. Earlier failures never cost a pressing page its turn for good.
+9. Pages that always stall never shut out healthy ones.
+10. No more production calls run at once than `--jobs` allows.
 
 ## Other rules
 - A plan is accepted or refused as a whole. It's refused if it has an unknown field, gives an open
@@ -31,10 +34,12 @@
 - A stage counts from the moment that its answer is saved. Exactly at the cutoff is late.
 - Copy and picture run side by side. New text repeats copy and proof, and new pictures repeat
   picture and proof. A stage that was rejected runs again only when its input changes.
-- A page that no open edition lists is still worked on, after all the others.
 - A failed call is retried for as long as it's needed, after about 1 s at first and at most 15 s,
-  unless the service asks for longer. Its third failure in a row alerts the desk, and from then on
-  it gives way to other calls.
+  unless the service asks for longer. Its third failure in a row alerts the desk. A retry that has
+  come due, like a new plan, is noticed within about a second.
+- A call's place, or its turn with `--jobs 1`, counts as troubled if the call was troubled when it
+  started. A call that a new plan makes needless keeps its place until it ends.
+- A call's failures are forgotten when it's no longer needed, and when the worker restarts.
 - An edition is sent within about a second of its cutoff. Editions are delivered independently, so
   one that's being retried can be printed after a later one. One that's refused isn't sent again.
 - A clean stop waits for a delivery that's under way, and abandons production calls, which the next

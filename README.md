@@ -46,8 +46,22 @@ they're set. It prints its progress and its alerts, and adds the alerts to DESK/
 command exits with 0 if it worked or was stopped cleanly, 1 if it failed, and 2 for a wrong command
 line.
 
-Pages with the nearest cutoff go first. Among those, pages with no approved fallback come first,
-since they can block the edition, then the `urgent` ones, and then the plan's order decides.
+## Which call goes first
+`--jobs` is the number of places for production calls. A call is *ready* if it's needed, isn't under
+way and isn't waiting for its retry. A free place goes to the first ready call in this order,
+however often that call has failed, and no place stays empty while a call is ready.
+
+1. Pages with the nearest cutoff go first, and pages that no open edition lists go last.
+2. Among those, pages with no approved fallback come first, since they can block the edition.
+3. Then come the `urgent` ones.
+4. Then the order of the plan's `pages` decides, with a page's copy before its picture.
+
+One exception keeps stuck pages from shutting out the rest. A call is *troubled* once it has failed
+three times in a row. While an untroubled call is ready, no troubled call starts if troubled calls
+already hold half of the places, rounded down. With `--jobs 1` they take turns instead: while an
+untroubled call is ready, no troubled call starts straight after a troubled one.
+
+Deliveries take no place, and never wait for one.
 
 ## How we know it works
 Proved, of the rules in src/page, edition, paper and schedule:

@@ -3,7 +3,7 @@ import ./edition { Sheet, Slot }
 import ./page { Work }
 import ./paper { Paper }
 
-// A call that has failed this many times in a row is reported, and gives way to the others.
+// A call that has failed this many times in a row is troubled, and is reported.
 pub const troubled_after = 3
 
 pub type Call = stage(page: Text, Work) | delivery(edition: Text, List<Sheet>)
@@ -54,42 +54,74 @@ fn priority(slot: Slot, cutoff: Moment?) -> (Bool, Moment, Bool, Bool) {
 
 data Retry { failures: Size, at: MonotonicTime }
 
+// A stage that's ready, and is waiting for a place.
+data Candidate { call: Call, is_troubled: Bool }
+
 // The calls that are under way or waiting for a retry. It isn't saved, as any call can be repeated.
 pub type Dispatcher {
   max_stages: Int,
-  running: Set<Call> = Set(),
+  // Each running stage, and whether it started out troubled. `retries` can't tell, since it forgets
+  // a call that's no longer needed, which still holds its place until it ends.
+  places: Map<Call, Bool> = Map(),
+  was_last_stage_troubled: Bool = false,
+  deliveries: Set<Call> = Set(),
   retries: Map<Call, Retry> = Map(),
 }
 
 pub fn Dispatcher.new(max_stages: Int) -> Dispatcher { Dispatcher { max_stages } }
 
-// Returns the calls to make now. Deliveries aren't limited, so they never wait behind the stages.
+// Returns the calls to make now, from `needed`, which has the most pressing first. Deliveries
+// aren't limited, so they never wait behind the stages.
 pub fn Dispatcher.start(edit self, needed: [Call], now: MonotonicTime) -> List<Call> {
   @retries.retain((call, _) => needed.has(call))
-  ready = needed.filter(call => @is_ready(call, now))
 
-  var stages = @running.count(call => call is :stage(_, _)), started = List<Call>()
-  for call in ready.sorted_by(call => @failures(call) >= troubled_after) {
+  var started = List<Call>(), waiting = List<Candidate>()
+  for call in needed {
+    if not @is_ready(call, now) { continue }
     if call is :stage(_, _) {
-      if stages >= @max_stages { continue }
-      stages += 1
+      waiting.push(Candidate { call, is_troubled: @failures(call) >= troubled_after })
+    } else {
+      @deliveries.add(call)
+      started.push(call)
     }
+  }
 
-    @running.add(call)
-    started.push(call)
+  while @next_in_turn(waiting) is some(at) {
+    next = waiting.remove(at)
+    @places[next.call] = next.is_troubled
+    @was_last_stage_troubled = next.is_troubled
+    started.push(next.call)
   }
 
   started
 }
 
+// Returns the position of the stage that gets the next place, or none if no stage can start.
+fn Dispatcher.next_in_turn(self, waiting: [Candidate]) -> Size? {
+  if waiting.is_empty() or @places.size >= @max_stages { return none }
+  if not @is_troubled_share_used() { return 0 }
+  waiting.find_where(candidate => not candidate.is_troubled) else 0
+}
+
+// Troubled stages are due half of the places, or every other turn if there's only one.
+fn Dispatcher.is_troubled_share_used(self) -> Bool {
+  if @max_stages == 1 { return @was_last_stage_troubled }
+  @places.count((_, is_troubled) => is_troubled) >= @max_stages / 2
+}
+
 pub fn Dispatcher.finish(edit self, call: Call) {
-  @running.swap_remove(call)
+  @release(call)
   @retries.swap_remove(call)
 }
 
 pub fn Dispatcher.retry_at(edit self, call: Call, at: MonotonicTime) {
-  @running.swap_remove(call)
+  @release(call)
   @retries[call] = Retry { failures: @failures(call) + 1, at }
+}
+
+fn Dispatcher.release(edit self, call: Call) {
+  _ = @places.swap_remove(call)
+  @deliveries.swap_remove(call)
 }
 
 // Returns how many times in a row this call has failed.
@@ -97,5 +129,5 @@ pub fn Dispatcher.failures(self, call: Call) -> Size { @retries.get(call)?.failu
 
 fn Dispatcher.is_ready(self, call: Call, now: MonotonicTime) -> Bool {
   if @retries.get(call) is some(retry) and now < retry.at { return false }
-  not @running.has(call)
+  not @places.has(call) and not @deliveries.has(call)
 }

@@ -38,7 +38,7 @@ test "only so many stages run at once, none twice, and a delivery doesn't wait f
   expect dispatcher.start(needed[1..], now) == [copy_of("c")]
 }
 
-test "a call that failed waits its time, and gives way once it keeps failing" {
+test "a call that failed waits its time, and with one place takes turns once it keeps failing" {
   var now = Clock.monotonic(), dispatcher = Dispatcher.new(1)
   needed = [copy_of("a"), copy_of("b")]
   for _ in 0..3 {
@@ -48,9 +48,28 @@ test "a call that failed waits its time, and gives way once it keeps failing" {
     now += 1s
   }
 
+  expect dispatcher.start(needed, now) == [copy_of("a")]
+  dispatcher.retry_at(copy_of("a"), now)
   expect dispatcher.start(needed, now) == [copy_of("b")]
   dispatcher.finish(copy_of("b"))
+  expect dispatcher.start([copy_of("a"), copy_of("c")], now) == [copy_of("a")]
+
+  // With nobody to take turns with, it goes again.
+  dispatcher.retry_at(copy_of("a"), now)
   expect dispatcher.start(needed[..1], now) == [copy_of("a")]
+}
+
+test "a troubled call that's no longer needed counts as troubled until it ends" {
+  now = Clock.monotonic()
+  (a, b, c) = (copy_of("a"), copy_of("b"), copy_of("c"))
+  var dispatcher = Dispatcher.new(2)
+  for _ in 0..3 {
+    for call in dispatcher.start([a, b], now) { dispatcher.retry_at(call, now) }
+  }
+
+  expect dispatcher.start([a, b], now) == [a, b]
+  dispatcher.retry_at(b, now)
+  expect dispatcher.start([b, c], now) == [c]
 }
 
 // ## Who gets a free place
