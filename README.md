@@ -75,11 +75,16 @@ Proved, of the rules in src/page, edition, paper and schedule:
 - Blocking an edition records an alert, which is kept until the worker marks it as announced.
 - A delivery is only scheduled with an edition's frozen contents, and not once the printer's answer
   is recorded.
+- Production calls never hold more places than there are, and no place is left empty while a call is
+  ready.
+- Given the ready calls in order, and which of them are troubled, a free place goes to the first,
+  apart from the exception above, which is always applied.
 
 Only tested, mostly by running the real program against fake services, with lost answers, kills,
 power cuts and a failing disk: that the worker follows those rules and saves their results, that
 alerts reach the log, that every frozen edition is delivered, reading the plan, the HTTP calls,
-retries, timeouts and priority. test/night.py runs the built program on 120 pages of 20 KB.
+retries and timeouts, putting the calls in order, and keeping track of which are ready or troubled
+and whose turn came last. test/night.py runs the built program on 120 pages of 20 KB.
 
 **That no edition is printed twice also depends on the printing service,** which has to print each
 name once. It's tested that every repeat has the same name and the same bytes.

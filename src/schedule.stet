@@ -67,16 +67,33 @@ pub type Dispatcher {
   deliveries: Set<Call> = Set(),
   retries: Map<Call, Retry> = Map(),
 }
+  claim @places.size <= @max_stages
 
-pub fn Dispatcher.new(max_stages: Int) -> Dispatcher { Dispatcher { max_stages } }
+pub fn Dispatcher.new(max_stages: Int) -> Dispatcher {
+  require max_stages >= 1
+
+  Dispatcher { max_stages }
+}
 
 // Returns the calls to make now, from `needed`, which has the most pressing first. Deliveries
 // aren't limited, so they never wait behind the stages.
 pub fn Dispatcher.start(edit self, needed: [Call], now: MonotonicTime) -> List<Call> {
+  // Every stage that's started takes a place, and none loses the one that it had.
+  claim every call in result {
+    if call is :stage(_, _) { @places.has(call) }
+  }
+
+  claim every call, _ in old @places { @places.has(call) }
+
+  // No place stays empty while a call is ready.
+  claim @places.size == @max_stages or every call in needed { not @is_ready(call, now) }
+
   @retries.retain((call, _) => needed.has(call))
 
   var started = List<Call>(), waiting = List<Candidate>()
-  for call in needed {
+  for at, call in needed {
+    invariant @all_ready_are_in(waiting, needed[..at], now)
+
     if not @is_ready(call, now) { continue }
     if call is :stage(_, _) {
       waiting.push(Candidate { call, is_troubled: @failures(call) >= troubled_after })
@@ -87,6 +104,8 @@ pub fn Dispatcher.start(edit self, needed: [Call], now: MonotonicTime) -> List<C
   }
 
   while @next_in_turn(waiting) is some(at) {
+    invariant @all_ready_are_in(waiting, needed, now)
+
     next = waiting.remove(at)
     @places[next.call] = next.is_troubled
     @was_last_stage_troubled = next.is_troubled
@@ -96,11 +115,46 @@ pub fn Dispatcher.start(edit self, needed: [Call], now: MonotonicTime) -> List<C
   started
 }
 
+spec fn Dispatcher.all_ready_are_in(
+  self,
+  waiting: [Candidate],
+  calls: [Call],
+  now: MonotonicTime,
+) -> Bool {
+  every call in calls {
+    if @is_ready(call, now) {
+      any candidate in waiting { candidate.call == call }
+    }
+  }
+}
+
 // Returns the position of the stage that gets the next place, or none if no stage can start.
 fn Dispatcher.next_in_turn(self, waiting: [Candidate]) -> Size? {
+  claim (result is not none) == (not waiting.is_empty() and @places.size < @max_stages)
+
+  // Failures only cost a stage its turn while troubled stages have their share, and then only to an
+  // untroubled one.
+  claim if result is some(at) {
+    at < waiting.size and every passed_over in waiting[..at] {
+      passed_over.is_troubled and not waiting[at].is_troubled and not has_room_for_troubled(self)
+    }
+  }
+
+  // Troubled stages never go beyond their share while an untroubled one waits.
+  claim if result is some(at) and waiting[at].is_troubled {
+    has_room_for_troubled(self) or every candidate in waiting { candidate.is_troubled }
+  }
+
   if waiting.is_empty() or @places.size >= @max_stages { return none }
   if not @is_troubled_share_used() { return 0 }
   waiting.find_where(candidate => not candidate.is_troubled) else 0
+}
+
+// With one more, troubled stages would still have no more than half of the places, or of the turns.
+spec fn has_room_for_troubled(dispatcher: Dispatcher) -> Bool {
+  held = dispatcher.places.count((_, is_troubled) => is_troubled)
+  2 * (held + 1) <= dispatcher.max_stages
+    or (dispatcher.max_stages == 1 and not dispatcher.was_last_stage_troubled)
 }
 
 // Troubled stages are due half of the places, or every other turn if there's only one.
