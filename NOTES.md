@@ -1,14 +1,7 @@
 # Notes
 
 ## Open questions about the spec
-- **Can a blocked edition be rescued?** Not here. Its contents froze at cutoff, and a fallback has
-  to be approved in advance, so it stays blocked. The desk submits a new edition, with a new name.
-- **A page was complete, but its replacement isn't at cutoff. Which version prints?** The fallback.
-  The desk may have pulled the older version for a reason, so it never comes back by itself.
-- **What is "the next edition" if that one doesn't carry the page?** The next one that does. A late
-  page then stays in the editions after that too, until the desk replaces it.
-- **Is an edition still printed if the worker or the printer was down at cutoff?** Yes, however
-  late, and with the contents that it had at cutoff.
+None.
 
 ## Rules that must always hold
 1. No edition is printed twice, whatever is retried, stopped or restarted.
@@ -24,6 +17,13 @@
 10. No more production calls run at once than `--jobs` allows.
 
 ## Other rules
+- A blocked edition stays blocked. The desk submits a new edition, with a new name.
+- If a page was complete but its replacement isn't at cutoff, the fallback prints. The older version
+  never comes back by itself.
+- "The next edition" is the next one that carries the page. A late page stays in the editions after
+  that too, until the desk replaces it.
+- If the worker or the printer was down at cutoff, the edition is still printed, however late, with
+  the contents that it had at cutoff.
 - A plan is accepted or refused as a whole. It's refused if it has an unknown field, gives an open
   edition a cutoff that has passed, or changes the cutoff or the page list of a closed one.
 - A plan may leave out closed editions. An open edition that it leaves out is canceled, and a page
