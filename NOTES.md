@@ -1,7 +1,13 @@
 # Notes
 
 ## Open questions about the spec
-None.
+- **Should troubled calls take turns among themselves?** They don't, since the order has just one
+  exception, and that only protects untroubled calls. So rules 7 to 9 have a gap. If an outage makes
+  a healthy page's calls troubled, and enough pages ahead of it then go on stalling to fill every
+  place, it isn't tried again until their cutoff, a plan that moves it up, or a restart. With the
+  default options, a 5 minute hang and ten stuck pages are enough: the page behind them is still
+  incomplete 45 minutes later. Closing the gap needs a second exception, such as one place for the
+  troubled call that has waited longest.
 
 ## Rules that must always hold
 1. No edition is printed twice, whatever is retried, stopped or restarted.

@@ -61,6 +61,9 @@ three times in a row. While an untroubled call is ready, no troubled call starts
 already hold half of the places, rounded down. With `--jobs 1` they take turns instead: while an
 untroubled call is ready, no troubled call starts straight after a troubled one.
 
+Among troubled calls only the order counts, so stuck pages can still keep out a later page whose
+calls became troubled in an outage. Restarting the worker clears that.
+
 Deliveries take no place, and never wait for one.
 
 ## How we know it works
