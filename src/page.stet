@@ -53,6 +53,9 @@ pub fn Page.new(draft: Content) -> Page {
 
 // Returns what can go to print, or none if the page is incomplete.
 pub fn Page.finished(self) -> Content? {
+  claim (result is not none) == (@proof is :done(_))
+  claim if result is some(content) { @proof == :done(content) }
+
   if @proof is :done(checked) { checked } else { none }
 }
 
@@ -70,8 +73,25 @@ pub fn Page.revise(edit self, draft: Content) {
   @draft = draft
 }
 
+// The stage is waiting, and this is its input: the draft, or what copy and picture made of it.
+pub spec fn Page.needs(self, work: Work) -> Bool {
+  match work {
+    :edit_copy(text) => @text is :waiting and text == @draft.text
+    :prepare_pictures(pictures) => @pictures is :waiting and pictures == @draft.pictures
+    :proof(content) =>
+      @proof is :waiting and @text == :done(content.text) and @pictures == :done(content.pictures)
+  }
+}
+
 // Returns the work that can start now. A stage that was rejected waits for a new draft.
 pub fn Page.needed_work(self) -> List<Work> {
+  claim every work: Work { result.has(work) == @needs(work) }
+
+  // An incomplete page never stands idle, unless a stage rejected it.
+  claim if result.is_empty() {
+    @proof is :done(_) | :rejected(_) or @text is :rejected(_) or @pictures is :rejected(_)
+  }
+
   var needed = List<Work>()
   if @text is :waiting { needed.push(:edit_copy(@draft.text)) }
   if @pictures is :waiting { needed.push(:prepare_pictures(@draft.pictures)) }
@@ -82,9 +102,32 @@ pub fn Page.needed_work(self) -> List<Work> {
   needed
 }
 
+// An answer that the page needed goes into its own stage, and nothing else changes.
+pub spec fn records(was: Page, outcome: Outcome, now: Page) -> Bool {
+  if not was.needs(outcome.work()) { return now == was }
+
+  now.draft == was.draft
+    and now.text == match outcome {
+      :edited(_, text) => :done(text)
+      :rejected(:edit_copy(_), reason) => :rejected(reason)
+      else => was.text
+    }
+    and now.pictures == match outcome {
+      :prepared(_, pictures) => :done(pictures)
+      :rejected(:prepare_pictures(_), reason) => :rejected(reason)
+      else => was.pictures
+    }
+    and now.proof == match outcome {
+      :passed(checked) => :done(checked)
+      :rejected(:proof(_), reason) => :rejected(reason)
+      else => was.proof
+    }
+}
+
 // Returns false, and changes nothing, if the page no longer needs that work.
 pub fn Page.record(edit self, outcome: Outcome) -> Bool {
-  claim result == (old self).needed_work().has(outcome.work())
+  claim result == (old self).needs(outcome.work())
+  claim records(old self, outcome, self)
   claim result or self == old self
   claim @draft == old @draft
 

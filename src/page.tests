@@ -50,3 +50,14 @@ test "rejected work isn't sent again until the draft changes" {
   page.revise(Content { ..draft, pictures: ["harbour"] })
   expect page.needed_work() == [:prepare_pictures(["harbour"])]
 }
+
+test "a rejected copy or picture holds up the proof, and runs again only when its input changes" {
+  var page = Page.new(draft)
+  expect page.record(:rejected(:prepare_pictures(draft.pictures), "too dark"))
+  expect page.needed_work() == [:edit_copy("storm")]
+  expect page.record(:rejected(:edit_copy(draft.text), "too long"))
+  expect page.needed_work().is_empty()
+
+  page.revise(Content { ..draft, text: "flood" })
+  expect page.needed_work() == [:edit_copy("flood")] and page.pictures == :rejected("too dark")
+}
