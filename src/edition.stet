@@ -73,6 +73,8 @@ pub fn Edition.freeze(self, slots: Map<Text, Slot>) -> Fate {
       and every at, sheet in sheets { sheet.page == @pages[at] and fills(sheet, slots[@pages[at]]) }
   }
 
+  claim if result is :blocked(missing) { missing == @pages.filter(name => is_gap(slots[name])) }
+
   var sheets = List<Sheet>()
   for name in @pages {
     sheet = slots[name].sheet(name)

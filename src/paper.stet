@@ -49,11 +49,9 @@ pub fn Paper.new() -> Paper { Paper {} }
 // cutoff the next event comes, or whether the worker was running in between.
 pub fn Paper.apply(edit self, event: Event, now: Moment) {
   // A due edition is made from the pages as they stood before this event.
-  claim if event is not :delivered(_, _) {
-    every name, due in old @open {
-      if due.cutoff <= now {
-        @closed.get(name) == Closed { edition: due, fate: due.freeze(old @slots) }
-      }
+  claim every name, due in old @open {
+    if due.cutoff <= now and not is_receipt_for(event, name) {
+      @closed.get(name) == Closed { edition: due, fate: due.freeze(old @slots) }
     }
   }
 
@@ -94,6 +92,15 @@ pub fn Paper.apply(edit self, event: Event, now: Moment) {
     }
   }
 
+  // The alert names just the pages that had neither a proof nor an approved fallback at cutoff.
+  claim every name, due in old @open {
+    if due.cutoff <= now and due.pages.any(listed => edition.is_gap((old @slots)[listed])) {
+      @unannounced.has(
+        :blocked(name, due.pages.filter(listed => edition.is_gap((old @slots)[listed])))
+      )
+    }
+  }
+
   claim every waiting in old @unannounced {
     @unannounced.has(waiting) or (event is :announced(told) and told.has(waiting))
   }
@@ -106,6 +113,10 @@ pub fn Paper.apply(edit self, event: Event, now: Moment) {
     :worked(name, outcome) => @record_work(name, outcome)
     :delivered(name, receipt) => @record_receipt(name, receipt)
   }
+}
+
+spec fn is_receipt_for(event: Event, name: Str) -> Bool {
+  event is :delivered(answered, _) and answered == name
 }
 
 spec fn follows_plan(slot: Slot, planned: PlannedPage, earlier: Slot?) -> Bool {
