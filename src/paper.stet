@@ -81,8 +81,42 @@ pub fn Paper.apply(edit self, event: Event, now: Moment) {
     }
   }
 
+  // All of its pages are kept, in its order, which breaks ties between them.
   claim if succeeds and event is :submitted(new_plan) {
     every name, _ in new_plan.pages { @slots.has(name) }
+  }
+
+  claim if succeeds and event is :submitted(new_plan) { @slots.keys() == new_plan.pages.keys() }
+
+  // The open editions are the plan's, as it gives them, apart from those that have closed.
+  claim if succeeds and event is :submitted(new_plan) {
+    every name: Text {
+      @open.get(name) == if @closed.has(name) { none } else { new_plan.editions.get(name) }
+    }
+  }
+
+  // Only a plan is ever refused, and only if it's too late for one of its editions.
+  claim fails
+    == (event is :submitted(new_plan) and any name, planned in new_plan.editions {
+      if @closed.get(name) is some(closed) {
+        planned != closed.edition
+      } else {
+        planned.cutoff <= now
+      }
+    })
+
+  // A refused plan changes nothing of the last one. Nor does any other event cancel or move an
+  // edition.
+  claim if fails { identical(@slots, old @slots) }
+  claim if fails or event is not :submitted(_) {
+    every name: Text {
+      @open.get(name)
+        == if (old @open).get(name) is some(planned) and planned.cutoff > now {
+          some(planned)
+        } else {
+          none
+        }
+    }
   }
 
   // Blocking an edition leaves an alert, which stays until it has been announced.
@@ -119,14 +153,20 @@ spec fn is_receipt_for(event: Event, name: Str) -> Bool {
   event is :delivered(answered, _) and answered == name
 }
 
+// Each stage keeps its result if its input is the same. Otherwise nothing of the old draft is left.
 spec fn follows_plan(slot: Slot, planned: PlannedPage, earlier: Slot?) -> Bool {
+  made = slot.page
   slot.fallback == planned.fallback
-    and slot.page.draft.text == planned.text
-    and slot.page.draft.pictures == planned.pictures
-    and if earlier is some(was) and was.page.draft == slot.page.draft {
-      slot.page == was.page
+    and slot.is_urgent == planned.is_urgent
+    and made.draft.text == planned.text
+    and made.draft.pictures == planned.pictures
+    and if earlier?.page is some(was) {
+      made.text == (if was.draft.text == planned.text { was.text } else { :waiting })
+        and made.pictures
+          == (if was.draft.pictures == planned.pictures { was.pictures } else { :waiting })
+        and made.proof == (if was.draft == made.draft { was.proof } else { :waiting })
     } else {
-      slot.page.proof is :waiting
+      made.text is :waiting and made.pictures is :waiting and made.proof is :waiting
     }
 }
 
@@ -169,6 +209,8 @@ fn Paper.freeze_due(edit self, now: Moment) {
 
 // The plan takes the place of the last one. It may go on listing closed editions, as they were.
 fn Paper.adopt(edit self, new_plan: Plan, now: Moment) {
+  claim if succeeds { @slots.keys() == new_plan.pages.keys() }
+
   var open = Map<Text, Edition>()
   for name, planned in new_plan.editions {
     invariant every kept, same in open {
@@ -186,6 +228,8 @@ fn Paper.adopt(edit self, new_plan: Plan, now: Moment) {
   var slots = Map<Text, Slot>()
   for name, planned in new_plan.pages {
     invariant every done, _ in new_plan.pages { _rest.has(done) or slots.has(done) }
+    invariant slots.keys() == new_plan.pages.keys()[..slots.size]
+      and slots.size + _rest.size() == new_plan.pages.size
     invariant every done, slot in slots {
       new_plan.pages.get(done) is some(asked) and follows_plan(slot, asked, @slots.get(done))
     }
