@@ -63,15 +63,44 @@ pub fn Paper.apply(edit self, event: Event, now: Moment) {
   // After that, only the printer's answer changes it. So a printed or blocked edition stays so.
   claim every name, was in old @closed {
     @closed.get(name) is some(closed)
+      and closed.edition == was.edition
       and (closed == was
         or (was.fate is :frozen(_)
           and closed.fate is :printed(_) | :refused(_)
-          and event is :delivered(answered, _)
-          and answered == name))
+          and is_receipt_for(event, name)))
+  }
+
+  // The printer's answer is recorded as it was given, so it ends the deliveries.
+  claim if event is :delivered(name, receipt)
+      and (old @closed).get(name)?.fate is some(:frozen(_)) {
+    match receipt {
+      :printed => @closed[name].fate is :printed(_)
+      :refused(reason) =>
+        @closed[name].fate == :refused(reason) and @unannounced.has(:print_refused(name, reason))
+    }
   }
 
   // Cutoffs and deliveries lose no work, so a page that's late is there for the next edition.
   claim if event is not :submitted(_) | :worked(_, _) { @slots == old @slots }
+
+  // An answer changes only its own page, as `Page.record` does.
+  claim if event is :worked(name, outcome) {
+    @slots.keys() == (old @slots).keys() and every other, was in old @slots {
+      @slots.get(other) is some(slot)
+        and if other == name {
+          page.records(was.page, outcome, slot.page) and slot == Slot { ..was, page: slot.page }
+        } else {
+          slot == was
+        }
+    }
+  }
+
+  // A page that stops at a rejection leaves an alert.
+  claim if event is :worked(name, :rejected(work, reason))
+      and (old @slots).get(name) is some(was)
+      and was.page.needs(work) {
+    @unannounced.has(:page_rejected(name, page.stage_name(work), reason))
+  }
 
   // A plan's drafts and fallbacks replace the old ones, and an unchanged page keeps its work.
   claim if succeeds and event is :submitted(new_plan) {

@@ -117,6 +117,14 @@ test "a rejection is announced only if it's of the current draft" {
   expect state.unannounced == [:page_rejected("front", "copy", "no floods")]
 }
 
+test "an answer for a page that was dropped, or for an edition that's open, changes nothing" {
+  var state = started(covered("storm"))
+  before = copy state
+  state.apply(:worked("sport", :edited("storm", "STORM")), minute(1))
+  state.apply(:delivered("first", :printed), minute(1))
+  expect state == before
+}
+
 // ## A model, written from the spec
 
 // With only two of each, a generated answer is often for a draft that has come and gone.
