@@ -86,6 +86,7 @@ pub spec fn Page.needs(self, work: Work) -> Bool {
 // Returns the work that can start now. A stage that was rejected waits for a new draft.
 pub fn Page.needed_work(self) -> List<Work> {
   claim every work: Work { result.has(work) == @needs(work) }
+  claim result.all_distinct(work => work)
 
   // An incomplete page never stands idle, unless a stage rejected it.
   claim if result.is_empty() {

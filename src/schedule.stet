@@ -15,26 +15,74 @@ pub fn Call.describe(self) -> Text {
   }
 }
 
+// What goes to the printer is an edition's frozen contents, and only until the printer answers.
+spec fn is_needed(state: Paper, call: Call) -> Bool {
+  match call {
+    :stage(name, work) => state.slots.get(name) is some(slot) and slot.page.needs(work)
+    :delivery(name, sheets) => state.closed.get(name)?.fate == :frozen(sheets)
+  }
+}
+
 // Returns every call that would move the paper on, with the most pressing first.
 pub fn needed_calls(state: Paper) -> List<Call> {
-  // What goes to the printer is an edition's frozen contents, and only until the printer answers.
-  claim every call in result {
-    if call is :delivery(name, sheets) { state.closed.get(name)?.fate == :frozen(sheets) }
+  claim every call in result { is_needed(state, call) }
+  claim result.all_distinct(call => call)
+
+  // Every frozen edition gets a delivery, and every waiting stage gets a call.
+  claim every call: Call {
+    if is_needed(state, call) { result.has(call) }
   }
+
+  needed_deliveries(state) + needed_stages(state)
+}
+
+fn needed_deliveries(state: Paper) -> List<Call> {
+  claim every call: Call {
+    result.has(call) == (call is :delivery(_, _) and is_needed(state, call))
+  }
+
+  claim result.all_distinct(call => call)
 
   var calls = List<Call>()
   for name, closed in state.closed {
+    invariant calls.all_distinct(call => call)
+    invariant every call: Call {
+      calls.has(call)
+        == (call is :delivery(done, _) and not _rest.has(done) and is_needed(state, call))
+    }
+
     if closed.fate is :frozen(sheets) { calls.push(:delivery(name, sheets)) }
   }
 
-  for name in pages_by_priority(state) {
-    for work in state.slots[name].page.needed_work() { calls.push(:stage(name, work)) }
+  calls
+}
+
+fn needed_stages(state: Paper) -> List<Call> {
+  claim every call: Call {
+    result.has(call) == (call is :stage(_, _) and is_needed(state, call))
+  }
+
+  claim result.all_distinct(call => call)
+
+  names = pages_by_priority(state)
+  var calls = List<Call>()
+  for at, name in names {
+    invariant calls.all_distinct(call => call)
+    invariant every call: Call {
+      calls.has(call)
+        == (call is :stage(done, _) and names[..at].has(done) and is_needed(state, call))
+    }
+
+    calls.append(state.slots[name].page.needed_work().map(work => Call.stage(name, work)))
   }
 
   calls
 }
 
 fn pages_by_priority(state: Paper) -> List<Text> {
+  claim every name: Text { result.has(name) == state.slots.has(name) }
+  claim result.all_distinct(name => name)
+
   var cutoffs = Map<Text, Moment>()
   for _, planned in state.open {
     for name in planned.pages {
