@@ -23,10 +23,47 @@ spec fn is_needed(state: Paper, call: Call) -> Bool {
   }
 }
 
+// An open edition lists page `a`, and has an earlier cutoff than any that lists page `b`.
+spec fn is_due_sooner(state: Paper, a: Text, b: Text) -> Bool {
+  any _, first in state.open {
+    first.pages.has(a) and every _, other in state.open {
+      if other.pages.has(b) { first.cutoff < other.cutoff }
+    }
+  }
+}
+
+// The four steps of the order in README.md.
+spec fn page_goes_before(state: Paper, a: Text, b: Text) -> Bool {
+  if is_due_sooner(state, a, b) { return true }
+  if is_due_sooner(state, b, a) { return false }
+
+  first = state.slots.get(a) else return false
+  second = state.slots.get(b) else return false
+  can_block = first.fallback?.approved_by is none
+  if can_block != (second.fallback?.approved_by is none) { return can_block }
+  if first.is_urgent != second.is_urgent { return first.is_urgent }
+  appears_before(state.slots.keys(), a, b)
+}
+
+spec fn is_in_order(state: Paper, calls: [Call]) -> Bool {
+  every later in 0..calls.size {
+    every earlier in 0..later {
+      if calls[earlier] is :stage(a, first) and calls[later] is :stage(b, second) {
+        if a == b {
+          first is :edit_copy(_) and second is :prepare_pictures(_)
+        } else {
+          page_goes_before(state, a, b)
+        }
+      }
+    }
+  }
+}
+
 // Returns every call that would move the paper on, with the most pressing first.
 pub fn needed_calls(state: Paper) -> List<Call> {
   claim every call in result { is_needed(state, call) }
   claim result.all_distinct(call => call)
+  claim is_in_order(state, result)
 
   // Every frozen edition gets a delivery, and every waiting stage gets a call.
   claim every call: Call {
@@ -63,10 +100,12 @@ fn needed_stages(state: Paper) -> List<Call> {
   }
 
   claim result.all_distinct(call => call)
+  claim is_in_order(state, result)
 
   names = pages_by_priority(state)
   var calls = List<Call>()
   for at, name in names {
+    invariant is_in_order(state, calls)
     invariant calls.all_distinct(call => call)
     invariant every call: Call {
       calls.has(call)
@@ -82,6 +121,25 @@ fn needed_stages(state: Paper) -> List<Call> {
 fn pages_by_priority(state: Paper) -> List<Text> {
   claim every name: Text { result.has(name) == state.slots.has(name) }
   claim result.all_distinct(name => name)
+  claim every later in 0..result.size {
+    every earlier in 0..later { page_goes_before(state, result[earlier], result[later]) }
+  }
+
+  cutoffs = nearest_cutoffs(state)
+  state.slots.keys().sorted_by(name => priority(state.slots[name], cutoffs.get(name)))
+}
+
+// Returns the first cutoff of each page that an open edition lists.
+fn nearest_cutoffs(state: Paper) -> Map<Text, Moment> {
+  claim every name, cutoff in result {
+    any _, planned in state.open { planned.pages.has(name) and planned.cutoff == cutoff }
+  }
+
+  claim every _, planned in state.open {
+    every name in planned.pages {
+      result.get(name) is some(cutoff) and cutoff <= planned.cutoff
+    }
+  }
 
   var cutoffs = Map<Text, Moment>()
   for _, planned in state.open {
@@ -91,7 +149,7 @@ fn pages_by_priority(state: Paper) -> List<Text> {
     }
   }
 
-  state.slots.keys().sorted_by(name => priority(state.slots[name], cutoffs.get(name)))
+  cutoffs
 }
 
 // The lowest goes first. A page with no fallback comes before an urgent one, since it can cost the
