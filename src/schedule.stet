@@ -174,9 +174,26 @@ pub type Dispatcher {
   retries: Map<Call, Retry> = Map(),
 }
   claim @places.size <= @max_stages
+  claim every method { @max_stages == old @max_stages }
+
+spec fn Dispatcher.is_under_way(self, call: Call) -> Bool {
+  @places.has(call) or @deliveries.has(call)
+}
+
+spec fn Dispatcher.can_start(self, call: Call, now: MonotonicTime) -> Bool {
+  not @is_under_way(call) and if @retries.get(call) is some(retry) { retry.at <= now } else { true }
+}
+
+spec fn Dispatcher.is_troubled(self, call: Call) -> Bool {
+  @retries.get(call) is some(retry) and retry.failures >= 3
+}
 
 pub fn Dispatcher.new(max_stages: Int) -> Dispatcher {
   require max_stages >= 1
+  claim result.max_stages == max_stages
+  claim every call: Call {
+    not result.is_under_way(call) and not result.retries.has(call)
+  }
 
   Dispatcher { max_stages }
 }
@@ -184,33 +201,86 @@ pub fn Dispatcher.new(max_stages: Int) -> Dispatcher {
 // Returns the calls to make now, from `needed`, which has the most pressing first. Deliveries
 // aren't limited, so they never wait behind the stages.
 pub fn Dispatcher.start(edit self, needed: [Call], now: MonotonicTime) -> List<Call> {
-  // Every stage that's started takes a place, and none loses the one that it had.
-  claim every call in result {
-    if call is :stage(_, _) { @places.has(call) }
+  proved require needed.all_distinct(call => call)
+
+  // Only calls that are needed and ready start, so none is ever under way twice.
+  claim every call in result { needed.has(call) and (old self).can_start(call, now) }
+  claim result.all_distinct(call => call)
+
+  // The calls that are returned are just those that are now under way. Only a stage takes a place.
+  claim every call: Call {
+    @places.get(call)
+      == if call is :stage(_, _) and result.has(call) {
+        some((old self).is_troubled(call))
+      } else {
+        (old @places).get(call)
+      }
   }
 
-  claim every call, _ in old @places { @places.has(call) }
+  claim every call: Call {
+    @deliveries.has(call)
+      == ((old @deliveries).has(call) or (call is :delivery(_, _) and result.has(call)))
+  }
 
-  // No place stays empty while a call is ready.
-  claim @places.size == @max_stages or every call in needed { not @is_ready(call, now) }
-
-  @retries.retain((call, _) => needed.has(call))
-
-  var started = List<Call>(), waiting = List<Candidate>()
-  for at, call in needed {
-    invariant @all_ready_are_in(waiting, needed[..at], now)
-
-    if not @is_ready(call, now) { continue }
-    if call is :stage(_, _) {
-      waiting.push(Candidate { call, is_troubled: @failures(call) >= troubled_after })
-    } else {
-      @deliveries.add(call)
-      started.push(call)
+  // A ready delivery always starts, and no place stays empty while a stage is ready.
+  claim every call in needed {
+    if (old self).can_start(call, now) and not result.has(call) {
+      call is :stage(_, _) and @places.size == @max_stages
     }
   }
 
+  // A call's failures are remembered for just as long as it's needed.
+  claim every call: Call {
+    @retries.get(call) == if needed.has(call) { (old @retries).get(call) } else { none }
+  }
+
+  @retries.retain((call, _) => needed.has(call))
+  deliveries = needed.filter(call => call is :delivery(_, _) and @is_ready(call, now))
+  stages = needed.filter(call => call is :stage(_, _) and @is_ready(call, now))
+  @deliveries.extend(deliveries)
+  deliveries + @fill_places(stages)
+}
+
+// Gives out the free places to these ready stages, and returns the ones that got one.
+fn Dispatcher.fill_places(edit self, take ready: List<Call>) -> List<Call> {
+  proved require ready.all_distinct(call => call), every call in ready { not @places.has(call) }
+  claim every call in result { (old ready).has(call) }
+  claim result.all_distinct(call => call)
+  claim every call: Call {
+    @places.get(call)
+      == if result.has(call) { some(@is_troubled(call)) } else { (old @places).get(call) }
+  }
+
+  claim @places.size == @max_stages or every call in old ready { result.has(call) }
+
+  var waiting = List<Candidate>()
+  for at, call in take ready {
+    invariant waiting.size == at and every i, candidate in waiting {
+      candidate.call == (old ready)[i] and candidate.is_troubled == @is_troubled(candidate.call)
+    }
+
+    waiting.push(Candidate { is_troubled: @failures(call) >= troubled_after, call })
+  }
+
+  var started = List<Call>()
   while @next_in_turn(waiting) is some(at) {
-    invariant @all_ready_are_in(waiting, needed, now)
+    invariant started.all_distinct(call => call)
+      and waiting.all_distinct(candidate => candidate.call)
+    invariant every call in started { (old ready).has(call) }
+    invariant every candidate in waiting {
+      (old ready).has(candidate.call)
+        and not started.has(candidate.call)
+        and candidate.is_troubled == @is_troubled(candidate.call)
+    }
+
+    invariant every call in old ready {
+      started.has(call) or any candidate in waiting { candidate.call == call }
+    }
+
+    invariant every call: Call {
+      @places.get(call)
+        == if started.has(call) { some(@is_troubled(call)) } else { (old @places).get(call) }
+    }
 
     next = waiting.remove(at)
     @places[next.call] = next.is_troubled
@@ -219,19 +289,6 @@ pub fn Dispatcher.start(edit self, needed: [Call], now: MonotonicTime) -> List<C
   }
 
   started
-}
-
-spec fn Dispatcher.all_ready_are_in(
-  self,
-  waiting: [Candidate],
-  calls: [Call],
-  now: MonotonicTime,
-) -> Bool {
-  every call in calls {
-    if @is_ready(call, now) {
-      any candidate in waiting { candidate.call == call }
-    }
-  }
 }
 
 // Returns the position of the stage that gets the next place, or none if no stage can start.
@@ -270,13 +327,34 @@ fn Dispatcher.is_troubled_share_used(self) -> Bool {
 }
 
 pub fn Dispatcher.finish(edit self, call: Call) {
+  claim releases(old self, call, self)
+  claim not @retries.has(call)
+
   @release(call)
   @retries.swap_remove(call)
 }
 
 pub fn Dispatcher.retry_at(edit self, call: Call, at: MonotonicTime) {
+  claim releases(old self, call, self)
+  claim @retries[call].failures == ((old @retries).get(call)?.failures else 0) + 1
+
+  // However often it has failed, it's ready again from then on.
+  claim every now: MonotonicTime { @can_start(call, now) == (at <= now) }
+
   @release(call)
   @retries[call] = Retry { failures: @failures(call) + 1, at }
+}
+
+// The call is no longer under way, and nothing has changed for any other.
+spec fn releases(was: Dispatcher, call: Call, now: Dispatcher) -> Bool {
+  not now.is_under_way(call)
+    and now.was_last_stage_troubled == was.was_last_stage_troubled
+    and every other: Call {
+      other == call
+        or (now.places.get(other) == was.places.get(other)
+          and now.deliveries.has(other) == was.deliveries.has(other)
+          and now.retries.get(other) == was.retries.get(other))
+    }
 }
 
 fn Dispatcher.release(edit self, call: Call) {
