@@ -229,6 +229,10 @@ pub fn Dispatcher.start(edit self, needed: [Call], now: MonotonicTime) -> List<C
     }
   }
 
+  // The free places go to the ready stages in their order, apart from the one exception.
+  spec ready = needed.filter(call => call is :stage(_, _) and (old self).can_start(call, now))
+  claim takes_turns(old self, ready, result, self)
+
   // A call's failures are remembered for just as long as it's needed.
   claim every call: Call {
     @retries.get(call) == if needed.has(call) { (old @retries).get(call) } else { none }
@@ -241,9 +245,41 @@ pub fn Dispatcher.start(edit self, needed: [Call], now: MonotonicTime) -> List<C
   deliveries + @fill_places(stages)
 }
 
+// Who gets the free places, of the `ready` stages, which have the most pressing first.
+spec fn takes_turns(was: Dispatcher, ready: [Call], started: [Call], now: Dispatcher) -> Bool {
+  // Troubled stages are due half of the places, or every other turn if there's only one.
+  held = now.places.count((_, is_troubled) => is_troubled)
+  is_single = was.max_stages == 1
+  has_share = if is_single { was.was_last_stage_troubled } else { 2 * (held + 1) > was.max_stages }
+  is_over_share = if is_single { was.was_last_stage_troubled } else { 2 * held > was.max_stages }
+
+  // A stage is only passed over if it's troubled, for an untroubled one, once that share is used.
+  keeps_order = every later in 0..ready.size {
+    every earlier in 0..later {
+      if started.has(ready[later]) and not started.has(ready[earlier]) {
+        now.is_troubled(ready[earlier]) and not now.is_troubled(ready[later]) and has_share
+      }
+    }
+  }
+
+  // No troubled stage starts beyond the share while an untroubled one is left waiting.
+  shuts_out = is_over_share
+    and (any call in ready { started.has(call) and now.is_troubled(call) })
+    and (any call in ready { not started.has(call) and not now.is_troubled(call) })
+
+  last_turn = if started.last() is some(call) and call is :stage(_, _) {
+    now.is_troubled(call)
+  } else {
+    was.was_last_stage_troubled
+  }
+
+  keeps_order and not shuts_out and now.was_last_stage_troubled == last_turn
+}
+
 // Gives out the free places to these ready stages, and returns the ones that got one.
 fn Dispatcher.fill_places(edit self, take ready: List<Call>) -> List<Call> {
-  proved require ready.all_distinct(call => call), every call in ready { not @places.has(call) }
+  proved require ready.all_distinct(call => call),
+    every call in ready { call is :stage(_, _) and not @places.has(call) }
   claim every call in result { (old ready).has(call) }
   claim result.all_distinct(call => call)
   claim every call: Call {
@@ -252,6 +288,7 @@ fn Dispatcher.fill_places(edit self, take ready: List<Call>) -> List<Call> {
   }
 
   claim @places.size == @max_stages or every call in old ready { result.has(call) }
+  claim takes_turns(old self, old ready, result, self)
 
   var waiting = List<Candidate>()
   for at, call in take ready {
@@ -280,6 +317,14 @@ fn Dispatcher.fill_places(edit self, take ready: List<Call>) -> List<Call> {
     invariant every call: Call {
       @places.get(call)
         == if started.has(call) { some(@is_troubled(call)) } else { (old @places).get(call) }
+    }
+
+    invariant @places.size == (old @places).size + started.size
+    invariant takes_turns(old self, old ready, started, self)
+    invariant every later in 0..waiting.size {
+      every earlier in 0..later {
+        appears_before(old ready, waiting[earlier].call, waiting[later].call)
+      }
     }
 
     next = waiting.remove(at)
