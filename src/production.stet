@@ -16,6 +16,15 @@ data PassedProof is Json { text: Text, pictures: List<Text> }
 pub fn Production.perform(self, page: Str, work: Work) -> Outcome {
   claim if succeeds { result.work() == work }
 
+  // A proof passes only if the service accepted it, and named this very text and these pictures.
+  claim if succeeds and result is :passed(content) {
+    any service.ask<PassedProof>(_, _, _, _) returned answer {
+      answer is :accepted(checked)
+        and checked.text == content.text
+        and checked.pictures == content.pictures
+    }
+  }
+
   match work {
     :edit_copy(text) => @edit_copy(page, text)
     :prepare_pictures(pictures) => @prepare_pictures(page, pictures)

@@ -34,3 +34,8 @@ test "a picture can't go missing" {
     ..,
   }
 }
+
+test "a refused copy or picture is a rejection of that work" {
+  work: Work = each(:edit_copy("storm"), :prepare_pictures(["a"]))
+  expect answered_with(work, each(409, 422), `{"reason": "no"}`) == :rejected(work, "no")
+}

@@ -16,6 +16,24 @@ data Refusal is Json { reason: Text }
 // Makes one attempt, within the client's time limit. Retries are the worker's job, so that a call
 // that's waiting for one doesn't hold a place that another page could use.
 pub fn ask<T: Json + Owned>(api: web.Client, method: Str, path: Url, body: Str) -> Answer<T> {
+  claim before web.Client.send(to, _, request) {
+    to.timeout == api.timeout and request.method == method and request.body == :json(body)
+  }
+
+  claim web.Client.send.calls.size == 1
+
+  // Only the statuses in SERVICES.md settle a call. Anything else is a setback, and is tried again.
+  claim if succeeds {
+    any web.Client.send(_, _, _) returned answer {
+      answer is :response(response)
+        and if result is :accepted(_) {
+          response.status is 200 | 201
+        } else {
+          response.status is 409 | 422
+        }
+    }
+  }
+
   sent = api.send(path, web.Request { method, body: :json(body), effect: :repeatable })
   :response(response) = sent else fail Setback { reason: sent.describe() }
 
