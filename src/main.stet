@@ -13,6 +13,20 @@ import ./production { Production }
 import ./status
 import ./store
 import ./worker { Services }
+import ./reporter
+import ./service
+
+// The saved paper only changes through `store.change`, and the services are only called by `ask`.
+claim never uses files except [
+  files.read,
+  io.make_folders,
+  io.lock,
+  store.change,
+  reporter.Reporter.announce,
+]
+
+claim never uses web.Http.send except [service.ask]
+claim never uses printer.Printer.deliver except [worker.Services.make]
 
 // Moves newspaper pages through copy, picture and proof, and prints each edition at its cutoff.
 data Options { command: Command }

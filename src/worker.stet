@@ -96,12 +96,39 @@ fn Worker.coordinate(edit self) {
 }
 
 fn Worker.run_round(edit self) {
+  // A call only starts if the dispatcher chose it, from what the saved paper needs.
+  claim before schedule.needed_calls(state) {
+    last Worker.catch_up returned saved and identical(saved, state)
+  }
+
+  claim before Dispatcher.start(_, needed, _) {
+    last schedule.needed_calls returned listed and listed == needed
+  }
+
+  claim before send_off(call) {
+    last Dispatcher.start returned chosen and chosen.has(call) and not send_off(call) called
+  }
+
+  // Once the paper is saved, each of those calls starts, whatever becomes of the alerts.
+  claim after Worker.catch_up(_) returned _ { Dispatcher.start called }
+  claim after Dispatcher.start(_, _, _) returned chosen {
+    every call in chosen { send_off(call) called }
+  }
+
   state = @catch_up()
-  for call in @dispatcher.start(schedule.needed_calls(state), Clock.monotonic()) {
-    if not queue.try_put(calls, call) { panic("the queue has no limit, and is never closed") }
+  started = @dispatcher.start(schedule.needed_calls(state), Clock.monotonic())
+  for at, call in started {
+    invariant every earlier in started[..at] { send_off(earlier) called }
+    invariant every later in started[at..] { not send_off(later) called }
+
+    send_off(call)
   }
 
   @announce(state)
+}
+
+fn send_off(take call: Call) {
+  if not queue.try_put(calls, call) { panic("the queue has no limit, and is never closed") }
 }
 
 fn Worker.wind_up(edit self) {
@@ -111,6 +138,17 @@ fn Worker.wind_up(edit self) {
 
 // Saves the replies that have come and any cutoff that's due, and returns the paper as it's saved.
 fn Worker.catch_up(edit self) -> Paper {
+  claim if succeeds {
+    (any store.load(_) returned saved { identical(saved, result) })
+      or (any store.change(_, _) returned saved { identical(saved, result) })
+  }
+
+  // An answer is only forgotten once it's saved.
+  claim if succeeds { @unsaved.is_empty() } else { (old @unsaved).is_prefix_of(@unsaved) }
+  claim if succeeds and not (old @unsaved).is_empty() {
+    any store.change(_, events) returned _ { (old @unsaved).is_prefix_of(events) }
+  }
+
   for reply in queue.drain(replies) { @receive(reply) }
   if @unsaved.is_empty() {
     state = store.load(@folder)
@@ -124,6 +162,12 @@ fn Worker.catch_up(edit self) -> Paper {
 }
 
 fn Worker.receive(edit self, reply: Reply) {
+  claim @unsaved == if reply is :answered(_, event) { old @unsaved + [event] } else { old @unsaved }
+
+  // However a call ends, it gives up its place, and one that failed is set to be tried again.
+  claim if reply is :answered(call, _) { Dispatcher.finish(_, call) called }
+  claim if reply is :failed(call, _) { Dispatcher.retry_at(_, call, _) called }
+
   match reply {
     :answered(call, event) => {
       @dispatcher.finish(call)
@@ -146,6 +190,11 @@ fn Worker.receive(edit self, reply: Reply) {
 }
 
 fn Worker.announce(edit self, state: Paper) {
+  // Notices are only marked as announced once the reporter has written them out.
+  claim @unsaved == old @unsaved
+    or (@unsaved == old @unsaved + [Event.announced(state.unannounced)]
+      and any Reporter.announce(_, told) returned _ { told == state.unannounced })
+
   @reporter.announce(state.unannounced)
   if not state.unannounced.is_empty() { @unsaved.push(:announced(state.unannounced)) }
 }
