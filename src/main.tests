@@ -64,6 +64,12 @@ test "a plan that's refused changes nothing" {
       == refusal("the cutoff of edition second is in the past")
     expect try_submit(plan_of([edition_at("second", "30:00", ["back"])], pages))
       == refusal("edition second lists page back, which isn't in the plan")
+    expect try_submit(plan_of([edition_at("second", "30:00", [])], pages))
+      == refusal("edition second has no pages")
+    expect try_submit(plan_of([edition_at("second", "30:00", ["front", "front"])], pages))
+      == refusal("edition second lists a page twice")
+    expect try_submit(plan_of([edition_at("the.second", "30:00", ["front"])], pages))
+      == refusal("the name the.second must be one or more letters, digits, - and _")
     expect try_submit(`{"editions": `).exit_code == 1
     expect shown_status() == before
   })

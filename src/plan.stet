@@ -44,6 +44,17 @@ fn is_name(name: Str) -> Bool {
 }
 
 pub fn Plan.new(editions: Map<Text, Edition>, pages: Map<Text, PlannedPage>) -> Plan {
+  claim if succeeds {
+    identical(result.editions, editions) and identical(result.pages, pages)
+  }
+
+  // No edition can go to print empty, or with a page twice.
+  claim if succeeds {
+    every _, planned in editions {
+      not planned.pages.is_empty() and planned.pages.all_distinct(page => page)
+    }
+  }
+
   for name in editions.keys() + pages.keys() {
     if not is_name(name) { fail Mistake.bad_name(name) }
   }

@@ -20,6 +20,13 @@ pub Unusable is Shown {
 
 fn state_file(folder: Path) -> Path { "{folder}/state" }
 
+// What's saved reads back as it was, down to the order of the pages.
+claim every state: Paper {
+  bytes.try_decode<Paper>(bytes.encode(state)) is some(loaded)
+    and loaded == state
+    and loaded.slots.keys() == state.slots.keys()
+}
+
 // Starting afresh from a damaged file would forget which editions have been printed.
 fn decode(saved: [u8]) -> Paper { bytes.try_decode<Paper>(saved) else fail Unusable.damaged }
 
