@@ -1,8 +1,8 @@
 // These tests run the real main on a simulated machine.
 import server/scenarios {
-  Behavior, CommandResult, HostProcess, Peers, check_all_or_nothing, check_concurrent, checkpoint,
-  peer_address, read_file, run_command, set_disk_fault, set_peer, set_peer_behavior, start_command,
-  wait, write_file,
+  Behavior, CommandResult, HostProcess, OutgoingCall, Peers, check_all_or_nothing, check_concurrent,
+  checkpoint, peer_address, read_file, run_command, set_disk_fault, set_peer, set_peer_behavior,
+  start_command, wait, write_file,
 }
 import tasks
 import ./desk {
@@ -243,6 +243,80 @@ test "a production service that fails or stalls is tried again, and doesn't hold
   })
 }
 
+test "a delivery doesn't wait for production calls that have stalled in every place" {
+  at_desk(() => {
+    names = numbered("x", 4)
+    submit_plan([edition_at("first", "00:10", names)], names.map(name => covered(name, name)))
+    Peers.stuck_pages = names
+    process = start_command("run desk --jobs 2 --timeout 1h")
+    wait(9900ms)
+    expect Peers.print_runs.is_empty()
+    wait(1300ms)
+    expect Peers.print_runs.keys() == ["first"] and Peers.stage_calls.size == 2
+    stop(process)
+  })
+}
+
+test "a delivery that has stalled holds up neither the pages nor the next edition" {
+  at_desk(() => {
+    editions = [edition_at("first", "00:01", ["front"]), edition_at("second", "00:41", ["front"])]
+    submit_plan(editions, [covered("front", "slow")])
+    set_peer("printer", :stall)
+    process = start_command("run desk --jobs 1 --timeout 1m")
+    wait(40s)
+    set_peer("printer", :ok)
+    wait(2200ms)
+    expect Peers.print_runs.keys() == ["second"] and Peers.print_runs["second"] == ["SLOW"]
+
+    wait(30s)
+    stop(process)
+    expect Peers.print_runs["first"] == ["standby"]
+  })
+}
+
+// Returns the time between each call and the next.
+fn pauses(calls: [OutgoingCall]) -> List<Duration> {
+  List.filled_by(calls.size - 1, i => Duration.from_ms(calls[i + 1].at - calls[i].at))
+}
+
+test "a failed call is retried after about 1 s at first and 15 s at most, and alerts at its third" {
+  at_desk(() => {
+    submit_plan([], [covered("front", "storm")])
+    set_peer("production", :status(500))
+    since = checkpoint()
+    process = start_command("run desk")
+    for _ in 0..100 {
+      wait(100ms)
+      is_alerted = alerts().any(line => line.starts_with("ALERT copy of page front keeps failing"))
+      expect is_alerted == (since.outgoing_calls("POST /copy").size >= 3)
+    }
+
+    wait(5m)
+    stop(process)
+
+    // Jitter takes up to half off a delay, and a retry can take a second to be noticed.
+    waited = pauses(since.outgoing_calls("POST /copy"))
+    expect waited.size > 20 and 500ms <= waited[0] <= 2s
+    expect waited.all(pause => pause <= 16s) and waited[4..].all(pause => pause >= 7500ms)
+    expect alerts().size == 2  // The other is for the pictures.
+  })
+}
+
+test "a service can't put a call off for more than a minute" {
+  at_desk(() => {
+    submit_plan([], [covered("front", "storm")])
+    set_peer_behavior("production", Behavior {
+      response: :status(503),
+      headers: [("retry-after", "86400")],
+    })
+
+    since = checkpoint()
+    _ = work_for(90s)
+    waited = pauses(since.outgoing_calls("POST /copy"))
+    expect waited.size == 1 and 1m <= waited[0] <= 61s
+  })
+}
+
 test "a service that asks for a pause gets it" {
   at_desk(() => {
     submit_plan([], [covered("front", "storm")])
@@ -265,6 +339,22 @@ test "many pages move at once, up to --jobs" {
   })
 }
 
+test "a call that a new plan makes needless keeps its place, and its answer is dropped" {
+  at_desk(() => {
+    editions = [edition_at("first", "00:30", ["front"])]
+    submit_plan(editions, [covered("front", "storm"), bare("arts", "slow opera")])
+    process = start_command("run desk --jobs 1")
+    wait(2s)
+    submit_plan(editions, [covered("front", "flood")])
+    wait(12s)
+    expect Peers.stage_calls.last() == "copy arts"
+
+    wait(20s)
+    stop(process)
+    expect Peers.print_runs["first"] == ["FLOOD"] and not shown_status().contains("arts")
+  })
+}
+
 test "an edition that the printer refuses is an alert, and isn't sent again" {
   at_desk(() => {
     submit_plan([edition_at("first", "00:10", ["front"])], [covered("front", "storm")])
@@ -277,6 +367,7 @@ test "an edition that the printer refuses is an alert, and isn't sent again" {
     _ = work_for(1m)
     expect since.outgoing_calls("PUT").size == 1
     expect alerts() == [`ALERT the printer refused edition first: "too wide"`]
+    expect shown_status().contains(`edition first: REFUSED by the printer: "too wide"`)
   })
 }
 
