@@ -1,8 +1,9 @@
 // These tests run the real main on a simulated machine.
+import io
 import server/scenarios {
   Behavior, CommandResult, HostProcess, OutgoingCall, Peers, check_all_or_nothing, check_concurrent,
-  checkpoint, peer_address, read_file, run_command, set_disk_fault, set_peer, set_peer_behavior,
-  start_command, wait, write_file,
+  checkpoint, main_host, move_clock, peer_address, read_file, run_command, set_disk_fault, set_peer,
+  set_peer_behavior, start_command, wait, write_file,
 }
 import tasks
 import ./desk {
@@ -449,6 +450,18 @@ test "a clean stop waits for the printer's answer, so the next run doesn't send 
   })
 }
 
+test "each of the three signals is a clean stop, which gives the printer all of --timeout" {
+  at_desk(() => {
+    submit_plan([edition_at("first", "00:10", ["front"])], [covered("front", "storm")])
+    set_peer("printer", :slow(50s))
+    process = start_command("run desk --timeout 1m")
+    wait(12s)
+    process.signal(each(:term, :int, :hup))
+    expect process.wait_for_exit(1m) == 0
+    expect shown_status().contains("edition first: printed")
+  })
+}
+
 test "a restart carries on from the stages that were done" {
   at_desk(() => {
     submit_plan([edition_at("first", "01:00", ["front"])], [covered("front", "slow")])
@@ -489,6 +502,96 @@ test "nothing is printed until it's saved, and the worker outlasts a full disk" 
     wait(5s)
     stop(process)
     expect Peers.print_runs["first"] == ["STORM"] and alerts().size == 1
+  })
+}
+
+test "an answer that comes while the disk is full is kept, and each spell of that is an alert" {
+  at_desk(() => {
+    submit_plan([], [covered("front", "slow")])
+    process = start_command("run desk")
+    for (spell, calls_made) in [(1, 2), (2, 3)] {
+      wait(5s)
+      set_disk_fault(:full)
+      wait(20s)
+      expect Peers.stage_calls.size == calls_made
+      set_disk_fault(:ok)
+      wait(2s)
+      expect alerts().count(line => line.starts_with("ALERT can't use the desk's folder")) == spell
+    }
+
+    stop(process)
+    expect Peers.stage_calls.size == 3 and shown_status() == "page front: complete\n"
+  })
+}
+
+test "a log that's locked holds up no edition, and gets each alert once when it's free" {
+  is_restarted = each(false, true)
+  at_desk(() => {
+    submit_plan(
+      [edition_at("first", "00:05", ["sport"]), edition_at("second", "00:10", ["front"])],
+      [covered("front", "storm"), bare("sport", "slow")],
+    )
+    lock = main_host().run_function(() => io.lock("desk/alerts.log"))
+    var process = start_command("run desk")
+    wait(13s)
+    alert = "ALERT edition first is blocked: no complete page or approved fallback for sport"
+    expect Peers.print_runs["second"] == ["STORM"]
+    expect messages(process.stdout()).count(line => line == alert) == 1 and alerts().is_empty()
+
+    if is_restarted {
+      process.signal(:kill)
+      _ = process.wait_for_exit(1s)
+      process = start_command("run desk")
+    }
+
+    _ = take lock
+    wait(5s)
+    stop(process)
+    expect alerts().count(line => line == alert) == 1
+  })
+}
+
+test "a page that's rejected again for the same reason is a new alert" {
+  at_desk(() => {
+    submit_plan([], [covered("front", "typo")])
+    process = start_command("run desk")
+    wait(5s)
+    submit_plan([], [covered("front", "another typo")])
+    wait(5s)
+    stop(process)
+    expect alerts() == List.filled(2, Text(`ALERT page front was rejected at proof: "a typo"`))
+  })
+}
+
+test "a worker whose output is closed still prints editions and logs alerts" {
+  at_desk(() => {
+    submit_plan([edition_at("first", "00:10", ["front"])], [covered("front", "typo")])
+    process = start_command("run desk")
+    process.close_output()
+    wait(12s)
+    stop(process)
+    expect Peers.print_runs["first"] == ["standby"] and alerts().size == 1
+  })
+}
+
+test "a cutoff follows the clock when it's set, and setting it back prints nothing again" {
+  at_desk(() => {
+    editions = [edition_at("first", "30:00", ["front"])]
+    submit_plan(editions, [covered("front", "storm")])
+    process = start_command("run desk")
+    wait(5s)
+    move_clock(1h)
+    wait(2s)
+    expect Peers.print_runs["first"] == ["STORM"]
+
+    move_clock(-1h)
+    submit_plan(editions, [covered("front", "flood")])
+    wait(5s)
+    expect shown_status().contains("page front: complete")
+    move_clock(1h)
+    wait(5s)
+    stop(process)
+    expect Peers.delivery_count == 1
   })
 }
 
