@@ -2,8 +2,8 @@
 import io
 import server/scenarios {
   Behavior, CommandResult, HostProcess, OutgoingCall, Peers, check_all_or_nothing, check_concurrent,
-  checkpoint, main_host, move_clock, peer_address, read_file, run_command, set_disk_fault, set_peer,
-  set_peer_behavior, start_command, wait, write_file,
+  checkpoint, main_host, move_clock, peer_address, power_loss, read_file, run_command,
+  set_disk_fault, set_peer, set_peer_behavior, start_command, wait, write_file,
 }
 import tasks
 import ./desk {
@@ -595,6 +595,34 @@ test "a cutoff follows the clock when it's set, and setting it back prints nothi
   })
 }
 
+test "a submission counts from when it gets its turn, and gives up after 10 s" {
+  (sync_time, gets_turn) = each((3s, true), (1m, false))
+  at_desk(() => {
+    editions = [edition_at("first", "00:17", ["front"])]
+    submit_plan(editions, [bare("front", "slow")])
+    process = start_command("run desk")
+
+    // The copy comes back at 15 s, and the worker is still saving it at the cutoff.
+    wait(14s)
+    set_disk_fault(:slow(sync_time))
+    wait(2s)
+    set_disk_fault(:ok)
+
+    began = Clock.now()
+    submitted = try_submit(plan_of(editions, [covered("front", "slow")]))
+    if gets_turn {
+      expect submitted == CommandResult {}
+    } else {
+      expect submitted.exit_code == 1 and submitted.stderr.contains("it's busy")
+      expect 10s <= Clock.now() - began <= 11s
+    }
+
+    wait(1m)
+    stop(process)
+    expect shown_status().starts_with("edition first: BLOCKED")
+  })
+}
+
 test "no submission is lost while the worker is saving beside it" {
   at_desk(() => {
     editions = [edition_at("first", "00:40", ["front"])]
@@ -646,5 +674,61 @@ test "with both services flaky all night, every edition is printed" {
     set_peer("printer", :ok)
     _ = work_for(5s)
     expect Peers.print_runs.keys().sorted() == ["first", "second"]
+  })
+}
+
+// ## Generated nights
+
+type Word = storm | flood | typo
+
+type Mishap = new_text(Word) | production_fails | printer_fails | all_is_well | restart | crash
+
+type Night = List<Mishap> where it.size <= 8
+
+// Something happens every 20 s, and an edition is due 19 s after that. So a page has time to
+// finish, even if its call has to wait for a retry, unless production is failing.
+test "each edition holds the text that the page had at cutoff, or the fallback" (night: Night) {
+  at_desk(() => {
+    cutoffs = List.filled_by(night.size, i => Clock.now() + 20s * i + 19s)
+    editions = List.filled_by(night.size, i => edition_due("e{i}", "{cutoffs[i]}", ["front"]))
+    submit_plan(editions, [covered("front", "storm")])
+    var process = start_command("run desk"), expected = Map<Text, List<Text>>()
+    var text = Word.storm, is_complete = true, is_production_up = true
+    wait(500ms)
+    for i, mishap in night {
+      match mishap {
+        :new_text(word) => {
+          submit_plan(editions, [covered("front", word.name)])
+          if word != text { (text, is_complete) = (word, false) }
+        }
+        :production_fails => {
+          set_peer("production", :status(500), optional: true)
+          is_production_up = false
+        }
+        :printer_fails => set_peer("printer", :late(1s), optional: true)
+        :all_is_well => {
+          for service in ["production", "printer"] { set_peer(service, :ok, optional: true) }
+          is_production_up = true
+        }
+        :restart => {
+          stop(process)
+          process = start_command("run desk")
+        }
+        :crash => {
+          power_loss()
+          process = start_command("run desk")
+        }
+      }
+
+      if is_production_up and text != :typo { is_complete = true }
+      expected["e{i}"] = [if is_complete { text.name.upper_ascii() } else { "standby" }]
+      wait(cutoffs[i] + 1s - Clock.now())
+    }
+
+    set_peer("printer", :ok, optional: true)
+    wait(17s)
+    stop(process)
+    expect Peers.print_runs == expected
+    expect shown_status().count(": printed") == night.size
   })
 }
