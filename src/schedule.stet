@@ -112,9 +112,18 @@ fn needed_stages(state: Paper) -> List<Call> {
         == (call is :stage(done, _) and names[..at].has(done) and is_needed(state, call))
     }
 
-    calls.append(state.slots[name].page.needed_work().map(work => Call.stage(name, work)))
+    calls.append(stage_calls(name, state.slots[name].page.needed_work()))
   }
 
+  calls
+}
+
+// This moves the work, where `map` would copy every page's text in every round.
+fn stage_calls(name: Text, take needed: List<Work>) -> List<Call> {
+  claim result == (old needed).map(work => Call.stage(name, work))
+
+  var calls = List<Call>()
+  for work in take needed { calls.push(:stage(name, work)) }
   calls
 }
 
