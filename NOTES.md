@@ -51,5 +51,7 @@
 - A clean stop waits for a delivery that's under way, and abandons production calls, which the next
   run makes again. After a crash, an alert may be repeated.
 - If the worker can't save, it alerts the desk, starts no calls and keeps trying.
+- `run` refuses a `--jobs` that leaves fewer than 64 of the process's open files (`ulimit -Hn`) to
+  spare, since stalled calls could then hold up a cutoff.
 - Only one worker can use a folder at a time. A `submit` that has waited 10 s for another command's
   change gives up, and says that the state is busy.

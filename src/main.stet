@@ -6,6 +6,7 @@ import io
 import settings
 import sockets
 import tasks
+import unix { Process }
 import web
 import ./plan
 import ./printer { Printer }
@@ -83,7 +84,18 @@ fn claim_folder(folder: Path) -> io.Lock {
   }
 }
 
+// Enough for the runtime, the desk's folder and the deliveries.
+const spare_files = 64
+
+// Each call holds a file open. If stalled ones could take them all, no cutoff could be saved.
+fn check_room_for(jobs: Jobs) {
+  if Process.resource_limit(:files) is :ok(limit, _) and jobs > limit - spare_files {
+    fail error.other("--jobs must be at least {spare_files} below the limit on open files, {limit}")
+  }
+}
+
 fn run_worker(folder: Path, limits: Limits) {
+  check_room_for(limits.jobs)
   services = connect(limits.timeout)
   grace = limits.timeout + worker.last_save_limit
   _ = sockets.until_signal([:int, :term, :hup], grace, () => {
