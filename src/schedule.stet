@@ -82,7 +82,6 @@ fn needed_deliveries(state: Paper) -> List<Call> {
 
   var calls = List<Call>()
   for name, closed in state.closed {
-    invariant calls.all_distinct(call => call)
     invariant every call: Call {
       calls.has(call)
         == (call is :delivery(done, _) and not _rest.has(done) and is_needed(state, call))

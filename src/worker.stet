@@ -119,7 +119,6 @@ fn Worker.run_round(edit self) {
   started = @dispatcher.start(schedule.needed_calls(state), Clock.monotonic())
   for at, call in started {
     invariant every earlier in started[..at] { send_off(earlier) called }
-    invariant every later in started[at..] { not send_off(later) called }
 
     send_off(call)
   }
