@@ -11,11 +11,11 @@ import web
 import ./plan
 import ./printer { Printer }
 import ./production { Production }
+import ./reporter
+import ./service
 import ./status
 import ./store
 import ./worker { Services }
-import ./reporter
-import ./service
 
 // The saved paper only changes through `store.change`, and the services are only called by `ask`.
 claim never uses files except [
@@ -27,6 +27,8 @@ claim never uses files except [
 ]
 
 claim never uses web.Http.send except [service.ask]
+
+// Only a call that the worker has started goes to the printer.
 claim never uses printer.Printer.deliver except [worker.Services.make]
 
 // Moves newspaper pages through copy, picture and proof, and prints each edition at its cutoff.

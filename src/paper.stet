@@ -199,7 +199,15 @@ spec fn follows_plan(slot: Slot, planned: PlannedPage, earlier: Slot?) -> Bool {
     }
 }
 
-pub fn Paper.next_cutoff(self) -> Moment? { @open.map((_, planned) => planned.cutoff).min() }
+pub fn Paper.next_cutoff(self) -> Moment? {
+  // A worker that waits for this misses no cutoff.
+  claim every _, planned in @open { result is some(next) and next <= planned.cutoff }
+  claim if result is some(next) {
+    any _, planned in @open { planned.cutoff == next }
+  }
+
+  @open.map((_, planned) => planned.cutoff).min()
+}
 
 // Returns the name of the first open edition that carries this page.
 fn Paper.next_edition_for(self, page_name: Str) -> Text? {

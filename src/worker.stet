@@ -65,6 +65,26 @@ fn Services.answer(self, call: Call) {
 }
 
 fn Services.make(self, call: Call) -> Event {
+  // A service gets the call as it was scheduled, and its answer is filed under the same name.
+  claim before Printer.deliver(_, name, sheets) {
+    call is :delivery(due, frozen) and name == due and sheets == frozen
+  }
+
+  claim before Production.perform(_, name, work) {
+    call is :stage(due, needed) and name == due and work == needed
+  }
+
+  claim if succeeds {
+    match call {
+      :stage(name, _) => any Production.perform(_, _, _) returned outcome {
+        result == :worked(name, outcome)
+      }
+      :delivery(name, _) => any Printer.deliver(_, _, _) returned receipt {
+        result == :delivered(name, receipt)
+      }
+    }
+  }
+
   match call {
     :stage(name, work) => :worked(name, @production.perform(name, work))
     // A stop waits for the printer's answer, or its timeout, so that the next run needn't ask
@@ -110,6 +130,7 @@ fn Worker.run_round(edit self) {
   }
 
   // Once the paper is saved, each of those calls starts, whatever becomes of the alerts.
+  claim Worker.catch_up called
   claim after Worker.catch_up(_) returned _ { Dispatcher.start called }
   claim after Dispatcher.start(_, _, _) returned chosen {
     every call in chosen { send_off(call) called }
@@ -190,9 +211,16 @@ fn Worker.receive(edit self, reply: Reply) {
 
 fn Worker.announce(edit self, state: Paper) {
   // Notices are only marked as announced once the reporter has written them out.
-  claim @unsaved == old @unsaved
-    or (@unsaved == old @unsaved + [Event.announced(state.unannounced)]
-      and any Reporter.announce(_, told) returned _ { told == state.unannounced })
+  claim if succeeds {
+    any Reporter.announce(_, told) returned _ { told == state.unannounced }
+  }
+
+  claim @unsaved
+    == if fails or state.unannounced.is_empty() {
+      old @unsaved
+    } else {
+      old @unsaved + [Event.announced(state.unannounced)]
+    }
 
   @reporter.announce(state.unannounced)
   if not state.unannounced.is_empty() { @unsaved.push(:announced(state.unannounced)) }
