@@ -2,8 +2,8 @@
 import io
 import server/scenarios {
   Behavior, CommandResult, HostProcess, OutgoingCall, Peers, check_all_or_nothing, check_concurrent,
-  checkpoint, main_host, move_clock, peer_address, power_loss, read_file, run_command,
-  set_disk_fault, set_peer, set_peer_behavior, start_command, wait, write_file,
+  checkpoint, main_host, move_clock, peer_address, power_loss, read_file, read_file_bytes,
+  run_command, set_disk_fault, set_peer, set_peer_behavior, start_command, wait, write_file,
 }
 import tasks
 import ./desk {
@@ -115,6 +115,21 @@ fn with_two_plans(scene: fn()) {
     write_file("a.json", plan_of([], [bare("arts", "opera")]))
     write_file("b.json", plan_of([], [bare("sport", "draw")]))
     scene()
+  })
+}
+
+test "a saved paper whose proof is of other text is refused as damaged" {
+  at_desk(() => {
+    submit_plan([], [bare("front", "storm")])
+    _ = work_for(1s)
+    saved = read_file_bytes("desk/state") else panic("the worker has saved it")
+    at = saved.find_bytes("STORM") else panic("the edited text is saved")
+    write_file("desk/state", concat([saved[..at], "FLOOD", saved[at + 5..]]))
+    expect run_command("status desk") == refusal("the folder's saved state can't be read")
+
+    // With the proof's copy changed too, it's read, so the rule is what refused it.
+    write_file("desk/state", saved.replace("STORM", "FLOOD"))
+    expect shown_status() == "page front: complete\n"
   })
 }
 

@@ -43,6 +43,13 @@ pub fn Printer.deliver(self, name: Str, sheets: [Sheet]) -> Receipt {
   // The body depends on nothing but the sheets.
   claim before service.ask(_, method, _, sent) { method == "PUT" and sent == request_body(sheets) }
 
+  // A setback is never taken for a refusal, which would end the deliveries.
+  claim if succeeds and result is :refused(reason) {
+    any service.ask<Confirmation>(_, _, _, _) returned answer {
+      answer is :refused(given) and given == reason
+    }
+  }
+
   // An edition counts as printed only once the service has confirmed it by name.
   claim if succeeds and result is :printed {
     any service.ask<Confirmation>(_, _, _, _) returned answer {

@@ -15,6 +15,7 @@ data PassedProof is Json { text: Text, pictures: List<Text> }
 
 pub fn Production.perform(self, page: Str, work: Work) -> Outcome {
   claim if succeeds { result.work() == work }
+  claim if succeeds { service.ask returned _ }
 
   // A proof passes only if the service accepted it, and named this very text and these pictures.
   claim if succeeds and result is :passed(content) {
