@@ -67,27 +67,70 @@ calls became troubled in an outage. Restarting the worker clears that.
 Deliveries take no place, and never wait for one.
 
 ## How we know it works
-Proved, of the rules in src/page, edition, paper and schedule:
-- A page is complete only once a proof has passed its exact edited text and prepared pictures. A
-  changed draft is incomplete again, and an answer about other text or pictures changes nothing.
+### Proved
+**Pages and editions** (src/page, edition, plan and paper). These are about one change to the paper,
+at the time that it's given.
+- A page is complete only once a proof has passed its exact edited text and prepared pictures.
+- An answer that a page needs is kept in its own stage, and changes no other page. One about other
+  text or pictures changes no page.
+- A plan that's accepted sets the open editions and the pages as it gives them, in its order of
+  pages. New text drops the edited text and the proof, new pictures drop the prepared pictures and
+  the proof, and all other work is kept.
+- A well-formed plan is refused exactly when it's too late for one of its editions, and then changes
+  nothing of the last plan. No plan has an edition that's empty or lists a page twice.
 - A frozen edition has each of its pages in order: the complete page, or else its approved fallback.
   An edition is blocked exactly when some page has neither.
-- An edition doesn't close early. Work or a plan that arrives at or after its cutoff can't get into
-  it, and from then on only the printer's answer changes it.
-- A cutoff throws no page away, and nor does a plan that lists the page unchanged.
-- Blocking an edition records an alert, which is kept until the worker marks it as announced.
-- A delivery is only scheduled with an edition's frozen contents, and not once the printer's answer
-  is recorded.
+- An edition doesn't close early, and only a plan moves or cancels it. Work or a plan that arrives
+  at or after its cutoff can't get into it, and from then on only the printer's answer changes it.
+- A cutoff throws no page away.
+- Blocking an edition records an alert that names just the missing pages. A rejected stage and a
+  refused edition record one too. Each is kept until the worker marks it as announced.
+
+**Which calls are made** (src/schedule). These are about one round, given the saved paper.
+- The needed calls are exactly one delivery of each frozen edition, with its frozen contents, and
+  one call for each waiting stage whose input is there. The printer's answer ends an edition's
+  deliveries. An incomplete page always needs a call, unless a stage rejected it.
+- Only needed, ready calls start, and none is under way twice. A ready delivery always starts.
 - Production calls never hold more places than there are, and no place is left empty while a call is
   ready.
-- Given the ready calls in order, and which of them are troubled, a free place goes to the first,
-  apart from the exception above, which is always applied.
+- The free places go out in the order above, with its one exception, which is always applied.
+- A call that ends gives up its place. One that failed is ready again at its retry time, and its
+  failures are counted for as long as it's needed.
 
-Only tested, mostly by running the real program against fake services, with lost answers, kills,
-power cuts and a failing disk: that the worker follows those rules and saves their results, that
-alerts reach the log, that every frozen edition is delivered, reading the plan, the HTTP calls,
-retries and timeouts, putting the calls in order, and keeping track of which are ready or troubled
-and whose turn came last. test/night.py runs the built program on 120 pages of 20 KB.
+**The worker and the services** (src/worker, printer, production, service and store).
+- A round hands over just the calls that were chosen, once each, and chooses them from the paper as
+  it was loaded or saved. Answers that are waiting to be saved are kept if the save fails.
+- A notice is only marked as announced once the reporter has taken it without failing.
+- A delivery's body depends only on the frozen pages, and has each of them in order, word for word,
+  with the editor's name on a fallback.
+- Only a 200, 201, 409 or 422 settles a call. A proof passes only if the answer names the same text
+  and pictures, and an edition counts as printed only if the answer names it.
+- The bytes that are saved for a paper read back as that paper.
+- The compiler checks that files are only written by the store and the reporter, apart from the
+  desk's folder and the worker's lock, and that every HTTP call goes through `service.ask`.
 
+### Only tested
+The proofs stop at time, tasks, the disk and the network. These are tested, mostly by running the
+real program against fake services, with lost answers, kills, power cuts and a failing disk:
+- That rounds keep coming, that a call which was handed over runs without waiting for another, and
+  that its answer comes back. So it's only tested that an edition really is delivered, and on time.
+- That the store applies each change whole, in its turn and at that turn's time, and that it lasts.
+- That alerts reach the log, and that a locked log or stalled output holds up no edition.
+- Timeouts, the delays between retries, stops and restarts.
+- Each request's address and token, the production requests' bodies, and that a good answer is
+  accepted and read correctly.
+- Reading the plan's JSON, the rule for names, the command line and `status`.
+
+test/night.py runs the built program on 120 pages of 20 KB, and test/stalls.py with answers that
+never end and output that nobody reads.
+
+### Checked as it runs
+A saved paper that breaks the rules on its types, such as a proof of other text, is refused as
+damaged when it's read. Reading also refuses a blank `approved_by`.
+
+### Not guaranteed
 **That no edition is printed twice also depends on the printing service,** which has to print each
 name once. It's tested that every repeat has the same name and the same bytes.
+
+The order is proved, but it doesn't ensure that every page gets a turn in the end. NOTES.md begins
+with the case where one doesn't.
