@@ -566,6 +566,21 @@ test "a log that's locked holds up no edition, and gets each alert once when it'
   })
 }
 
+test "a log that's locked doesn't slow the pages" {
+  at_desk(() => {
+    names = numbered("p", 10)
+    submit_plan(
+      [edition_at("first", "00:01", ["sport"]), edition_at("second", "00:05", names)],
+      [bare("sport", "typo")] + names.map(name => bare(name, name)),
+    )
+    _lock = main_host().run_function(() => io.lock("desk/alerts.log"))
+    process = start_command("run desk --jobs 1")
+    wait(7s)
+    expect process.stdout().contains("ALERT page sport was rejected")
+    expect Peers.print_runs.get("second") == numbered("P", 10)
+  })
+}
+
 test "a page that's rejected again for the same reason is a new alert" {
   at_desk(() => {
     submit_plan([], [covered("front", "typo")])
