@@ -1,6 +1,7 @@
 // The overnight loop. One task saves what has happened and decides what to call next, and each call
 // runs in a task of its own. A call only starts from what has been saved.
 import backoff
+import io
 import queue
 import system
 import tasks
@@ -96,6 +97,10 @@ fn Services.make(self, call: Call) -> Event {
 
 // A disk that's full now may not be in a minute, so a round that fails doesn't end the night.
 fn Worker.coordinate(edit self) {
+  // Every page waits for this loop, so it never waits for whoever reads the output or the log.
+  claim never uses Stdout
+  claim before io.append_lines(_, _, _, wait) { wait == 0s }
+
   var is_stuck = false
   while not tasks.is_canceled() {
     is_stuck = {
