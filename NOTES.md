@@ -50,6 +50,7 @@
   one that's being retried can be printed after a later one. One that's refused isn't sent again.
 - A clean stop waits for a delivery that's under way, and abandons production calls, which the next
   run makes again. After a crash, an alert may be repeated.
+- Lines wait while the output is paused, and a stop drops those that it can't print in a second.
 - If the worker can't save, it alerts the desk, starts no calls and keeps trying.
 - `run` refuses a `--jobs` that leaves fewer than 64 of the process's open files (`ulimit -Hn`) to
   spare, since stalled calls could then hold up a cutoff.

@@ -44,7 +44,7 @@ An edition's name can only be used once, so remove tmp/desk before you try it ag
 `run` needs `PRODUCTION_URL` and `PRINTER_URL`, and sends `PRODUCTION_TOKEN` and `PRINTER_TOKEN` if
 they're set. It prints its progress and its alerts, and adds the alerts to DESK/alerts.log. A
 command exits with 0 if it worked or was stopped cleanly, 1 if it failed, and 2 for a wrong command
-line.
+line. If a stop leaves half a line in output that's paused, it exits with 101.
 
 ## Which call goes first
 `--jobs` is the number of places for production calls. A call is *ready* if it's needed, isn't under
@@ -100,6 +100,7 @@ at the time that it's given.
 **The worker and the services** (src/worker, printer, production, service and store).
 - A round hands over just the calls that were chosen, once each, and chooses them from the paper as
   it was loaded or saved. Answers that are waiting to be saved are kept if the save fails.
+- The loop that runs the rounds never prints, and never waits for a lock on the log.
 - A notice is only marked as announced once the reporter has taken it without failing.
 - A delivery's body depends only on the frozen pages, and has each of them in order, word for word,
   with the editor's name on a fallback.
@@ -121,8 +122,8 @@ real program against fake services, with lost answers, kills, power cuts and a f
   accepted and read correctly.
 - Reading the plan's JSON, the rule for names, the command line and `status`.
 
-test/night.py runs the built program on 120 pages of 20 KB, and test/stalls.py with answers that
-never end and output that nobody reads.
+test/night.py runs the built program on 120 pages of 20 KB, test/stalls.py with answers that never
+end, and test/output.py with its output paused.
 
 ### Checked as it runs
 A saved paper that breaks the rules on its types, such as a proof of other text, is refused as

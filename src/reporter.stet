@@ -1,15 +1,37 @@
 // How the worker talks to the desk. Every line goes to standard output, and an alert is also added
 // to alerts.log in the desk's folder.
 import io
+import queue
 import tasks
 import ./notice { Notice }
 
-// A paused terminal, or a lock that's held on the log, mustn't hold up the editions.
-const longest_wait = 1s
+// The lines that are waiting for `print_lines`, so that a paused terminal holds up nothing else.
+pub shared port Unprinted = queue.Queue<Text> { handle }
+
+fn unprinted(take request: queue.Request<Text>) -> queue.Response<Text> {
+  Unprinted.handle(request)
+}
+
+fn print_later(take line: Text) {
+  if not queue.try_put(unprinted, line) { panic("no line comes after the queue is closed") }
+}
+
+// Prints each line as it comes, until it's canceled. One that can't be printed is dropped, since
+// the log and `status` still have all that matters.
+pub fn print_lines() {
+  while queue.pop(unprinted) is :ok(line) {
+    io.write_stdout(line) catch _ {}
+  }
+}
+
+// After a stop, prints the lines that are left, or as many as it can in this time.
+pub fn print_last_lines(time_limit: Duration) {
+  queue.close(unprinted)
+  tasks.uncanceled(time_limit, () => print_lines())
+}
 
 pub type Reporter {
   folder: Path,
-  unprinted: Text = "",
   unlogged: Text = "",
   // Notices that are offered again while the log can't be written aren't repeated.
   taken: List<Notice> = [],
@@ -17,34 +39,26 @@ pub type Reporter {
 
 pub fn Reporter.new(folder: Path) -> Reporter { Reporter { folder } }
 
-pub fn Reporter.inform(edit self, message: Str) { @unprinted.add("{Clock.now()} {message}\n") }
+pub fn inform(message: Str) { print_later("{Clock.now()} {message}\n") }
 
 pub fn Reporter.alert(edit self, message: Str) {
   line = "{Clock.now()} ALERT {message}\n"
-  @unprinted.add(line)
   @unlogged.add(line)
+  print_later(line)
 }
 
-// Writes out these notices and all earlier lines. If it succeeds, the alerts are safely in the log.
-pub fn Reporter.announce(edit self, notices: [Notice]) {
+// Reports these notices. If it succeeds, their alerts and all earlier ones are safely in the log.
+pub fn Reporter.announce(edit self, notices: [Notice], lock_wait: Duration) {
   for news in notices {
     if @taken.has(news) { continue }
     @taken.push(news)
-    if notice.is_alert(news) { @alert(news.message()) } else { @inform(news.message()) }
+    if notice.is_alert(news) { @alert(news.message()) } else { inform(news.message()) }
   }
 
-  @print()
   if not @unlogged.is_empty() {
-    io.append_lines("{@folder}/alerts.log", @unlogged, wait: longest_wait)
+    io.append_lines("{@folder}/alerts.log", @unlogged, wait: lock_wait)
     @unlogged.clear()
   }
 
   @taken.clear()
-}
-
-// Lines that can't be printed are dropped. The log and `status` still have all that matters.
-pub fn Reporter.print(edit self) {
-  if @unprinted.is_empty() { return }
-  tasks.uncanceled(longest_wait, () => io.write_stdout(@unprinted)) catch _ {}
-  @unprinted.clear()
 }

@@ -1,5 +1,5 @@
-// The overnight loop. One task saves what has happened and decides what to call next, and each call
-// runs in a task of its own. A call only starts from what has been saved.
+// The overnight loop. One task saves what has happened and decides what to call next, another
+// prints, and each call runs in a task of its own. A call only starts from what has been saved.
 import backoff
 import io
 import queue
@@ -8,7 +8,7 @@ import tasks
 import ./paper { Event, Paper }
 import ./printer { Printer }
 import ./production { Production }
-import ./reporter { Reporter }
+import ./reporter { Reporter, Unprinted }
 import ./schedule { Call, Dispatcher }
 import ./service { Setback }
 import ./store
@@ -20,6 +20,9 @@ const longest_retry_delay = 15s
 
 // How long the last save may take after a stop.
 pub const last_save_limit = 15s
+
+// How long a stop waits for a log that's locked, or for output that's paused.
+const last_report_wait = 1s
 
 pub data Services { production: Production, printer: Printer }
 
@@ -43,7 +46,8 @@ pub fn run(folder: Path, services: Services, max_stages: Int) {
 
   // The dispatcher limits the calls, so neither the queues nor the pool has to.
   with Calls = queue.Queue<Call>.new(system.no_limit),
-      Replies = queue.Queue<Reply>.new(system.no_limit) {
+      Replies = queue.Queue<Reply>.new(system.no_limit),
+      Unprinted = queue.Queue<Text>.new(system.no_limit) {
     _ = tasks.all(
       () => worker.coordinate(),
       () => tasks.workers(
@@ -51,8 +55,14 @@ pub fn run(folder: Path, services: Services, max_stages: Int) {
         () => queue.pop(calls),
         call => services.answer(call),
       ),
+      () => reporter.print_lines(),
     )
-    tasks.uncanceled(last_save_limit, () => worker.wind_up())
+    tasks.uncanceled(last_save_limit, () => worker.wind_up()) catch e {
+      reporter.print_last_lines(last_report_wait)
+      fail e
+    }
+
+    reporter.print_last_lines(last_report_wait)
   }
 }
 
@@ -112,7 +122,6 @@ fn Worker.coordinate(edit self) {
         @reporter.alert("can't use the desk's folder, and will keep trying: {e}")
       }
 
-      @reporter.print()
       true
     }
 
@@ -149,7 +158,7 @@ fn Worker.run_round(edit self) {
     send_off(call)
   }
 
-  @announce(state)
+  @announce(state, lock_wait: 0s)
 }
 
 fn send_off(take call: Call) {
@@ -157,7 +166,7 @@ fn send_off(take call: Call) {
 }
 
 fn Worker.wind_up(edit self) {
-  @announce(@catch_up())
+  @announce(@catch_up(), lock_wait: last_report_wait)
   _ = @catch_up()
 }
 
@@ -208,16 +217,16 @@ fn Worker.receive(edit self, reply: Reply) {
           "{call.describe()} keeps failing, and is still being tried: {setback.reason}"
         )
       } else if failures == 1 {
-        @reporter.inform("{call.describe()} failed, and will be tried again: {setback.reason}")
+        reporter.inform("{call.describe()} failed, and will be tried again: {setback.reason}")
       }
     }
   }
 }
 
-fn Worker.announce(edit self, state: Paper) {
-  // Notices are only marked as announced once the reporter has written them out.
+fn Worker.announce(edit self, state: Paper, lock_wait: Duration) {
+  // Notices are only marked as announced once the reporter has logged their alerts.
   claim if succeeds {
-    any Reporter.announce(_, told) returned _ { told == state.unannounced }
+    any Reporter.announce(_, told, _) returned _ { told == state.unannounced }
   }
 
   claim @unsaved
@@ -227,6 +236,6 @@ fn Worker.announce(edit self, state: Paper) {
       old @unsaved + [Event.announced(state.unannounced)]
     }
 
-  @reporter.announce(state.unannounced)
+  @reporter.announce(state.unannounced, lock_wait)
   if not state.unannounced.is_empty() { @unsaved.push(:announced(state.unannounced)) }
 }
