@@ -158,6 +158,9 @@ fn messages(output: Str) -> List<Text> { output.lines().map(line => "{line.cut('
 
 fn alerts() -> List<Text> { messages(read_file("desk/alerts.log") else "") }
 
+const unusable_folder = "ALERT can't use the desk's folder, and will keep trying"
+const typo_alert = `ALERT page front was rejected at proof: "a typo"`
+
 test "pages go through the stages, and their edition is printed once, at its cutoff" {
   at_desk(() => {
     submit_plan(
@@ -590,6 +593,44 @@ test "a page that's rejected again for the same reason is a new alert" {
     wait(5s)
     stop(process)
     expect alerts() == List.filled(2, Text(`ALERT page front was rejected at proof: "a typo"`))
+  })
+}
+
+test "a worker that can't read its state says so in the log, before the cutoff" {
+  at_desk(() => {
+    submit_plan([edition_at("first", "01:00", ["front"])], [covered("front", "storm")])
+    process = start_command("run desk")
+    wait(5s)
+    write_file("desk/state", "junk")
+    wait(5s)
+    expect process.stdout().count(unusable_folder) == 1
+    expect alerts() == ["{unusable_folder}: the folder's saved state can't be read"]
+  })
+}
+
+test "a locked log doesn't hide that the worker can't read its state" {
+  at_desk(() => {
+    submit_plan([], [covered("front", "typo")])
+    _lock = main_host().run_function(() => io.lock("desk/alerts.log"))
+    process = start_command("run desk")
+    wait(5s)
+    write_file("desk/state", "junk")
+    wait(5s)
+    expect process.stdout().count("the folder's saved state can't be read") == 1
+  })
+}
+
+test "a page that's rejected again while the log is locked is a new alert" {
+  at_desk(() => {
+    submit_plan([], [covered("front", "typo")])
+    lock = main_host().run_function(() => io.lock("desk/alerts.log"))
+    process = start_command("run desk")
+    wait(5s)
+    submit_plan([], [covered("front", "another typo")])
+    wait(5s)
+    _ = take lock
+    stop(process)
+    expect alerts().count(line => line == typo_alert) == 2
   })
 }
 
