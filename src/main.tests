@@ -803,3 +803,44 @@ test "each edition holds the text that the page had at cutoff, or the fallback" 
     expect shown_status().count(": printed") == night.size
   })
 }
+
+type Trouble = rejection | log_locked | log_freed | state_damaged | state_repaired
+
+type Troubles = List<Trouble> where it.size <= 10
+
+test "each alert is printed at once, and is in the log whenever that's free" (troubles: Troubles) {
+  at_desk(() => {
+    submit_plan([], [])
+    process = start_command("run desk")
+    wait(1s)
+    var lock: io.Lock? = none, good_state: List<u8>? = none, expected = List<Text>()
+    for i, trouble in troubles + [Trouble.state_repaired, Trouble.log_freed] {
+      match trouble {
+        :rejection => if good_state is none {
+          submit_plan([], [covered("front", "typo {i}")])
+          expected.push(typo_alert)
+        }
+        :log_locked => if lock is none {
+          lock = main_host().run_function(() => io.lock("desk/alerts.log"))
+        }
+        :log_freed => lock = none
+        :state_damaged => if good_state is none {
+          good_state = read_file_bytes("desk/state")
+          write_file("desk/state", "junk")
+          expected.push("{unusable_folder}: the folder's saved state can't be read")
+        }
+        :state_repaired => if good_state.take() is some(saved) { write_file("desk/state", saved) }
+      }
+
+      wait(3s)
+
+      // Whatever the worker says about the log itself comes on top.
+      expect messages(process.stdout()).filter(line => not line.contains("alerts.log")) == expected
+      if lock is none {
+        expect alerts().filter(line => not line.contains("alerts.log")) == expected
+      }
+    }
+
+    stop(process)
+  })
+}
