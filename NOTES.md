@@ -51,7 +51,9 @@
 - A clean stop waits for a delivery that's under way, and abandons production calls, which the next
   run makes again. After a crash, an alert may be repeated.
 - Lines wait while the output is paused, and a stop drops those that it can't print in a second.
-- If the worker can't save, it alerts the desk, starts no calls and keeps trying.
+- If the worker can't read or save its state, it alerts the desk, starts no calls and keeps trying.
+- If it can't add to alerts.log, it says so in its output alone, carries on, and adds the alerts
+  when it can.
 - `run` refuses a `--jobs` that leaves fewer than 64 of the process's open files (`ulimit -Hn`) to
   spare, since stalled calls could then hold up a cutoff.
 - Only one worker can use a folder at a time. A `submit` that has waited 10 s for another command's

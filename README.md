@@ -101,7 +101,8 @@ at the time that it's given.
 - A round hands over just the calls that were chosen, once each, and chooses them from the paper as
   it was loaded or saved. Answers that are waiting to be saved are kept if the save fails.
 - The loop that runs the rounds never prints, and never waits for a lock on the log.
-- A notice is only marked as announced once the reporter has taken it without failing.
+- A notice is only marked as announced once the reporter has taken it, and has added all the alerts
+  that it holds to the log. It keeps them if that fails.
 - A delivery's body depends only on the frozen pages, and has each of them in order, word for word,
   with the editor's name on a fallback.
 - Only a 200, 201, 409 or 422 settles a call. A proof passes only if the answer names the same text
@@ -116,7 +117,8 @@ real program against fake services, with lost answers, kills, power cuts and a f
 - That rounds keep coming, that a call which was handed over runs without waiting for another, and
   that its answer comes back. So it's only tested that an edition really is delivered, and on time.
 - That the store applies each change whole, in its turn and at that turn's time, and that it lasts.
-- That alerts reach the log, and that a locked log or stalled output holds up no edition.
+- That each alert is given to the reporter once, and is printed and logged whatever else is wrong.
+- That a locked log or paused output slows no page and holds up no edition.
 - Timeouts, the delays between retries, stops and restarts.
 - Each request's address and token, the production requests' bodies, and that a good answer is
   accepted and read correctly.

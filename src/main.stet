@@ -23,7 +23,7 @@ claim never uses files except [
   io.make_folders,
   io.lock,
   store.change,
-  reporter.Reporter.announce,
+  reporter.Reporter.write_log,
 ]
 
 claim never uses web.Http.send except [service.ask]

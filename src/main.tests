@@ -608,6 +608,39 @@ test "a worker that can't read its state says so in the log, before the cutoff" 
   })
 }
 
+test "a stop logs the alerts that were waiting, even if it can't save" {
+  at_desk(() => {
+    submit_plan([], [])
+    lock = main_host().run_function(() => io.lock("desk/alerts.log"))
+    process = start_command("run desk")
+    wait(1s)
+    write_file("desk/state", "junk")
+    wait(5s)
+    process.signal(:term)
+    wait(500ms)
+    _ = take lock
+    expect process.wait_for_exit(30s) is not none
+    expect alerts() == ["{unusable_folder}: the folder's saved state can't be read"]
+  })
+}
+
+test "each spell of a log that can't be written is one alert in the output" {
+  at_desk(() => {
+    submit_plan([], [])
+    process = start_command("run desk")
+    for spell in 1..=2 {
+      lock = main_host().run_function(() => io.lock("desk/alerts.log"))
+      submit_plan([], [covered("front", "typo {spell}")])
+      wait(5s)
+      _ = take lock
+      wait(2s)
+      expect process.stdout().count("ALERT can't add to the log") == spell
+    }
+
+    stop(process)
+  })
+}
+
 test "a locked log doesn't hide that the worker can't read its state" {
   at_desk(() => {
     submit_plan([], [covered("front", "typo")])
@@ -630,7 +663,7 @@ test "a page that's rejected again while the log is locked is a new alert" {
     wait(5s)
     _ = take lock
     stop(process)
-    expect alerts().count(line => line == typo_alert) == 2
+    expect alerts() == [typo_alert, typo_alert]
   })
 }
 
@@ -834,11 +867,9 @@ test "each alert is printed at once, and is in the log whenever that's free" (tr
 
       wait(3s)
 
-      // Whatever the worker says about the log itself comes on top.
+      // Whatever the worker says about the log itself is only printed.
       expect messages(process.stdout()).filter(line => not line.contains("alerts.log")) == expected
-      if lock is none {
-        expect alerts().filter(line => not line.contains("alerts.log")) == expected
-      }
+      if lock is none { expect alerts() == expected }
     }
 
     stop(process)

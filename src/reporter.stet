@@ -33,7 +33,8 @@ pub fn print_last_lines(time_limit: Duration) {
 pub type Reporter {
   folder: Path,
   unlogged: Text = "",
-  // Notices that are offered again while the log can't be written aren't repeated.
+  is_log_failing: Bool = false,
+  // The notices that were last offered, if the log couldn't be written then.
   taken: List<Notice> = [],
 }
 
@@ -48,17 +49,39 @@ pub fn Reporter.alert(edit self, message: Str) {
 }
 
 // Reports these notices. If it succeeds, their alerts and all earlier ones are safely in the log.
+// Otherwise they're offered again, with any new ones after them.
 pub fn Reporter.announce(edit self, notices: [Notice], lock_wait: Duration) {
-  for news in notices {
-    if @taken.has(news) { continue }
-    @taken.push(news)
+  claim if succeeds { @unlogged.is_empty() and Reporter.write_log returned _ }
+
+  for at, news in notices {
+    // A notice is known by its position, since a new one can be the same as an old one.
+    if @taken.get(at) == news { continue }
     if notice.is_alert(news) { @alert(news.message()) } else { inform(news.message()) }
   }
 
-  if not @unlogged.is_empty() {
-    io.append_lines("{@folder}/alerts.log", @unlogged, wait: lock_wait)
-    @unlogged.clear()
+  @taken = copy notices
+  @write_log(lock_wait)
+  @taken.clear()
+}
+
+pub fn Reporter.write_log(edit self, lock_wait: Duration) {
+  // An alert is kept until it's in the log.
+  claim if succeeds { @unlogged.is_empty() } else { @unlogged == old @unlogged }
+  claim if succeeds and not (old @unlogged).is_empty() {
+    any io.append_lines(_, lines, _, _) returned _ { lines == (old @unlogged).bytes }
   }
 
-  @taken.clear()
+  if @unlogged.is_empty() { return }
+  io.append_lines("{@folder}/alerts.log", @unlogged, wait: lock_wait) catch e {
+    // This alert is only printed, since it would be stale by the time that the log could take it.
+    if not @is_log_failing and not tasks.is_canceled() {
+      inform("ALERT can't add to the log, and will keep trying: {e}")
+      @is_log_failing = true
+    }
+
+    fail e
+  }
+
+  @unlogged.clear()
+  @is_log_failing = false
 }

@@ -122,6 +122,7 @@ fn Worker.coordinate(edit self) {
         @reporter.alert("can't use the desk's folder, and will keep trying: {e}")
       }
 
+      @reporter.write_log(lock_wait: 0s) catch _ {}  // The next round tries again.
       true
     }
 
@@ -158,7 +159,8 @@ fn Worker.run_round(edit self) {
     send_off(call)
   }
 
-  @announce(state, lock_wait: 0s)
+  // The reporter says if it can't write the log, and the notices wait for the next round.
+  @announce(state, lock_wait: 0s) catch _ {}
 }
 
 fn send_off(take call: Call) {
@@ -166,7 +168,12 @@ fn send_off(take call: Call) {
 }
 
 fn Worker.wind_up(edit self) {
-  @announce(@catch_up(), lock_wait: last_report_wait)
+  state = @catch_up() catch e {
+    @reporter.write_log(last_report_wait) catch _ {}  // The failed save is the worse news.
+    fail e
+  }
+
+  @announce(state, last_report_wait)
   _ = @catch_up()
 }
 
