@@ -480,6 +480,19 @@ test "each of the three signals is a clean stop, which gives the printer all of 
   })
 }
 
+test "a stop that can't save the printer's answer exits with 1" {
+  at_desk(() => {
+    submit_plan([edition_at("first", "00:10", ["front"])], [covered("front", "storm")])
+    set_peer("printer", :slow(15s))
+    process = start_command("run desk")
+    wait(15s)
+    set_disk_fault(:full)
+    process.signal(each(:term, :int, :hup))
+    expect process.wait_for_exit(1m) == 1
+    expect process.stderr().starts_with("page-runner: ")
+  })
+}
+
 test "a restart carries on from the stages that were done" {
   at_desk(() => {
     submit_plan([edition_at("first", "01:00", ["front"])], [covered("front", "slow")])
