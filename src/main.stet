@@ -97,6 +97,9 @@ fn check_room_for(jobs: Jobs) {
 }
 
 fn run_worker(folder: Path, limits: Limits) {
+  // A failure that escaped would end the program by the signal, which looks like a clean stop.
+  claim sockets.until_signal never failed
+
   check_room_for(limits.jobs)
   services = connect(limits.timeout)
   grace = limits.timeout + worker.last_save_limit
