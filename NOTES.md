@@ -49,7 +49,8 @@
 - An edition is sent within about a second of its cutoff. Editions are delivered independently, so
   one that's being retried can be printed after a later one. One that's refused isn't sent again.
 - A clean stop waits for a delivery that's under way, and abandons production calls, which the next
-  run makes again. After a crash, an alert may be repeated.
+  run makes again. One that can't save, or can't log an alert, exits with 1. After that or a crash,
+  an alert may be repeated.
 - Lines wait while the output is paused, and a stop drops those that it can't print in a second.
 - If the worker can't read or save its state, it alerts the desk, starts no calls and keeps trying.
 - If it can't add to alerts.log, it says so in its output alone, carries on, and adds the alerts

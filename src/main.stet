@@ -96,31 +96,41 @@ fn check_room_for(jobs: Jobs) {
   }
 }
 
-fn run_worker(folder: Path, limits: Limits) {
+fn run_worker(folder: Path, limits: Limits) -> u8 {
   // A failure that escaped would end the program by the signal, which looks like a clean stop.
   claim sockets.until_signal never failed
 
   check_room_for(limits.jobs)
   services = connect(limits.timeout)
   grace = limits.timeout + worker.last_save_limit
-  _ = sockets.until_signal([:int, :term, :hup], grace, () => {
-    _lock = tasks.uncanceled(forever, () => claim_folder(folder))
-
-    // The worker reports failed calls itself.
-    with Http = client.new_pool(quiet: true) { worker.run(folder, services, limits.jobs) }
+  (exit_code, _) = sockets.until_signal([:int, :term, :hup], grace, () => {
+    work(folder, services, limits.jobs) catch e { return report_failure("{e}") }
+    0
   })
+
+  exit_code
 }
 
-fn run(command: Command) {
+fn work(folder: Path, services: Services, jobs: Jobs) {
+  _lock = tasks.uncanceled(forever, () => claim_folder(folder))
+
+  // The worker reports failed calls itself.
+  with Http = client.new_pool(quiet: true) { worker.run(folder, services, jobs) }
+}
+
+fn run(command: Command) -> u8 {
   match command {
     :submit(desk, plan_file) => submit(desk.path(), plan_file.path())
-    :run(desk, limits) => run_worker(desk.path(), limits)
+    :run(desk, limits) => return run_worker(desk.path(), limits)
     :status(desk) => show_status(desk.path())
   }
+
+  0
 }
+
+fn report_failure(reason: LogLine) -> u8 { io.report(1, "page-runner: {reason}") }
 
 fn main() -> u8 {
   options = cli.read<Options>("page-runner") catch e { return cli.report(e) }
-  run(options.command) catch e { return io.report(1, "page-runner: {e}") }
-  0
+  run(options.command) catch e { report_failure("{e}") }
 }

@@ -632,7 +632,7 @@ test "a stop logs the alerts that were waiting, even if it can't save" {
     process.signal(:term)
     wait(500ms)
     _ = take lock
-    expect process.wait_for_exit(30s) is not none
+    expect process.wait_for_exit(30s) == 1
     expect alerts() == ["{unusable_folder}: the folder's saved state can't be read"]
   })
 }
