@@ -190,6 +190,17 @@ fn Worker.catch_up(edit self) -> Paper {
     any store.change(_, events) returned _ { (old @unsaved).is_prefix_of(events) }
   }
 
+  // That goes for one that has just come, too.
+  claim every Worker.receive(_, reply) returned _ {
+    if fails and reply is :answered(_, event) { @unsaved.has(event) }
+  }
+
+  claim before store.change(_, events) {
+    every Worker.receive(_, reply) returned _ {
+      if reply is :answered(_, event) { events.has(event) }
+    }
+  }
+
   for reply in queue.drain(replies) { @receive(reply) }
   if @unsaved.is_empty() {
     state = store.load(@folder)
