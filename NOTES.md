@@ -5,9 +5,15 @@
   exception, and that only protects untroubled calls. So rules 7 to 9 have a gap. If an outage makes
   a healthy page's calls troubled, and enough pages ahead of it then go on stalling to fill every
   place, it isn't tried again until their cutoff, a plan that moves it up, or a restart. With the
-  default options, a 5 minute hang and ten stuck pages are enough: the page behind them is still
-  incomplete 45 minutes later. Closing the gap needs a second exception, such as one place for the
-  troubled call that has waited longest.
+  default options, a 5 minute hang and eight stuck pages are enough: the page behind them gets no
+  more calls, and its fallback is printed. Closing the gap needs a second exception, such as one
+  place for the troubled call that has waited longest. That would sometimes put a less pressing
+  call first, which the order forbids.
+- **Should there be a limit on deliveries at once?** There's none, since a delivery never waits. But
+  each holds a file open, and only 64 are kept spare. So if the printer stalls with more editions
+  waiting than there are files left, the worker can't open its state until some time out, which is a
+  gap in rule 7. It takes a low `ulimit -Hn` or a `--jobs` near it, such as 300 editions with a
+  limit of 256. With a limit, a delivery could wait behind stalled ones instead.
 
 ## Rules that must always hold
 1. No edition is printed twice, whatever is retried, stopped or restarted.
@@ -57,5 +63,6 @@
   when it can.
 - `run` refuses a `--jobs` that leaves fewer than 64 of the process's open files (`ulimit -Hn`) to
   spare, since stalled calls could then hold up a cutoff.
+- `run` refuses to start if a token would go over plain http to another machine.
 - Only one worker can use a folder at a time. A `submit` that has waited 10 s for another command's
   change gives up, and says that the state is busy.

@@ -100,9 +100,10 @@ at the time that it's given.
 **The worker and the services** (src/worker, printer, production, service and store).
 - A round hands over just the calls that were chosen, once each, and chooses them from the paper as
   it was loaded or saved. Answers that are waiting to be saved are kept if the save fails.
-- The loop that runs the rounds never prints, and never waits for a lock on the log.
-- A notice is only marked as announced once the reporter has taken it, and has added all the alerts
-  that it holds to the log. It keeps them if that fails.
+- The loop that runs the rounds never writes to standard output, and adds to the log without
+  waiting for its lock.
+- A notice is only marked as announced once the reporter has taken it and written the log. Writing
+  the log adds all of the alerts that are waiting, or else keeps them.
 - A delivery's body depends only on the frozen pages, and has each of them in order, word for word,
   with the editor's name on a fallback.
 - Only a 200, 201, 409 or 422 settles a call. A proof passes only if the answer names the same text
@@ -117,9 +118,10 @@ real program against fake services, with lost answers, kills, power cuts and a f
 - That rounds keep coming, that a call which was handed over runs without waiting for another, and
   that its answer comes back. So it's only tested that an edition really is delivered, and on time.
 - That the store applies each change whole, in its turn and at that turn's time, and that it lasts.
-- That each alert is given to the reporter once, and is printed and logged whatever else is wrong.
+- Which notices are alerts, and that each is printed and logged, even if the log is locked for a
+  while or the state is damaged.
 - That a locked log or paused output slows no page and holds up no edition.
-- Timeouts, the delays between retries, stops and restarts.
+- Timeouts, the delays between retries, stops, their exit codes and restarts.
 - Each request's address and token, the production requests' bodies, and that a good answer is
   accepted and read correctly.
 - Reading the plan's JSON, the rule for names, the command line and `status`.
@@ -135,5 +137,5 @@ damaged when it's read. Reading also refuses a blank `approved_by`.
 **That no edition is printed twice also depends on the printing service,** which has to print each
 name once. It's tested that every repeat has the same name and the same bytes.
 
-The order is proved, but it doesn't ensure that every page gets a turn in the end. NOTES.md begins
-with the case where one doesn't.
+The order is proved, but it doesn't ensure that every page gets a turn in the end. And enough
+stalled deliveries can use up the open files, and hold up a cutoff. NOTES.md begins with both cases.

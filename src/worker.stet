@@ -44,7 +44,8 @@ pub fn run(folder: Path, services: Services, max_stages: Int) {
     reporter: Reporter.new(folder),
   }
 
-  // The dispatcher limits the calls, so neither the queues nor the pool has to.
+  // The dispatcher limits the calls, so neither their queues nor the pool has to. Lines only pile
+  // up while the output is paused, at a few for each draft and edition.
   with Calls = queue.Queue<Call>.new(system.no_limit),
       Replies = queue.Queue<Reply>.new(system.no_limit),
       Unprinted = queue.Queue<Text>.new(system.no_limit) {
