@@ -14,6 +14,8 @@ pub shared type Newsroom {
   pub delivery_count: Int = 0,
   pub first_bodies: Map<Text, Text> = Map(),
   pub proofed: List<(Text, Text, List<Text>)> = [],
+  // A production call that starts before this is answered with 503 at once, whatever its page.
+  pub unavailable_until: Moment = Moment.epoch(),
   // A production call that starts before this is never answered, and nor is one for a stuck page.
   pub hangs_until: Moment = Moment.epoch(),
   pub stuck_pages: List<Text> = [],
@@ -39,6 +41,7 @@ fn Newsroom.work(edit self, stage: Str, request: PeerRequest) -> FakeResponse {
   page = request.text_at("page")
   var sent = json.try_decode<Sent>(request.body) else return FakeResponse { status: 400 }
   @stage_calls.push("{stage} {page}")
+  if request.at < @unavailable_until { return FakeResponse { status: 503 } }
   if request.at < @hangs_until or @stuck_pages.has(page) {
     return FakeResponse { status: 0, delay_ms: 24h.ms() }
   }

@@ -456,6 +456,47 @@ test "pages that always stall don't shut out the healthy ones behind them" {
   })
 }
 
+// Submits an edition of stuck pages, with the healthy page g behind them.
+fn submit_behind_stuck(stuck_count: Int, cutoff: Str) {
+  Peers.stuck_pages = numbered("x", stuck_count)
+  names = numbered("x", stuck_count) + ["g"]
+  submit_plan([edition_at("tonight", cutoff, names)], names.map(name => covered(name, name)))
+}
+
+test "after an outage, stuck pages don't shut out the healthy one behind them" {
+  (command, stuck_count) = each(("run desk", 10), ("run desk --jobs 1", 1))
+  at_desk(() => {
+    submit_behind_stuck(stuck_count, "03:20")
+    Peers.unavailable_until = Clock.now() + 15s
+    _ = work_for(205s, command)
+    expect Peers.print_runs["tonight"] == List.filled(stuck_count, Text("standby")) + ["G"]
+  })
+}
+
+test "after a hang, stuck pages don't shut out the healthy one behind them" {
+  at_desk(() => {
+    submit_behind_stuck(8, "08:00")
+    Peers.hangs_until = Clock.now() + 300s
+    _ = work_for(485s)
+    expect Peers.print_runs["tonight"] == List.filled(8, Text("standby")) + ["G"]
+  })
+}
+
+test "after a plain outage, tonight's pages don't share their places with next week's" {
+  at_desk(() => {
+    (tonight, next_week) = (numbered("a", 40), numbered("b", 80))
+    editions = [
+      edition_at("tonight", "01:45", tonight),
+      edition_due("next-week", "2027-03-08T09:00:00Z", next_week),
+    ]
+    submit_plan(editions, (tonight + next_week).map(name => covered(name, name)))
+    Peers.unavailable_until = Clock.now() + 60s
+    Peers.answer_delay = 2s
+    _ = work_for(110s)
+    expect Peers.print_runs["tonight"] == numbered("A", 40)
+  })
+}
+
 // ## Stops, restarts and faults
 
 test "a clean stop waits for the printer's answer, so the next run doesn't send the edition" {
