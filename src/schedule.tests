@@ -154,3 +154,43 @@ test "whatever has failed, each free place goes to the call whose turn it is" (s
     if rng.below(10) == 0 { rng.shuffle(edit calls) }
   }
 }
+
+// ## Every healthy call gets through
+
+// This knows nothing of the order. Every call fails during an outage, at once or by stalling. After
+// it, the stuck ones always stall, and the healthy ones are answered.
+test "whatever failed before, calls that always stall don't shut out healthy ones" (seed: u64) {
+  jobs = each(1, 2, 3, 8)
+  var rng = random.new(seed), now = Clock.monotonic(), dispatcher = Dispatcher.new(jobs)
+  stuck = List.filled_by(1 + rng.below(3 * jobs), i => copy_of("x{i}"))
+  var needed = stuck + List.filled_by(1 + rng.below(4), i => copy_of("g{i}"))
+  if rng.below(2) == 0 { rng.shuffle(edit needed) }
+
+  timeout = 5s
+  outage_end = now + 1s * rng.below(100)
+  time_to_fail = if rng.below(2) == 0 { 1s } else { timeout }
+
+  // That's time for each call to stall ten times.
+  deadline = outage_end + timeout * (10 * needed.size.ceil_div(jobs))
+  var failing = Map<Call, MonotonicTime>()
+  while needed.size > stuck.size {
+    expect now < deadline
+    for call in dispatcher.start(needed, now) {
+      if now < outage_end {
+        failing[call] = now + time_to_fail
+      } else if stuck.has(call) {
+        failing[call] = now + timeout
+      } else {
+        dispatcher.finish(call)
+        needed.retain(other => other != call)
+      }
+    }
+
+    now += 1s
+    for call, end in failing {
+      if end <= now { dispatcher.retry_at(call, now + 1s * rng.below(4)) }
+    }
+
+    failing.retain((_, end) => now < end)
+  }
+}
