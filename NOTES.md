@@ -1,14 +1,6 @@
 # Notes
 
 ## Open questions about the spec
-- **Should troubled calls take turns among themselves?** They don't, since the order has just one
-  exception, and that only protects untroubled calls. So rules 7 to 9 have a gap. If an outage makes
-  a healthy page's calls troubled, and enough pages ahead of it then go on stalling to fill every
-  place, it isn't tried again until their cutoff, a plan that moves it up, or a restart. With the
-  default options, a 5 minute hang and eight stuck pages are enough: the page behind them gets no
-  more calls, and its fallback is printed. Closing the gap needs a second exception, such as one
-  place for the troubled call that has waited longest. That would sometimes put a less pressing
-  call first, which the order forbids.
 - **Should there be a limit on deliveries at once?** There's none, since a delivery never waits. But
   each holds a file open, and only 64 are kept spare. So if the printer stalls with more editions
   waiting than there are files left, the worker can't open its state until some time out, which is a
@@ -25,8 +17,9 @@
 6. A replacement that finishes late isn't lost. It goes in the next edition.
 7. A call that fails or stalls is tried again, and never holds up a cutoff or a delivery.
 8. Earlier failures never cost a pressing page its turn for good.
-9. Pages that always stall never shut out healthy ones.
+9. Pages that always stall never shut out healthy ones, whatever failed before.
 10. No more production calls run at once than `--jobs` allows.
+11. Once calls stop failing, no more than `--jobs` further calls start on spare turns.
 
 ## Other rules
 - A blocked edition stays blocked. The desk submits a new edition, with a new name.
@@ -50,7 +43,10 @@
   unless the service asks for longer. Its third failure in a row alerts the desk. A retry that has
   come due, like a new plan, is noticed within about a second.
 - A call's place, or its turn with `--jobs 1`, counts as troubled if the call was troubled when it
-  started. A call that a new plan makes needless keeps its place until it ends.
+  started. A call that a new plan makes needless keeps its place until it ends, and can still
+  earn a spare turn.
+- A spare turn is spent even if it goes to the call that was first in the order anyway. A refusal
+  isn't a failure, and earns none.
 - A call's failures are forgotten when it's no longer needed, and when the worker restarts.
 - An edition is sent within about a second of its cutoff. Editions are delivered independently, so
   one that's being retried can be printed after a later one. One that's refused isn't sent again.

@@ -56,13 +56,24 @@ however often that call has failed, and no place stays empty while a call is rea
 3. Then come the `urgent` ones.
 4. Then the order of the plan's `pages` decides, with a page's copy before its picture.
 
-One exception keeps stuck pages from shutting out the rest. A call is *troubled* once it has failed
-three times in a row. While an untroubled call is ready, no troubled call starts if troubled calls
-already hold half of the places, rounded down. With `--jobs 1` they take turns instead: while an
-untroubled call is ready, no troubled call starts straight after a troubled one.
+Two exceptions keep stuck pages from shutting out the rest. A call is *troubled* once it has failed
+three times in a row.
 
-Among troubled calls only the order counts, so stuck pages can still keep out a later page whose
-calls became troubled in an outage. Restarting the worker clears that.
+**Troubled calls leave room for the others.** While an untroubled call is ready, no troubled call
+starts if troubled calls already hold half of the places, rounded down. With `--jobs 1` they take
+turns instead: while an untroubled call is ready, no troubled call starts straight after a troubled
+one.
+
+**Troubled calls take turns while they keep failing.**
+- A production call that was troubled when it started, and fails again, earns one *spare turn*,
+  unless it started on a spare turn itself.
+- Whenever the order and the first exception would give a place to a troubled call, and there's a
+  spare turn, one is spent. The place then goes to the ready troubled call whose last failure is the
+  oldest. Ties go by the order.
+- That call counts as troubled in the first exception. A place that's due to an untroubled call
+  still goes to it.
+- Spare turns belong to no page, and are kept until they're spent or the worker restarts. Once calls
+  stop failing, no more than `--jobs` further calls start on them.
 
 Deliveries take no place, and never wait for one.
 
@@ -93,7 +104,9 @@ at the time that it's given.
 - Only needed, ready calls start, and none is under way twice. A ready delivery always starts.
 - Production calls never hold more places than there are, and no place is left empty while a call is
   ready.
-- The free places go out in the order above, with its one exception, which is always applied.
+- The free places go out in the order above, with its two exceptions, which are always applied.
+- Only a failure earns a spare turn, as described above, and each call that starts on one uses it
+  up. There are never more spare turns than places.
 - A call that ends gives up its place. One that failed is ready again at its retry time, and its
   failures are counted for as long as it's needed.
 
@@ -117,6 +130,7 @@ The proofs stop at time, tasks, the disk and the network. These are tested, most
 real program against fake services, with lost answers, kills, power cuts and a failing disk:
 - That rounds keep coming, that a call which was handed over runs without waiting for another, and
   that its answer comes back. So it's only tested that an edition really is delivered, and on time.
+- That a healthy page gets its turn in the end, whatever failed before and however many are stuck.
 - That the store applies each change whole, in its turn and at that turn's time, and that it lasts.
 - Which notices are alerts, and that each is printed and logged, even if the log is locked for a
   while or the state is damaged.
@@ -137,5 +151,7 @@ damaged when it's read. Reading also refuses a blank `approved_by`.
 **That no edition is printed twice also depends on the printing service,** which has to print each
 name once. It's tested that every repeat has the same name and the same bytes.
 
-The order is proved, but it doesn't ensure that every page gets a turn in the end. And enough
-stalled deliveries can use up the open files, and hold up a cutoff. NOTES.md begins with both cases.
+A healthy page's turn can still come after its cutoff, since each stuck call holds its place for the
+whole of `--timeout`.
+
+Enough stalled deliveries can use up the open files, and hold up a cutoff. NOTES.md begins with that.

@@ -166,22 +166,28 @@ fn priority(slot: Slot, cutoff: Moment?) -> (Bool, Moment, Bool, Bool) {
   (cutoff is none, cutoff else Moment.epoch(), slot.has_approved_fallback(), not slot.is_urgent)
 }
 
-data Retry { failures: Size, at: MonotonicTime }
+data Retry { failures: Size, failed_at: MonotonicTime, at: MonotonicTime }
 
 // A stage that's ready, and is waiting for a place.
-data Candidate { call: Call, is_troubled: Bool }
+data Candidate { call: Call, is_troubled: Bool, failed_at: MonotonicTime? }
+
+// How a stage got its place. One that's on a spare turn is troubled too.
+type Turn = untroubled | troubled | spare
 
 // The calls that are under way or waiting for a retry. It isn't saved, as any call can be repeated.
 pub type Dispatcher {
   max_stages: Int,
-  // Each running stage, and whether it started out troubled. `retries` can't tell, since it forgets
-  // a call that's no longer needed, which still holds its place until it ends.
-  places: Map<Call, Bool> = Map(),
+  // Each running stage, and how it started out. `retries` can't tell, since it forgets a call
+  // that's no longer needed, which still holds its place until it ends.
+  places: Map<Call, Turn> = Map(),
   was_last_stage_troubled: Bool = false,
+  spare_turns: Size = 0,
   deliveries: Set<Call> = Set(),
   retries: Map<Call, Retry> = Map(),
 }
   claim @places.size <= @max_stages
+  // However long an outage was, it leaves no more spare turns than there are places.
+  claim @spare_turns + @places.count((_, turn) => turn is :troubled) <= @max_stages
   claim every method { @max_stages == old @max_stages }
 
 spec fn Dispatcher.is_under_way(self, call: Call) -> Bool {
@@ -196,9 +202,14 @@ spec fn Dispatcher.is_troubled(self, call: Call) -> Bool {
   @retries.get(call) is some(retry) and retry.failures >= 3
 }
 
+spec fn Dispatcher.describes(self, candidate: Candidate) -> Bool {
+  candidate.is_troubled == @is_troubled(candidate.call)
+    and candidate.failed_at == @retries.get(candidate.call)?.failed_at
+}
+
 pub fn Dispatcher.new(max_stages: Int) -> Dispatcher {
   require max_stages >= 1
-  claim result.max_stages == max_stages
+  claim result.max_stages == max_stages and result.spare_turns == 0
   claim every call: Call {
     not result.is_under_way(call) and not result.retries.has(call)
   }
@@ -217,12 +228,11 @@ pub fn Dispatcher.start(edit self, needed: [Call], now: MonotonicTime) -> List<C
 
   // The calls that are returned are just those that are now under way. Only a stage takes a place.
   claim every call: Call {
-    @places.get(call)
-      == if call is :stage(_, _) and result.has(call) {
-        some((old self).is_troubled(call))
-      } else {
-        (old @places).get(call)
-      }
+    if call is :stage(_, _) and result.has(call) {
+      @places.get(call) is some(turn) and (turn is not :untroubled) == (old self).is_troubled(call)
+    } else {
+      @places.get(call) == (old @places).get(call)
+    }
   }
 
   claim every call: Call {
@@ -237,9 +247,10 @@ pub fn Dispatcher.start(edit self, needed: [Call], now: MonotonicTime) -> List<C
     }
   }
 
-  // The free places go to the ready stages in their order, apart from the one exception.
+  // The free places go to the ready stages in their order, apart from the two exceptions.
   spec ready = needed.filter(call => call is :stage(_, _) and (old self).can_start(call, now))
   claim takes_turns(old self, ready, result, self)
+  claim spends_spare_turns(old self, ready, result.filter(call => call is :stage(_, _)), self)
 
   // A call's failures are remembered for just as long as it's needed.
   claim every call: Call {
@@ -249,23 +260,29 @@ pub fn Dispatcher.start(edit self, needed: [Call], now: MonotonicTime) -> List<C
   @retries.retain((call, _) => needed.has(call))
   deliveries = needed.filter(call => call is :delivery(_, _) and @is_ready(call, now))
   stages = needed.filter(call => call is :stage(_, _) and @is_ready(call, now))
+  prove stages == ready
   @deliveries.extend(deliveries)
-  deliveries + @fill_places(stages)
+  started = @fill_places(stages)
+  prove spends_spare_turns(old self, ready, started, self)
+  prove (deliveries + started).filter(call => call is :stage(_, _)) == started
+  deliveries + started
 }
 
 // Who gets the free places, of the `ready` stages, which have the most pressing first.
 spec fn takes_turns(was: Dispatcher, ready: [Call], started: [Call], now: Dispatcher) -> Bool {
   // Troubled stages are due half of the places, or every other turn if there's only one.
-  held = now.places.count((_, is_troubled) => is_troubled)
+  held = now.places.count((_, turn) => turn is not :untroubled)
   is_single = was.max_stages == 1
   has_share = if is_single { was.was_last_stage_troubled } else { 2 * (held + 1) > was.max_stages }
   is_over_share = if is_single { was.was_last_stage_troubled } else { 2 * held > was.max_stages }
 
-  // A stage is only passed over if it's troubled, for an untroubled one, once that share is used.
+  // Apart from spare turns, a stage is only passed over if it's troubled, for an untroubled one,
+  // once that share is used.
   keeps_order = every later in 0..ready.size {
     every earlier in 0..later {
       if started.has(ready[later]) and not started.has(ready[earlier]) {
-        now.is_troubled(ready[earlier]) and not now.is_troubled(ready[later]) and has_share
+        now.places.get(ready[later]) is some(:spare)
+          or (now.is_troubled(ready[earlier]) and not now.is_troubled(ready[later]) and has_share)
       }
     }
   }
@@ -284,6 +301,48 @@ spec fn takes_turns(was: Dispatcher, ready: [Call], started: [Call], now: Dispat
   keeps_order and not shuts_out and now.was_last_stage_troubled == last_turn
 }
 
+// The second exception.
+spec fn spends_spare_turns(
+  was: Dispatcher,
+  ready: [Call],
+  started: [Call],
+  now: Dispatcher,
+) -> Bool {
+  // Each troubled stage that starts spends one, for as long as there are any.
+  is_counted = now.spare_turns + now.places.count((_, turn) => turn is :spare)
+    == was.spare_turns + was.places.count((_, turn) => turn is :spare)
+  is_spent_first = now.spare_turns == 0
+    or every call in started { now.places.get(call) is not some(:troubled) }
+
+  // It goes to the oldest failure. It's never a place that was due to an untroubled stage, since a
+  // troubled one was still waiting ahead of that.
+  is_deserved = every call in ready {
+    every left in ready {
+      if now.places.get(call) is some(:spare) and not started.has(left) {
+        if now.is_troubled(left) {
+          failed_first(now, ready, call, left)
+        } else {
+          any ahead in ready {
+            now.is_troubled(ahead)
+              and appears_before(ready, ahead, left)
+              and not appears_before(started, ahead, call)
+          }
+        }
+      }
+    }
+  }
+
+  is_counted and is_spent_first and is_deserved
+}
+
+// The last failure of `a` is older than that of `b`. A tie goes by their order in `ready`.
+spec fn failed_first(dispatcher: Dispatcher, ready: [Call], a: Call, b: Call) -> Bool {
+  first = dispatcher.retries.get(a) else return false
+  second = dispatcher.retries.get(b) else return false
+  if first.failed_at == second.failed_at { return appears_before(ready, a, b) }
+  first.failed_at < second.failed_at
+}
+
 // Gives out the free places to these ready stages, and returns the ones that got one.
 fn Dispatcher.fill_places(edit self, take ready: List<Call>) -> List<Call> {
   proved require ready.all_distinct(call => call),
@@ -291,31 +350,34 @@ fn Dispatcher.fill_places(edit self, take ready: List<Call>) -> List<Call> {
   claim every call in result { (old ready).has(call) }
   claim result.all_distinct(call => call)
   claim every call: Call {
-    @places.get(call)
-      == if result.has(call) { some(@is_troubled(call)) } else { (old @places).get(call) }
+    if result.has(call) {
+      @places.get(call) is some(turn) and (turn is not :untroubled) == @is_troubled(call)
+    } else {
+      @places.get(call) == (old @places).get(call)
+    }
   }
 
   claim @places.size == @max_stages or every call in old ready { result.has(call) }
   claim takes_turns(old self, old ready, result, self)
+  claim spends_spare_turns(old self, old ready, result, self)
 
   var waiting = List<Candidate>()
   for at, call in take ready {
     invariant waiting.size == at and every i, candidate in waiting {
-      candidate.call == (old ready)[i] and candidate.is_troubled == @is_troubled(candidate.call)
+      candidate.call == (old ready)[i] and @describes(candidate)
     }
 
-    waiting.push(Candidate { is_troubled: @failures(call) >= troubled_after, call })
+    is_troubled = @failures(call) >= troubled_after
+    waiting.push(Candidate { is_troubled, failed_at: @retries.get(call)?.failed_at, call })
   }
 
   var started = List<Call>()
-  while @next_in_turn(waiting) is some(at) {
+  while @next_in_turn(waiting) is some(due) {
     invariant started.all_distinct(call => call)
       and waiting.all_distinct(candidate => candidate.call)
     invariant every call in started { (old ready).has(call) }
     invariant every candidate in waiting {
-      (old ready).has(candidate.call)
-        and not started.has(candidate.call)
-        and candidate.is_troubled == @is_troubled(candidate.call)
+      (old ready).has(candidate.call) and not started.has(candidate.call) and @describes(candidate)
     }
 
     invariant every call in old ready {
@@ -323,20 +385,30 @@ fn Dispatcher.fill_places(edit self, take ready: List<Call>) -> List<Call> {
     }
 
     invariant every call: Call {
-      @places.get(call)
-        == if started.has(call) { some(@is_troubled(call)) } else { (old @places).get(call) }
+      if started.has(call) {
+        @places.get(call) is some(turn) and (turn is not :untroubled) == @is_troubled(call)
+      } else {
+        @places.get(call) == (old @places).get(call)
+      }
     }
 
     invariant @places.size == (old @places).size + started.size
     invariant takes_turns(old self, old ready, started, self)
+    invariant spends_spare_turns(old self, old ready, started, self)
     invariant every later in 0..waiting.size {
       every earlier in 0..later {
         appears_before(old ready, waiting[earlier].call, waiting[later].call)
       }
     }
 
+    var at = due, turn: Turn = if waiting[due].is_troubled { :troubled } else { :untroubled }
+    if turn is :troubled and @spare_turns > 0 {
+      @spare_turns -= 1
+      (at, turn) = (longest_since_failure(waiting), :spare)
+    }
+
     next = waiting.remove(at)
-    @places[next.call] = next.is_troubled
+    @places[next.call] = turn
     @was_last_stage_troubled = next.is_troubled
     started.push(next.call)
   }
@@ -344,7 +416,8 @@ fn Dispatcher.fill_places(edit self, take ready: List<Call>) -> List<Call> {
   started
 }
 
-// Returns the position of the stage that gets the next place, or none if no stage can start.
+// Returns the position of the stage that the next place is due to, before any spare turn is spent,
+// or none if no stage can start.
 fn Dispatcher.next_in_turn(self, waiting: [Candidate]) -> Size? {
   claim (result is not none) == (not waiting.is_empty() and @places.size < @max_stages)
 
@@ -368,7 +441,7 @@ fn Dispatcher.next_in_turn(self, waiting: [Candidate]) -> Size? {
 
 // With one more, troubled stages would still have no more than half of the places, or of the turns.
 spec fn has_room_for_troubled(dispatcher: Dispatcher) -> Bool {
-  held = dispatcher.places.count((_, is_troubled) => is_troubled)
+  held = dispatcher.places.count((_, turn) => turn is not :untroubled)
   2 * (held + 1) <= dispatcher.max_stages
     or (dispatcher.max_stages == 1 and not dispatcher.was_last_stage_troubled)
 }
@@ -376,26 +449,41 @@ spec fn has_room_for_troubled(dispatcher: Dispatcher) -> Bool {
 // Troubled stages are due half of the places, or every other turn if there's only one.
 fn Dispatcher.is_troubled_share_used(self) -> Bool {
   if @max_stages == 1 { return @was_last_stage_troubled }
-  @places.count((_, is_troubled) => is_troubled) >= @max_stages / 2
+  @places.count((_, turn) => turn is not :untroubled) >= @max_stages / 2
+}
+
+// Returns the position of the first troubled stage whose last failure is the oldest.
+fn longest_since_failure(waiting: [Candidate]) -> Size {
+  oldest = waiting.filter_map(other => if other.is_troubled { other.failed_at } else { none }).min()
+  waiting.find_where(candidate => candidate.is_troubled and candidate.failed_at == oldest)
+    else panic("a troubled stage is waiting")
 }
 
 pub fn Dispatcher.finish(edit self, call: Call) {
   claim releases(old self, call, self)
-  claim not @retries.has(call)
+  claim not @retries.has(call) and @spare_turns == old @spare_turns
 
   @release(call)
   @retries.swap_remove(call)
 }
 
-pub fn Dispatcher.retry_at(edit self, call: Call, at: MonotonicTime) {
+// The call has failed, at `now`.
+pub fn Dispatcher.retry_later(edit self, call: Call, now: MonotonicTime, delay: Duration) {
   claim releases(old self, call, self)
   claim @retries[call].failures == ((old @retries).get(call)?.failures else 0) + 1
+  claim @retries[call].failed_at == now
 
-  // However often it has failed, it's ready again from then on.
-  claim every now: MonotonicTime { @can_start(call, now) == (at <= now) }
+  // However often it has failed, it's ready again once the delay is over.
+  claim every later: MonotonicTime { @can_start(call, later) == (now + delay <= later) }
 
+  // Only a stage that started out troubled earns a spare turn, and not if it was on one.
+  claim @spare_turns
+    == old @spare_turns + if (old @places).get(call) is some(:troubled) { 1 } else { 0 }
+
+  turn = @places.get(call)
   @release(call)
-  @retries[call] = Retry { failures: @failures(call) + 1, at }
+  if turn is some(:troubled) { @spare_turns += 1 }
+  @retries[call] = Retry { failures: @failures(call) + 1, failed_at: now, at: now + delay }
 }
 
 // The call is no longer under way, and nothing has changed for any other.

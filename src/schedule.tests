@@ -43,19 +43,19 @@ test "a call that failed waits its time, and with one place takes turns once it 
   needed = [copy_of("a"), copy_of("b")]
   for _ in 0..3 {
     expect dispatcher.start(needed, now) == [copy_of("a")]
-    dispatcher.retry_at(copy_of("a"), now + 1s)
+    dispatcher.retry_later(copy_of("a"), now, 1s)
     expect dispatcher.start(needed[..1], now + 999ms).is_empty()
     now += 1s
   }
 
   expect dispatcher.start(needed, now) == [copy_of("a")]
-  dispatcher.retry_at(copy_of("a"), now)
+  dispatcher.retry_later(copy_of("a"), now, 0s)
   expect dispatcher.start(needed, now) == [copy_of("b")]
   dispatcher.finish(copy_of("b"))
   expect dispatcher.start([copy_of("a"), copy_of("c")], now) == [copy_of("a")]
 
   // With nobody to take turns with, it goes again.
-  dispatcher.retry_at(copy_of("a"), now)
+  dispatcher.retry_later(copy_of("a"), now, 0s)
   expect dispatcher.start(needed[..1], now) == [copy_of("a")]
 }
 
@@ -64,12 +64,33 @@ test "a troubled call that's no longer needed counts as troubled until it ends" 
   (a, b, c) = (copy_of("a"), copy_of("b"), copy_of("c"))
   var dispatcher = Dispatcher.new(2)
   for _ in 0..3 {
-    for call in dispatcher.start([a, b], now) { dispatcher.retry_at(call, now) }
+    for call in dispatcher.start([a, b], now) { dispatcher.retry_later(call, now, 0s) }
   }
 
   expect dispatcher.start([a, b], now) == [a, b]
-  dispatcher.retry_at(b, now)
+  dispatcher.retry_later(b, now, 0s)
   expect dispatcher.start([b, c], now) == [c]
+}
+
+test "once calls stop failing, only --jobs of them start on spare turns, and then the order is back" {
+  var now = Clock.monotonic(), dispatcher = Dispatcher.new(2)
+  calls = List.filled_by(6, i => copy_of("p{i}"))
+
+  // The least pressing calls fail first, so theirs are the oldest failures.
+  for at in reverse 0..calls.size {
+    for _ in 0..3 { dispatcher.retry_later(calls[at], now, 0s) }
+    now += 1s
+  }
+
+  expect dispatcher.start(calls, now) == calls[..2]
+  for call in calls[..2] { dispatcher.retry_later(call, now, 0s) }
+
+  var needed = copy calls
+  for expected in [[calls[5], calls[4]], [calls[0], calls[1]], [calls[2], calls[3]]] {
+    expect dispatcher.start(needed, now) == expected
+    for call in expected { dispatcher.finish(call) }
+    needed.retain(call => not expected.has(call))
+  }
 }
 
 // ## Who gets a free place
@@ -79,21 +100,26 @@ data Watched {
   call: Call,
   is_needed: Bool = true,
   failures: Int = 0,
+  rounds_since_failure: Int = 0,
   rounds_to_retry: Int = 0,
   place: Place = :not_held,
 }
 
-type Place = not_held | held_untroubled | held_troubled
+type Place = not_held | held_untroubled | held_troubled | held_on_spare_turn
 
-// The rule in README.md's words, for one place at a time. `calls` has the most pressing first.
+fn ready_positions(calls: [Watched]) -> List<Int> {
+  List.filled_by(calls.size, at => at).filter(at => {
+    calls[at].is_needed and calls[at].place is :not_held and calls[at].rounds_to_retry == 0
+  })
+}
+
+// The order and its first exception in README.md's words, for one place at a time. `calls` has the
+// most pressing first.
 fn next_to_start(calls: [Watched], jobs: Int, was_last_troubled: Bool) -> Int? {
   if calls.count(watched => watched.place is not :not_held) == jobs { return none }
 
-  ready = List.filled_by(calls.size, at => at).filter(at => {
-    calls[at].is_needed and calls[at].place is :not_held and calls[at].rounds_to_retry == 0
-  })
-
-  troubled_places = calls.count(watched => watched.place is :held_troubled)
+  ready = ready_positions(calls)
+  troubled_places = calls.count(watched => watched.place is :held_troubled | :held_on_spare_turn)
   is_untroubled_turn = if jobs == 1 { was_last_troubled } else { troubled_places >= jobs / 2 }
   if is_untroubled_turn and ready.first_where(at => calls[at].failures < 3) is some(at) {
     return at
@@ -102,29 +128,40 @@ fn next_to_start(calls: [Watched], jobs: Int, was_last_troubled: Bool) -> Int? {
   ready.first()
 }
 
+// Who gets a spare turn, by the second exception.
+fn oldest_failure(calls: [Watched]) -> Int {
+  troubled = ready_positions(calls).filter(at => calls[at].failures >= 3)
+  troubled.sorted_by(at => (-calls[at].rounds_since_failure, at))[0]
+}
+
 // A second passes, in which the call may end, and the desk may drop or restore its page. Most calls
 // fail, so that troubled and untroubled ones often compete.
 fn Watched.move_on(
   edit self,
   edit dispatcher: Dispatcher,
+  edit spare_turns: Int,
   edit rng: random.Rng,
   now: MonotonicTime,
 ) {
+  @rounds_since_failure += 1
   if @rounds_to_retry > 0 { @rounds_to_retry -= 1 }
   if not @is_needed {
     self = Watched { call: @call, is_needed: false, place: @place }
   }
 
   if @place is not :not_held and rng.below(3) > 0 {
-    @place = :not_held
     if rng.below(6) == 0 {
       @failures = 0
       dispatcher.finish(@call)
     } else {
+      if @place is :held_troubled { spare_turns += 1 }
       @failures += 1
+      @rounds_since_failure = 0
       @rounds_to_retry = rng.below(3)
-      dispatcher.retry_at(@call, now + 1s * @rounds_to_retry)
+      dispatcher.retry_later(@call, now, 1s * @rounds_to_retry)
     }
+
+    @place = :not_held
   }
 
   @is_needed = rng.below(if @is_needed { 25 } else { 2 }) > 0
@@ -134,11 +171,21 @@ test "whatever has failed, each free place goes to the call whose turn it is" (s
   jobs = each(1, 2, 3, 4, 5, 8)
   var rng = random.new(seed), now = Clock.monotonic(), dispatcher = Dispatcher.new(jobs)
   var calls = List.filled_by(12, i => Watched { call: copy_of("p{i}") }), was_last_troubled = false
+  var spare_turns = 0
   for round in 0..60 {
     var expected = List<Call>()
-    while next_to_start(calls, jobs, was_last_troubled) is some(at) {
-      was_last_troubled = calls[at].failures >= 3
-      calls[at].place = if was_last_troubled { :held_troubled } else { :held_untroubled }
+    while next_to_start(calls, jobs, was_last_troubled) is some(due) {
+      was_last_troubled = calls[due].failures >= 3
+      (at, place) = if not was_last_troubled {
+        (due, Place.held_untroubled)
+      } else if spare_turns == 0 {
+        (due, Place.held_troubled)
+      } else {
+        spare_turns -= 1
+        (oldest_failure(calls), Place.held_on_spare_turn)
+      }
+
+      calls[at].place = place
       expected.push(calls[at].call)
     }
 
@@ -147,10 +194,13 @@ test "whatever has failed, each free place goes to the call whose turn it is" (s
     stages = calls.filter(watched => watched.is_needed).map(watched => watched.call)
     started = dispatcher.start([delivery] + stages, now)
     expect started.has(delivery) and started.filter(call => call != delivery) == expected
-    dispatcher.retry_at(delivery, now)
+    dispatcher.retry_later(delivery, now, 0s)
 
     now += 1s
-    for edit watched in calls { watched.move_on(edit dispatcher, edit rng, now) }
+    for edit watched in calls {
+      watched.move_on(edit dispatcher, edit spare_turns, edit rng, now)
+    }
+
     if rng.below(10) == 0 { rng.shuffle(edit calls) }
   }
 }
@@ -188,7 +238,7 @@ test "whatever failed before, calls that always stall don't shut out healthy one
 
     now += 1s
     for call, end in failing {
-      if end <= now { dispatcher.retry_at(call, now + 1s * rng.below(4)) }
+      if end <= now { dispatcher.retry_later(call, now, 1s * rng.below(4)) }
     }
 
     failing.retain((_, end) => now < end)

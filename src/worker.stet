@@ -219,7 +219,10 @@ fn Worker.receive(edit self, reply: Reply) {
 
   // However a call ends, it gives up its place, and one that failed is set to be tried again.
   claim if reply is :answered(call, _) { Dispatcher.finish(_, call) called }
-  claim if reply is :failed(call, _) { Dispatcher.retry_at(_, call, _) called }
+  claim if reply is :failed(call, _) { Dispatcher.retry_later(_, call, _, _) called }
+  claim before Dispatcher.retry_later(_, _, failed_at, _) {
+    last Clock.monotonic returned now and failed_at == now
+  }
 
   match reply {
     :answered(call, event) => {
@@ -230,7 +233,7 @@ fn Worker.receive(edit self, reply: Reply) {
       failures = @dispatcher.failures(call) + 1
       usual_delay = backoff.delay_after(failures, first_retry_delay, longest_retry_delay)
       delay = max(backoff.with_jitter(usual_delay, Random.below(1000)), setback.retry_after)
-      @dispatcher.retry_at(call, Clock.monotonic() + delay)
+      @dispatcher.retry_later(call, Clock.monotonic(), delay)
       if failures == schedule.troubled_after {
         @reporter.alert(
           "{call.describe()} keeps failing, and is still being tried: {setback.reason}"
