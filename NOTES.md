@@ -1,11 +1,7 @@
 # Notes
 
 ## Open questions about the spec
-- **Should there be a limit on deliveries at once?** There's none, since a delivery never waits. But
-  each holds a file open, and only 64 are kept spare. So if the printer stalls with more editions
-  waiting than there are files left, the worker can't open its state until some time out, which is a
-  gap in rule 7. It takes a low `ulimit -Hn` or a `--jobs` near it, such as 300 editions with a
-  limit of 256. With a limit, a delivery could wait behind stalled ones instead.
+None.
 
 ## Rules that must always hold
 1. No edition is printed twice, whatever is retried, stopped or restarted.
@@ -20,6 +16,8 @@
 9. Pages that always stall never shut out healthy ones, whatever failed before.
 10. No more production calls run at once than `--jobs` allows.
 11. Once calls stop failing, no more than `--jobs` further calls start on spare turns.
+12. There's no limit on deliveries at once. That outranks rule 7 if so many stall that they use up
+    the open files, as README.md describes.
 
 ## Other rules
 - A blocked edition stays blocked. The desk submits a new edition, with a new name.

@@ -75,7 +75,7 @@ one.
 - Spare turns belong to no page, and are kept until they're spent or the worker restarts. Once calls
   stop failing, no more than `--jobs` further calls start on them.
 
-Deliveries take no place, and never wait for one.
+Deliveries take no place and never wait for one, and there's no limit on how many run at once.
 
 ## How we know it works
 ### Proved
@@ -154,4 +154,7 @@ name once. It's tested that every repeat has the same name and the same bytes.
 A healthy page's turn can still come after its cutoff, since each stuck call holds its place for the
 whole of `--timeout`.
 
-Enough stalled deliveries can use up the open files, and hold up a cutoff. NOTES.md begins with that.
+Enough stalled deliveries can hold up a cutoff. Each holds a file open, and only 64 are kept spare.
+If the printer stalls with more editions waiting than there are files left, the worker can't open
+its state until some time out. That takes a low `ulimit -Hn` or a `--jobs` near it, such as 300
+editions with a limit of 256.
