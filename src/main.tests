@@ -68,12 +68,43 @@ test "a plan that's refused changes nothing" {
     expect try_submit(plan_of([edition_at("second", "30:00", [])], pages))
       == refusal("edition second has no pages")
     expect try_submit(plan_of([edition_at("second", "30:00", ["front", "front"])], pages))
-      == refusal("edition second lists a page twice")
+      == refusal("edition second lists page front twice")
     expect try_submit(plan_of([edition_at("the.second", "30:00", ["front"])], pages))
       == refusal("the name the.second must be one or more letters, digits, - and _")
     expect try_submit(`{"editions": `).exit_code == 1
     expect shown_status() == before
   })
+}
+
+test "a plan that's refused names the page or the edition that's wrong" {
+  at_desk(() => {
+    cutoff = "2099-01-06T23:00:00Z"
+    city = edition_due("city", cutoff, ["front", "sport"])
+    front = `"front": {"text": "Storm hits the coast"}`
+    sport = `"sport": {"text": "Rovers win"}`
+    expect try_submit(plan_of([city], [front, `"sport": {"pictures": ["team"]}`]))
+      == refusal(`"pages.sport.text": is needed`)
+    expect try_submit(plan_of([city, edition_due("county", "23:00", ["front"])], [front, sport]))
+      == refusal(`"editions.county.cutoff": must be a date and time, such as 2026-01-02T03:04:05Z`)
+    expect try_submit(plan_of([city], [front, sport, `"sport": {"text": "Rovers lose"}`]))
+      == refusal(`"pages.sport": appears twice`)
+
+    repeating = edition_due("city", cutoff, ["front", "sport", "sport", "front"])
+    expect try_submit(plan_of([repeating], [front, sport]))
+      == refusal("edition city lists page sport twice")
+  })
+}
+
+test "a refusal keeps its line and its hint, and its * for a name that breaks the rule" {
+  (page, message) = each(
+    (`"sport": {}`, `"pages.sport.text, line 2": is needed`),
+    (`"sport": {"txet": ""}`, `"pages.sport": line 2: txet isn't allowed here. Did you mean text?`),
+    (`"sport": {"text": "\ud83c"}`, `"pages.sport.text": has half of a surrogate pair`),
+    (`"front.fallback": {}`, `"pages.*.text, line 2": is needed`),
+  )
+  at_desk(
+    () => expect try_submit(plan_of([], [bare("front", "storm"), "\n{page}"])) == refusal(message)
+  )
 }
 
 test "a plan with a past cutoff and a run with no jobs leave the submitted plan as it was" {
