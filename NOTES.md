@@ -32,6 +32,9 @@ None.
 - A plan may leave out closed editions. An open edition that it leaves out is canceled, and a page
   that it leaves out is dropped with its work. Of two submissions, the later one wins.
 - Names are ASCII letters, digits, `-` and `_`. An edition lists at least one page, and none twice.
+- A refusal names the page or the edition that's wrong, as in `"pages.sport.text": is needed`. In
+  such a path, a name that breaks the rule is shown as `*`. Of pages that an edition lists twice,
+  it names the first to come a second time. A syntax error gives only its position.
 - A fallback is approved if the plan gives its `approved_by`, which is taken on trust. It's printed
   as it stands, without going through the stages.
 - A stage counts from the moment that its answer is saved. Exactly at the cutoff is late.

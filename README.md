@@ -138,7 +138,7 @@ real program against fake services, with lost answers, kills, power cuts and a f
 - Timeouts, the delays between retries, stops, their exit codes and restarts.
 - Each request's address and token, the production requests' bodies, and that a good answer is
   accepted and read correctly.
-- Reading the plan's JSON, the rule for names, the command line and `status`.
+- Reading the plan's JSON, what a refusal names, the rule for names, the command line and `status`.
 
 test/night.py runs the built program on 120 pages of 20 KB, test/stalls.py with answers that never
 end, and test/output.py with its output paused.

@@ -27,7 +27,7 @@ test "a plan is read with all of its fields" {
 test "an edition has to list pages that are in the plan, once each" {
   expect parse(plan_text("")) fails Mistake.no_pages("first")
   expect parse(plan_text(`"front", "back"`)) fails Mistake.unknown_page("first", "back")
-  expect parse(plan_text(`"front", "front"`)) fails Mistake.repeated_page("first")
+  expect parse(plan_text(`"front", "front"`)) fails Mistake.repeated_page("first", "front")
 }
 
 test "a name that could change an address is refused" {
