@@ -314,25 +314,29 @@ spec fn spends_spare_turns(
   is_spent_first = now.spare_turns == 0
     or every call in started { now.places.get(call) is not some(:troubled) }
 
-  // It goes to the oldest failure. It's never a place that was due to an untroubled stage, since a
-  // troubled one was still waiting ahead of that.
-  is_deserved = every call in ready {
+  // They go to the oldest failures of all the troubled stages.
+  is_oldest = every call in ready {
+    every other in ready {
+      if now.places.get(call) is some(:spare) and now.is_troubled(other) {
+        now.places.get(other) is some(:spare) or failed_first(now, ready, call, other)
+      }
+    }
+  }
+
+  // None takes a place that was due to an untroubled stage: a troubled one was still ahead of that.
+  takes_no_other_place = every call in ready {
     every left in ready {
       if now.places.get(call) is some(:spare) and not started.has(left) {
-        if now.is_troubled(left) {
-          failed_first(now, ready, call, left)
-        } else {
-          any ahead in ready {
-            now.is_troubled(ahead)
-              and appears_before(ready, ahead, left)
-              and not appears_before(started, ahead, call)
-          }
+        now.is_troubled(left) or any ahead in ready {
+          now.is_troubled(ahead)
+            and appears_before(ready, ahead, left)
+            and not appears_before(started, ahead, call)
         }
       }
     }
   }
 
-  is_counted and is_spent_first and is_deserved
+  is_counted and is_spent_first and is_oldest and takes_no_other_place
 }
 
 // The last failure of `a` is older than that of `b`. A tie goes by their order in `ready`.
@@ -407,10 +411,25 @@ fn Dispatcher.fill_places(edit self, take ready: List<Call>) -> List<Call> {
       (at, turn) = (longest_since_failure(waiting), :spare)
     }
 
+    // The stage that a spare turn's place was due to is ahead of every untroubled one.
+    spec ahead = waiting[due].call
+    prove if turn is :spare {
+      @is_troubled(ahead) and not started.has(ahead) and every left in old ready {
+        started.has(left) or @is_troubled(left) or appears_before(old ready, ahead, left)
+      }
+    }
+
     next = waiting.remove(at)
     @places[next.call] = turn
     @was_last_stage_troubled = next.is_troubled
+    spec earlier = started
     started.push(next.call)
+    prove not appears_before(started, ahead, started[earlier.size])
+    prove every a in old ready {
+      every b in earlier {
+        if appears_before(started, a, b) { appears_before(earlier, a, b) }
+      }
+    }
   }
 
   started
