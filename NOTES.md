@@ -18,6 +18,9 @@ None.
 11. Once calls stop failing, no more than `--jobs` further calls start on spare turns.
 12. There's no limit on deliveries at once. That outranks rule 7 if so many stall that they use up
     the open files, as README.md describes.
+13. If no page or plan changes after an outlook, the cutoff does just what it said.
+14. Without `--force`, no plan cancels a closing edition, or blocks one that would have printed.
+15. A dry run or a refused plan changes nothing, and causes no alert.
 
 ## Other rules
 - A blocked edition stays blocked. The desk submits a new edition, with a new name.
@@ -29,8 +32,23 @@ None.
   the contents that it had at cutoff.
 - A plan is accepted or refused as a whole. It's refused if it has an unknown field, gives an open
   edition a cutoff that has passed, or changes the cutoff or the page list of a closed one.
-- A plan may leave out closed editions. An open edition that it leaves out is canceled, and a page
-  that it leaves out is dropped with its work. Of two submissions, the later one wins.
+- A last call has to be before its cutoff even in a closed edition. That's checked with the plan's
+  own mistakes, so before any cutoff is compared with the clock.
+- A plan may leave out closed editions. Unless the guard refuses it, an open edition that it leaves
+  out is canceled, and a page that it leaves out is dropped with its work. Of two submissions, the
+  later one wins.
+- A refused plan doesn't create the desk's folder. A dry run only reads, so it can't tell that a
+  save would fail or find the state busy.
+- A `submit` that can't print its outlooks exits with 1, and says that the plan was accepted.
+- Each last-call line has the outlook from when its cause happened. A plan that's accepted while the
+  worker is down comes after any last call that has passed, and the worker gives the lines of both
+  when it's back, even after the cutoff. Without such a plan, a worker that missed both the last
+  call and the cutoff reports only the cutoff.
+- Last-call lines with one cause come in the order of `submit`'s output. A progress line needs the
+  edition to be closing both before and after the change.
+- A plan that drops a last call, or moves it into the future, gives no alert for that edition, even
+  if it's forced. Moving it to another time in the past keeps the edition closing. If the clock is
+  set back to before a last call, that counts afresh.
 - Names are ASCII letters, digits, `-` and `_`. An edition lists at least one page, and none twice.
 - A refusal names the page or the edition that's wrong, as in `"pages.sport.text": is needed`. In
   such a path, a name that breaks the rule is shown as `*`. Of pages that an edition lists twice,
