@@ -40,11 +40,21 @@ An edition's name can only be used once, so remove tmp/desk before you try it ag
 | `submit DESK PLAN` | Replaces the plan that's kept in the folder DESK, whether or not the worker is running. To replace a page, change it and submit the whole plan again. |
 | `run DESK` | Works until SIGTERM, SIGHUP or Ctrl-C. `--jobs` is how many production calls it makes at once (8), and `--timeout` is how long each call may take (20s). |
 | `status DESK` | Shows where each edition and page stands. |
+| `outlook DESK` | Shows each open edition's outlook, nearest cutoff first, with ties in the plan's order. |
 
 `run` needs `PRODUCTION_URL` and `PRINTER_URL`, and sends `PRODUCTION_TOKEN` and `PRINTER_TOKEN` if
 they're set. It prints its progress and its alerts, and adds the alerts to DESK/alerts.log. A
 command exits with 0 if it worked or was stopped cleanly, 1 if it failed, and 2 for a wrong command
 line. If a stop leaves half a line in output that's paused, it exits with 101.
+
+## The outlook
+From best to worst, a page is *complete*, *covered* by an approved fallback, or *missing*. An open
+edition's *outlook* is what its cutoff would do if it came now. It has three forms, best first, with
+pages in print order:
+
+    edition city would print, with no fallbacks
+    edition city would print, with the fallback for sport, travel
+    edition city would be blocked: no complete page or approved fallback for front, arts
 
 ## Which call goes first
 `--jobs` is the number of places for production calls. A call is *ready* if it's needed, isn't under

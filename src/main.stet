@@ -8,6 +8,7 @@ import sockets
 import tasks
 import unix { Process }
 import web
+import ./paper { Paper }
 import ./plan
 import ./printer { Printer }
 import ./production { Production }
@@ -38,6 +39,7 @@ type Command =
   | submit(desk: cli.File, plan: cli.File)  // replace the plan that's kept in the folder DESK
   | run(desk: cli.File, Limits)             // work on that plan until stopped
   | status(desk: cli.File)                  // show where each edition and page stands
+  | outlook(desk: cli.File)                 // show what each open edition's cutoff would do now
 
 data Limits {
   jobs: Jobs = 8,          // how many calls to the production service to make at once
@@ -56,10 +58,10 @@ fn submit(folder: Path, plan_file: Path) {
   _ = store.change(folder, [:submitted(new_plan)])
 }
 
-fn show_status(folder: Path) {
+fn current_paper(folder: Path) -> Paper {
   var state = store.load(folder)
   state.apply(:time_passed, Clock.now())  // A cutoff counts even if no worker has saved it yet.
-  io.write_stdout(status.report(state))
+  state
 }
 
 fn connect(timeout: Duration) -> Services {
@@ -122,7 +124,8 @@ fn run(command: Command) -> u8 {
   match command {
     :submit(desk, plan_file) => submit(desk.path(), plan_file.path())
     :run(desk, limits) => return run_worker(desk.path(), limits)
-    :status(desk) => show_status(desk.path())
+    :status(desk) => io.write_stdout(status.report(current_paper(desk.path())))
+    :outlook(desk) => io.write_stdout(status.outlooks(current_paper(desk.path())))
   }
 
   0

@@ -433,6 +433,64 @@ test "a worker needs a plan, and the folder to itself" {
   })
 }
 
+// ## The outlook
+
+fn printed_lines(lines: [Text]) -> CommandResult {
+  CommandResult { stdout: lines.map(line => "{line}\n").join("") }
+}
+
+fn would_block(name: Str, pages: Str) -> Text {
+  "edition {name} would be blocked: no complete page or approved fallback for {pages}"
+}
+
+test "outlook says what each cutoff will do, nearest first, and changes nothing" {
+  at_desk(() => {
+    submit_plan(
+      [
+        edition_at("weekend", "02:00", ["travel", "sport", "arts"]),
+        edition_at("town", "01:00", ["front"]),
+        edition_at("city", "01:00", ["sport", "front", "news"]),
+      ],
+      [
+        bare("front", "storm"),
+        covered("news", "typo"),
+        covered("sport", "typo"),
+        bare("arts", "typo"),
+        bare("travel", "typo"),
+      ],
+    )
+    _ = work_for(5s)
+    saved = read_file_bytes("desk/state")
+    expect run_command("outlook desk") == printed_lines([
+      "edition town would print, with no fallbacks",
+      "edition city would print, with the fallback for sport, news",
+      would_block("weekend", "travel, arts"),
+    ])
+
+    wait(1m)  // A cutoff counts even if no worker has saved it.
+    expect run_command("outlook desk") == printed_lines([would_block("weekend", "travel, arts")])
+    wait(1m)
+    expect run_command("outlook desk") == CommandResult {}
+    expect read_file_bytes("desk/state") == saved
+
+    _ = work_for(5s)
+    expect shown_status().lines()[..3] == [
+      "edition weekend: BLOCKED, no complete page or approved fallback for travel, arts",
+      "edition town: printed, with no fallbacks",
+      "edition city: printed, with the fallback for sport, news",
+    ]
+  })
+}
+
+test "outlook fails as status does" {
+  at_desk(() => {
+    expect run_command("outlook").exit_code == 2
+    expect run_command("outlook desk") == refusal("no plan has been submitted to that folder")
+    write_file("desk/state", "junk")
+    expect run_command("outlook desk") == refusal("the folder's saved state can't be read")
+  })
+}
+
 // ## Which pages go first when calls stall
 
 // Returns names such as a1, a2 and a3. These tests also use a page's name as its text.

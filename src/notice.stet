@@ -2,6 +2,7 @@
 import bytes { Bytes }
 import json
 import printf
+import ./outlook { Outlook }
 
 pub type Notice =
   | page_complete(page: Text, next_edition: Text?)
@@ -29,6 +30,14 @@ pub fn Notice.message(self) -> Text {
     :blocked(edition, missing) => "edition {edition} is blocked: {what_blocks(missing)}"
     :printed(edition) => "edition {edition} is printed"
     :print_refused(edition, reason) => "the printer refused edition {edition}: {quoted(reason)}"
+  }
+}
+
+pub fn describe_outlook(edition: Str, expected: Outlook) -> Text {
+  match expected {
+    :complete => "edition {edition} would print, {with_fallbacks([])}"
+    :covered(fallbacks) => "edition {edition} would print, {with_fallbacks(fallbacks)}"
+    :blocked(missing) => "edition {edition} would be blocked: {what_blocks(missing)}"
   }
 }
 

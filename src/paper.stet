@@ -2,6 +2,7 @@
 import bytes { Bytes }
 import ./edition { Edition, Fate, Slot }
 import ./notice { Notice }
+import ./outlook { Outlook, outlook_of }
 import ./page { Content, Outcome, Page }
 import ./plan { Plan, PlannedPage }
 
@@ -207,6 +208,17 @@ pub fn Paper.next_cutoff(self) -> Moment? {
   }
 
   @open.map((_, planned) => planned.cutoff).min()
+}
+
+// Returns the names of the open editions, nearest cutoff first, with ties in the plan's order.
+pub fn Paper.open_by_cutoff(self) -> List<Text> {
+  @open.keys().sorted_by(name => @open[name].cutoff)
+}
+
+pub fn Paper.outlook(self, name: Str) -> Outlook {
+  require @open.has(name)
+
+  outlook_of(@open[name], @slots)
 }
 
 // Returns the name of the first open edition that carries this page.

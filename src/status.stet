@@ -1,6 +1,6 @@
-// The report on where each edition and each page stands.
+// The reports on where each edition and each page stands.
 import ./edition { Fate, Slot }
-import ./notice { quoted, what_blocks, with_fallbacks }
+import ./notice { describe_outlook, quoted, what_blocks, with_fallbacks }
 import ./page { Stage }
 import ./paper { Paper }
 
@@ -16,6 +16,10 @@ pub fn report(state: Paper) -> Text {
 
   for name, slot in state.slots { lines.add("page {name}: {describe_slot(slot)}\n") }
   lines
+}
+
+pub fn outlooks(state: Paper) -> Text {
+  state.open_by_cutoff().map(name => "{describe_outlook(name, state.outlook(name))}\n").join("")
 }
 
 fn describe_fate(fate: Fate) -> Text {
