@@ -56,6 +56,9 @@ pages in print order:
     edition city would print, with the fallback for sport, travel
     edition city would be blocked: no complete page or approved fallback for front, arts
 
+An accepted `submit` prints `edition NAME is canceled` for each open edition that it drops, in the
+order that `outlook` had them, and then the new outlooks.
+
 ## Which call goes first
 `--jobs` is the number of places for production calls. A call is *ready* if it's needed, isn't under
 way and isn't waiting for its retry. A free place goes to the first ready call in this order,

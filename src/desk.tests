@@ -31,7 +31,11 @@ pub fn try_submit(plan: Str) -> CommandResult {
 }
 
 pub fn submit_plan(editions: [Text], pages: [Text]) {
-  expect try_submit(plan_of(editions, pages)) == CommandResult {}
+  submitted = try_submit(plan_of(editions, pages))
+  expect submitted == CommandResult { stdout: submitted.stdout }
+  expect submitted.stdout.lines().all(
+    line => line.words().list() is ["edition", _, "would", ..] | ["edition", _, "is", "canceled"]
+  )
 }
 
 pub fn shown_status() -> Text { run_command("status desk").stdout }

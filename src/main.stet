@@ -55,7 +55,10 @@ Limits is cli.Cli { timeout as "--timeout DURATION" }
 fn submit(folder: Path, plan_file: Path) {
   new_plan = plan.parse(io.read(plan_file))
   io.make_folders(folder)
-  _ = store.change(folder, [:submitted(new_plan)])
+  made = store.change(folder, [:submitted(new_plan)])
+  io.write_stdout(status.cancellations(made.canceled) + status.outlooks(made.state)) catch e {
+    fail error.other("the plan was accepted, but the output was lost: {e}")
+  }
 }
 
 fn current_paper(folder: Path) -> Paper {

@@ -114,7 +114,11 @@ test "a plan with a past cutoff and a run with no jobs leave the submitted plan 
       `"front": {"text": "Storm hits the coast"}`,
       `"travel": {"text": "By rail", "fallback": {"text": "By sea", "approved_by": "Ann"}}`,
     ]
-    submit_plan([edition_due("tonight", "2099-01-06T23:00:00Z", ["front"]), next_week], pages)
+    tonight = edition_due("tonight", "2099-01-06T23:00:00Z", ["front"])
+    expect try_submit(plan_of([tonight, next_week], pages)) == printed_lines([
+      would_block("tonight", "front"),
+      "edition next-week would print, with the fallback for travel",
+    ])
 
     late = edition_due("tonight", "2020-01-06T23:00:00Z", ["front"])
     expect try_submit(plan_of([late, next_week], pages))
@@ -142,8 +146,8 @@ test "a missing or damaged state is reported, and never replaced" {
 
 fn with_two_plans(scene: fn()) {
   at_desk(() => {
-    submit_plan([], [covered("front", "storm")])
-    write_file("a.json", plan_of([], [bare("arts", "opera")]))
+    submit_plan([edition_at("city", "50:00", ["front"])], [covered("front", "storm")])
+    write_file("a.json", plan_of([edition_at("town", "50:00", ["arts"])], [bare("arts", "opera")]))
     write_file("b.json", plan_of([], [bare("sport", "draw")]))
     scene()
   })
@@ -169,7 +173,7 @@ test "whatever fails, the plan is the old one or the new one" {
 }
 
 test "two commands at once act as if one ran after the other" {
-  other = each("submit desk b.json", "status desk")
+  other = each("submit desk b.json", "status desk", "outlook desk")
 
   // A command gives up, and says so, if the other is suspended in the middle of its change.
   with_two_plans(() => {
@@ -488,6 +492,32 @@ test "outlook fails as status does" {
     expect run_command("outlook desk") == refusal("no plan has been submitted to that folder")
     write_file("desk/state", "junk")
     expect run_command("outlook desk") == refusal("the folder's saved state can't be read")
+  })
+}
+
+test "submit names the open editions that it cancels, nearest first, and then the outlooks" {
+  at_desk(() => {
+    pages = [covered("front", "storm")]
+    cutoffs = [("weekend", "30:00"), ("town", "02:00"), ("city", "02:00"), ("early", "01:00")]
+    submit_plan(cutoffs.map(((name, cutoff)) => edition_at(name, cutoff, ["front"])), pages)
+    wait(1m)
+    expect try_submit(plan_of([edition_at("extra", "01:30", ["front"])], pages)) == printed_lines([
+      "edition town is canceled",
+      "edition city is canceled",
+      "edition weekend is canceled",
+      "edition extra would print, with the fallback for front",
+    ])
+  })
+}
+
+test "a submit whose output is lost says that its plan was accepted" {
+  at_desk(() => {
+    write_file("plan.json", plan_of([edition_at("city", "01:00", ["front"])], [bare("front", "a")]))
+    process = start_command("submit desk plan.json")
+    process.close_output()
+    expect process.wait_for_exit(1s) == 1
+    expect process.stderr().starts_with("page-runner: the plan was accepted, but the output was")
+    expect run_command("outlook desk") == printed_lines([would_block("city", "front")])
   })
 }
 

@@ -41,6 +41,8 @@ pub fn describe_outlook(edition: Str, expected: Outlook) -> Text {
   }
 }
 
+pub fn describe_cancellation(edition: Str) -> Text { "edition {edition} is canceled" }
+
 pub fn quoted(reason: Str) -> Text { printf.replace_control_chars(json.quote(reason)) }
 
 pub fn with_fallbacks(pages: [Text]) -> Text {

@@ -1,6 +1,6 @@
 // The reports on where each edition and each page stands.
 import ./edition { Fate, Slot }
-import ./notice { describe_outlook, quoted, what_blocks, with_fallbacks }
+import ./notice { describe_cancellation, describe_outlook, quoted, what_blocks, with_fallbacks }
 import ./page { Stage }
 import ./paper { Paper }
 
@@ -20,6 +20,10 @@ pub fn report(state: Paper) -> Text {
 
 pub fn outlooks(state: Paper) -> Text {
   state.open_by_cutoff().map(name => "{describe_outlook(name, state.outlook(name))}\n").join("")
+}
+
+pub fn cancellations(editions: [Text]) -> Text {
+  editions.map(name => "{describe_cancellation(name)}\n").join("")
 }
 
 fn describe_fate(fate: Fate) -> Text {

@@ -38,17 +38,28 @@ pub fn load(folder: Path) -> Paper {
   decode(saved)
 }
 
+// The paper after some events, and the editions that they canceled, in the order of the outlook.
+pub data Change { state: Paper, canceled: List<Text> = [] }
+
+fn apply_now(take state: Paper, events: [Event]) -> Change {
+  was_open = state.open_by_cutoff()
+  now = Clock.now()
+  for event in events { state.apply(event, now) }
+
+  canceled = was_open.filter(name => not state.open.has(name) and not state.closed.has(name))
+  Change { state, canceled }
+}
+
 // Saves all of the events or none, and returns the paper as it was saved. They happen at the time
 // when this run gets its turn, so nothing can be slipped in behind a cutoff.
-pub fn change(folder: Path, events: [Event]) -> Paper {
-  var state = Paper.new()
+pub fn change(folder: Path, events: [Event]) -> Change {
+  var made = Change { state: Paper.new() }
   io.update(state_file(folder), wait: turn_wait, contents => {
     if contents is none and events is not [:submitted(_)] { fail Unusable.no_plan }
     state = if contents is some(saved) { decode(saved) } else { Paper.new() }
-    now = Clock.now()
-    for event in events { state.apply(event, now) }
-    bytes.encode(state)
+    made = apply_now(state, events)
+    bytes.encode(made.state)
   })
 
-  state
+  made
 }

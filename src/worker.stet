@@ -182,7 +182,7 @@ fn Worker.wind_up(edit self) {
 fn Worker.catch_up(edit self) -> Paper {
   claim if succeeds {
     (any store.load(_) returned saved { identical(saved, result) })
-      or (any store.change(_, _) returned saved { identical(saved, result) })
+      or (any store.change(_, _) returned saved { identical(saved.state, result) })
   }
 
   // An answer is only forgotten once it's saved.
@@ -211,7 +211,7 @@ fn Worker.catch_up(edit self) -> Paper {
 
   saved = store.change(@folder, @unsaved)
   @unsaved.clear()
-  saved
+  saved.state
 }
 
 fn Worker.receive(edit self, reply: Reply) {
