@@ -57,7 +57,8 @@ pages in print order:
     edition city would be blocked: no complete page or approved fallback for front, arts
 
 An accepted `submit` prints `edition NAME is canceled` for each open edition that it drops, in the
-order that `outlook` had them, and then the new outlooks.
+order that `outlook` had them, and then the new outlooks. `submit --dry-run` prints and exits as
+that `submit` would, but changes and creates nothing.
 
 ## Which call goes first
 `--jobs` is the number of places for production calls. A call is *ready* if it's needed, isn't under

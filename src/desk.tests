@@ -25,9 +25,9 @@ pub fn plan_of(editions: [Text], pages: [Text]) -> Text {
   "\{\"editions\": \{{editions.join(", ")}\}, \"pages\": \{{pages.join(", ")}\}\}"
 }
 
-pub fn try_submit(plan: Str) -> CommandResult {
+pub fn try_submit(plan: Str, options: Str = "") -> CommandResult {
   write_file("plan.json", plan)
-  run_command("submit desk plan.json")
+  run_command("submit desk plan.json {options}")
 }
 
 pub fn submit_plan(editions: [Text], pages: [Text]) {

@@ -8,7 +8,7 @@ import sockets
 import tasks
 import unix { Process }
 import web
-import ./paper { Paper }
+import ./paper { Event, Paper }
 import ./plan
 import ./printer { Printer }
 import ./production { Production }
@@ -36,10 +36,15 @@ claim never uses printer.Printer.deliver except [worker.Services.make]
 data Options { command: Command }
 
 type Command =
-  | submit(desk: cli.File, plan: cli.File)  // replace the plan that's kept in the folder DESK
-  | run(desk: cli.File, Limits)             // work on that plan until stopped
-  | status(desk: cli.File)                  // show where each edition and page stands
-  | outlook(desk: cli.File)                 // show what each open edition's cutoff would do now
+  // replace the plan that's kept in the folder DESK
+  | submit(desk: cli.File, plan: cli.File, Submit)
+  | run(desk: cli.File, Limits)  // work on that plan until stopped
+  | status(desk: cli.File)       // show where each edition and page stands
+  | outlook(desk: cli.File)      // show what each open edition's cutoff would do now
+
+data Submit {
+  dry_run: Bool,  // show what would happen, and change nothing
+}
 
 data Limits {
   jobs: Jobs = 8,          // how many calls to the production service to make at once
@@ -50,12 +55,23 @@ type Jobs = Int where it >= 1
 type Timeout = Duration where it > 0s, "must be more than 0s"
 
 Options is cli.Cli { command as "COMMAND" }
+Submit is cli.Cli
 Limits is cli.Cli { timeout as "--timeout DURATION" }
 
-fn submit(folder: Path, plan_file: Path) {
-  new_plan = plan.parse(io.read(plan_file))
-  io.make_folders(folder)
-  made = store.change(folder, [:submitted(new_plan)])
+fn submit(folder: Path, plan_file: Path, options: Submit) {
+  claim if options.dry_run { store.change never called and io.make_folders never called }
+  claim never uses files except [files.read, io.make_folders, store.change]
+
+  events = [Event.submitted(plan.parse(io.read(plan_file)))]
+  made = if options.dry_run {
+    store.preview(folder, events)
+  } else {
+    // A first plan that's refused mustn't leave a folder behind.
+    if not io.exists(folder) { _ = store.preview(folder, events) }
+    io.make_folders(folder)
+    store.change(folder, events)
+  }
+
   io.write_stdout(status.cancellations(made.canceled) + status.outlooks(made.state)) catch e {
     fail error.other("the plan was accepted, but the output was lost: {e}")
   }
@@ -125,7 +141,7 @@ fn work(folder: Path, services: Services, jobs: Jobs) {
 
 fn run(command: Command) -> u8 {
   match command {
-    :submit(desk, plan_file) => submit(desk.path(), plan_file.path())
+    :submit(desk, plan_file, options) => submit(desk.path(), plan_file.path(), options)
     :run(desk, limits) => return run_worker(desk.path(), limits)
     :status(desk) => io.write_stdout(status.report(current_paper(desk.path())))
     :outlook(desk) => io.write_stdout(status.outlooks(current_paper(desk.path())))

@@ -521,6 +521,42 @@ test "a submit whose output is lost says that its plan was accepted" {
   })
 }
 
+// Returns the name and the bytes of each file in the desk's folder, or none if there's no folder.
+fn desk_files() -> List<(Text, List<u8>?)>? {
+  if not main_host().run_function(() => io.exists("desk")) { return none }
+  names = main_host().run_function(() => io.list_names("desk"))
+  names.map(name => (name, read_file_bytes("desk/{name}")))
+}
+
+// Submits the plan after a dry run, which has to say the same. Only an accepted plan may change the
+// folder, so no worker can be running.
+fn rehearse_and_submit(plan: Str, options: Str = "") -> CommandResult {
+  before = desk_files()
+  rehearsed = try_submit(plan, "--dry-run {options}")
+  expect desk_files() == before
+  expect try_submit(plan, options) == rehearsed
+  expect rehearsed.exit_code == 0 or desk_files() == before
+  rehearsed
+}
+
+test "a dry run says what submit would, and neither it nor a refusal changes or creates anything" {
+  at_desk(() => {
+    pages = [bare("front", "storm")]
+    late = plan_of([edition_due("city", "2020-01-06T23:00:00Z", ["front"])], pages)
+    expect rehearse_and_submit(late) == refusal("the cutoff of edition city is in the past")
+    expect rehearse_and_submit(`{"editions": `).exit_code == 1
+    expect desk_files() is none
+
+    expect rehearse_and_submit(plan_of([edition_at("city", "01:00", ["front"])], pages))
+      == printed_lines([would_block("city", "front")])
+    expect rehearse_and_submit(late) == refusal("the cutoff of edition city is in the past")
+    expect rehearse_and_submit(plan_of([], [])) == printed_lines(["edition city is canceled"])
+
+    write_file("desk/state", "junk")
+    expect rehearse_and_submit(plan_of([], [])) == refusal("the folder's saved state can't be read")
+  })
+}
+
 // ## Which pages go first when calls stall
 
 // Returns names such as a1, a2 and a3. These tests also use a page's name as its text.

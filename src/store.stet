@@ -63,3 +63,9 @@ pub fn change(folder: Path, events: [Event]) -> Change {
 
   made
 }
+
+// Returns what `change` would, or fails as it would, but saves nothing.
+pub fn preview(folder: Path, events: [Event]) -> Change {
+  state = load(folder) catch Unusable.no_plan { Paper.new() }
+  apply_now(state, events)
+}
