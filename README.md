@@ -60,6 +60,11 @@ An accepted `submit` prints `edition NAME is canceled` for each open edition tha
 order that `outlook` had them, and then the new outlooks. `submit --dry-run` prints and exits as
 that `submit` would, but changes and creates nothing.
 
+## Last call
+An edition may have a `"last_call"`, written like its cutoff. It has to be before the cutoff, and
+may be in the past. Changing or dropping a closed edition's last call doesn't count as changing the
+edition.
+
 ## Which call goes first
 `--jobs` is the number of places for production calls. A call is *ready* if it's needed, isn't under
 way and isn't waiting for its retry. A free place goes to the first ready call in this order,

@@ -21,6 +21,11 @@ pub fn edition_due(name: Str, cutoff: Str, pages: [Text]) -> Text {
   "\"{name}\": \{\"cutoff\": \"{cutoff}\", \"pages\": [{listed}]\}"
 }
 
+// Gives the edition a last call, at these minutes and seconds after 09:00.
+pub fn called_at(last_call: Str, edition: Str) -> Text {
+  edition.trim_suffix("}") + ", \"last_call\": \"2027-03-01T09:{last_call}Z\"\}"
+}
+
 pub fn plan_of(editions: [Text], pages: [Text]) -> Text {
   "\{\"editions\": \{{editions.join(", ")}\}, \"pages\": \{{pages.join(", ")}\}\}"
 }

@@ -4,7 +4,7 @@ import json { Json }
 import ./page { Content, Page }
 
 // A print run, with the names of its pages in print order.
-pub data Edition { cutoff: Moment, pages: List<Text> }
+pub data Edition { cutoff: Moment, pages: List<Text>, last_call: Moment? = none }
 
 pub type Editor = Text where not it.is_blank(), "must name an editor"
 

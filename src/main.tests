@@ -1,4 +1,5 @@
 // These tests run the real main on a simulated machine.
+import codec
 import io
 import server/scenarios {
   Behavior, CommandResult, HostProcess, OutgoingCall, Peers, check_all_or_nothing, check_concurrent,
@@ -7,7 +8,7 @@ import server/scenarios {
 }
 import tasks
 import ./desk {
-  bare, covered, edition_at, edition_due, plan_of, shown_status, submit_plan, try_submit,
+  bare, called_at, covered, edition_at, edition_due, plan_of, shown_status, submit_plan, try_submit,
 }
 import ./fakes { Newsroom }
 
@@ -554,6 +555,53 @@ test "a dry run says what submit would, and neither it nor a refusal changes or 
 
     write_file("desk/state", "junk")
     expect rehearse_and_submit(plan_of([], [])) == refusal("the folder's saved state can't be read")
+  })
+}
+
+// ## Last call
+
+test "a last call has to be before its cutoff, and a closed edition's can change or go" {
+  at_desk(() => {
+    (city, pages) = (edition_at("city", "01:00", ["front"]), [covered("front", "storm")])
+    late = plan_of([called_at(each("01:00", "01:01"), city)], pages)
+    refused = refusal("the last call of edition city must be before its cutoff")
+    expect rehearse_and_submit(late) == refused
+    submit_plan([called_at("00:59.999", city)], pages)
+
+    wait(1m)
+    before = shown_status()
+    submit_plan([called_at("00:10", city)], pages)
+    submit_plan([city], pages)
+    expect rehearse_and_submit(late) == refused
+    expect shown_status() == before
+  })
+}
+
+// The program saved this before it had last calls. Its alert for `town` wasn't announced yet.
+const old_state = """
+  hJcXK6Qru9j0YkRjaXR5gi8+QpphRWZyb250HgB8aC3wdg5hwu40RHRvd25hRGFydHNkRWVhcmx5ghkFdUmCLz5CmmFFZnJv
+  bnQeAFDLwWdkBsHeSmBEdG93boIZBXVJgi8+QpphRGFydHMeAFkIwmdkBsHuNGFEYXJ0c2RFZnJvbnSDK3ta9Mf1hPowVYXE
+  2tjzgsTa2PNhRHBpZXJFc3Rvcm3BgqaCxNrY82FJcGllci1jbXlrRVNUT1JNwYKmYUlwaWVyLWNteWvBgqZFU1RPUk0A4ERh
+  cnRzgyt7WvTH9YT6MFWFxNrY84LE2tjzYER0eXBvwTieTnRoZXJlJ3MgYSB0eXBvwYKmYMGCpkRUWVBPAOA=
+  """
+
+test "a folder from before there were last calls goes on working" {
+  at_desk(() => {
+    saved = codec.from_base64(old_state.replace("\n", "")) else panic("it's base64")
+    write_file("desk/state", saved)
+    Peers.proofed.push(("front", "STORM", ["pier-cmyk"]))
+    expect run_command("outlook desk")
+      == printed_lines(["edition city would print, with no fallbacks"])
+    expect work_for(5s)
+      == ["ALERT edition town is blocked: no complete page or approved fallback for arts"]
+
+    editions = [
+      edition_due("early", "2027-01-06T14:44:16Z", ["front"]),
+      called_at("00:00", edition_at("city", "00:10", ["front"])),
+    ]
+    submit_plan(editions, [bare("front", "storm")])
+    expect work_for(10s) == ["edition city is frozen, with no fallbacks", "edition city is printed"]
+    expect Peers.print_runs.keys() == ["city"] and Peers.stage_calls.is_empty()
   })
 }
 

@@ -129,7 +129,7 @@ pub fn Paper.apply(edit self, event: Event, now: Moment) {
   claim fails
     == (event is :submitted(new_plan) and any name, planned in new_plan.editions {
       if @closed.get(name) is some(closed) {
-        planned != closed.edition
+        Edition { ..planned, last_call: none } != Edition { ..closed.edition, last_call: none }
       } else {
         planned.cutoff <= now
       }
@@ -256,7 +256,8 @@ fn Paper.freeze_due(edit self, now: Moment) {
   @open.retain((_, planned) => planned.cutoff > now)
 }
 
-// The plan takes the place of the last one. It may go on listing closed editions, as they were.
+// The plan takes the place of the last one. It may go on listing closed editions, with the cutoffs
+// and the pages that they had.
 fn Paper.adopt(edit self, new_plan: Plan, now: Moment) {
   claim if succeeds { @slots.keys() == new_plan.pages.keys() }
 
@@ -267,7 +268,9 @@ fn Paper.adopt(edit self, new_plan: Plan, now: Moment) {
     }
 
     if @closed.get(name) is some(closed) {
-      if planned != closed.edition { fail TooLate.already_closed(name) }
+      if planned.cutoff != closed.edition.cutoff or planned.pages != closed.edition.pages {
+        fail TooLate.already_closed(name)
+      }
     } else {
       if planned.cutoff <= now { fail TooLate.cutoff_passed(name) }
       open[name] = planned

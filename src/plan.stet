@@ -27,6 +27,7 @@ pub type Mistake =
   | no_pages(edition: Text)
   | unknown_page(edition: Text, page: Text)
   | repeated_page(edition: Text, page: Text)
+  | late_last_call(edition: Text)
 
 pub Mistake is Shown {
   fn text(self) -> LogLine {
@@ -35,6 +36,7 @@ pub Mistake is Shown {
       :no_pages(name) => "edition {name} has no pages"
       :unknown_page(name, page) => "edition {name} lists page {page}, which isn't in the plan"
       :repeated_page(name, page) => "edition {name} lists page {page} twice"
+      :late_last_call(name) => "the last call of edition {name} must be before its cutoff"
     }
   }
 }
@@ -56,6 +58,12 @@ pub fn Plan.new(editions: Map<Text, Edition>, pages: Map<Text, PlannedPage>) -> 
     }
   }
 
+  claim if succeeds {
+    every _, planned in editions {
+      if planned.last_call is some(last_call) { last_call < planned.cutoff }
+    }
+  }
+
   for name in editions.keys() + pages.keys() {
     if not is_name(name) { fail Mistake.bad_name(name) }
   }
@@ -65,6 +73,10 @@ pub fn Plan.new(editions: Map<Text, Edition>, pages: Map<Text, PlannedPage>) -> 
     if first_repeat(planned.pages) is some(page) { fail Mistake.repeated_page(name, page) }
     if planned.pages.first_where(page => not pages.has(page)) is some(page) {
       fail Mistake.unknown_page(name, page)
+    }
+
+    if planned.last_call is some(last_call) and last_call >= planned.cutoff {
+      fail Mistake.late_last_call(name)
     }
   }
 
