@@ -65,6 +65,20 @@ An edition may have a `"last_call"`, written like its cutoff. It has to be befor
 may be in the past. Changing or dropping a closed edition's last call doesn't count as changing the
 edition.
 
+From its last call until its cutoff, an open edition is *closing*. One with no last call never is.
+
+### The guard
+`submit` refuses a plan if it would cancel a closing edition, or give it a missing page that wasn't
+one of its missing pages before:
+
+    edition city is closing, and this plan would cancel it (use --force)
+    edition city is closing, and this plan would leave it without front, arts (use --force)
+
+The message names the first such edition in the order that `outlook` had them, and just its newly
+missing pages. Every other refusal comes first. The last accepted plan decides what's closing, so
+moving or dropping the last call in the same plan doesn't lift the guard. `submit --force` lifts
+these two refusals and no other.
+
 ## Which call goes first
 `--jobs` is the number of places for production calls. A call is *ready* if it's needed, isn't under
 way and isn't waiting for its retry. A free place goes to the first ready call in this order,

@@ -11,6 +11,10 @@ pub fn covered(name: Str, text: Str) -> Text {
   bare(name, text).trim_suffix("}") + fallback
 }
 
+pub fn unapproved(name: Str, text: Str) -> Text {
+  bare(name, text).trim_suffix("}") + `, "fallback": {"text": "standby"}}`
+}
+
 // `cutoff` is the minutes and seconds after 09:00.
 pub fn edition_at(name: Str, cutoff: Str, pages: [Text]) -> Text {
   edition_due(name, "2027-03-01T09:{cutoff}Z", pages)
@@ -21,9 +25,13 @@ pub fn edition_due(name: Str, cutoff: Str, pages: [Text]) -> Text {
   "\"{name}\": \{\"cutoff\": \"{cutoff}\", \"pages\": [{listed}]\}"
 }
 
-// Gives the edition a last call, at these minutes and seconds after 09:00.
+// `last_call` is the minutes and seconds after 09:00.
 pub fn called_at(last_call: Str, edition: Str) -> Text {
-  edition.trim_suffix("}") + ", \"last_call\": \"2027-03-01T09:{last_call}Z\"\}"
+  with_last_call("2027-03-01T09:{last_call}Z", edition)
+}
+
+pub fn with_last_call(last_call: Str, edition: Str) -> Text {
+  edition.trim_suffix("}") + ", \"last_call\": \"{last_call}\"\}"
 }
 
 pub fn plan_of(editions: [Text], pages: [Text]) -> Text {

@@ -33,6 +33,10 @@ pub Edition is Bytes
 pub Slot is Bytes
 pub Fate is Bytes
 
+pub fn Edition.is_closing(self, now: Moment) -> Bool {
+  @last_call is some(last_call) and last_call <= now < @cutoff
+}
+
 pub fn Slot.has_approved_fallback(self) -> Bool {
   @fallback is some(fallback) and fallback.approved_by is not none
 }

@@ -44,6 +44,7 @@ type Command =
 
 data Submit {
   dry_run: Bool,  // show what would happen, and change nothing
+  force: Bool,    // even if it cancels a closing edition, or leaves one without a page
 }
 
 data Limits {
@@ -62,7 +63,7 @@ fn submit(folder: Path, plan_file: Path, options: Submit) {
   claim if options.dry_run { store.change never called and io.make_folders never called }
   claim never uses files except [files.read, io.make_folders, store.change]
 
-  events = [Event.submitted(plan.parse(io.read(plan_file)))]
+  events = [Event.submitted(plan.parse(io.read(plan_file)), options.force)]
   made = if options.dry_run {
     store.preview(folder, events)
   } else {

@@ -9,6 +9,7 @@ import server/scenarios {
 import tasks
 import ./desk {
   bare, called_at, covered, edition_at, edition_due, plan_of, shown_status, submit_plan, try_submit,
+  unapproved, with_last_call,
 }
 import ./fakes { Newsroom }
 
@@ -602,6 +603,111 @@ test "a folder from before there were last calls goes on working" {
     submit_plan(editions, [bare("front", "storm")])
     expect work_for(10s) == ["edition city is frozen, with no fallbacks", "edition city is printed"]
     expect Peers.print_runs.keys() == ["city"] and Peers.stage_calls.is_empty()
+  })
+}
+
+// ## The guard
+
+fn guard_refusal(name: Str, harm: Str) -> CommandResult {
+  refusal("edition {name} is closing, and this plan would {harm} (use --force)")
+}
+
+test "a closing edition is only canceled or left without a page by force" {
+  weekend = edition_due("weekend", "2099-01-09T23:00:00Z", ["arts", "news", "travel"])
+  cutoff = "2099-01-06T23:00:00Z"
+  town = with_last_call("2099-01-06T22:30:00Z", edition_due("town", cutoff, ["news"]))
+  plain_city = edition_due("city", cutoff, ["sport", "news"])
+  city = with_last_call("2020-01-06T22:30:00Z", plain_city)
+
+  others: List<Text> = [
+    covered("news", "Storm hits the coast"),
+    bare("travel", "By rail"),
+    unapproved("arts", "First night"),
+  ]
+  pages = others + [covered("sport", "Rovers win")]
+  uncovered = others + [unapproved("sport", "Rovers win")]
+  rewritten = others + [unapproved("sport", "Rovers win again")]
+
+  town_line = "edition town would print, with the fallback for news"
+  city_line = "edition city would print, with the fallback for sport, news"
+  weekend_line = would_block("weekend", "arts, travel")
+  at_desk(() => {
+    expect rehearse_and_submit(plan_of([weekend, town, city], pages))
+      == printed_lines([town_line, city_line, weekend_line])
+    expect rehearse_and_submit(plan_of([weekend, town], pages))
+      == guard_refusal("city", "cancel it")
+    expect rehearse_and_submit(plan_of([weekend, town, plain_city], uncovered))
+      == guard_refusal("city", "leave it without sport")
+    expect try_submit(plan_of([town], pages), "--dry-run --force")
+      == printed_lines(["edition city is canceled", "edition weekend is canceled", town_line])
+    expect run_command("outlook desk") == printed_lines([town_line, city_line, weekend_line])
+
+    expect rehearse_and_submit(plan_of([weekend, town, city], uncovered), "--force")
+      == printed_lines([town_line, would_block("city", "sport"), weekend_line])
+    expect rehearse_and_submit(plan_of([weekend, city], rewritten))
+      == printed_lines(["edition town is canceled", would_block("city", "sport"), weekend_line])
+
+    too_late = plan_of([weekend, town, with_last_call(cutoff, plain_city)], pages)
+    expect rehearse_and_submit(too_late, "--force")
+      == refusal("the last call of edition city must be before its cutoff")
+  })
+}
+
+test "the other refusals come before the guard's, and --force lifts none of them" {
+  options = each("", "--force")
+  at_desk(() => {
+    pages = [covered("front", "storm")]
+    city = called_at("00:00", edition_at("city", "30:00", ["front"]))
+    submit_plan([city, edition_at("early", "01:00", ["front"])], pages)
+    wait(2m)
+    for (edition, message) in [
+      (
+        edition_at("early", "05:00", ["front"]),
+        "edition early is past its cutoff, so it can't be changed",
+      ),
+      (edition_at("town", "01:00", ["front"]), "the cutoff of edition town is in the past"),
+      (edition_at("town", "05:00", []), "edition town has no pages"),
+      (
+        called_at("05:00", edition_at("town", "05:00", ["front"])),
+        "the last call of edition town must be before its cutoff",
+      ),
+    ] {
+      expect rehearse_and_submit(plan_of([edition], pages), options) == refusal(message)
+    }
+  })
+}
+
+test "the guard names the edition that was nearest, and all its newly missing pages in order" {
+  at_desk(() => {
+    names = numbered("page-", 1000)
+    submit_plan(
+      [
+        called_at("00:00", edition_at("town", "02:00", ["front"])),
+        called_at("00:00", edition_at("city", "01:00", names + ["front"])),
+      ],
+      names.map(name => covered(name, name)) + [bare("front", "storm"), bare("arts", "opera")],
+    )
+
+    listed = (names + ["front", "arts"]).reversed()
+    stripped = plan_of([edition_at("city", "30:00", listed)], listed.map(name => bare(name, name)))
+    expect rehearse_and_submit(stripped)
+      == guard_refusal("city", "leave it without arts, {names.reversed().join(", ")}")
+  })
+}
+
+test "a correction after last call is refused, and the first text is printed" {
+  at_desk(() => {
+    editions = [called_at("00:08", edition_at("city", "00:16", ["front"]))]
+    submit_plan(editions, [bare("front", "storm")])
+    Peers.answer_delay = 1s
+    process = start_command("run desk")
+    wait(12s)
+    expect try_submit(plan_of(editions, [bare("front", "flood")]))
+      == guard_refusal("city", "leave it without front")
+    wait(6s)
+    stop(process)
+    expect Peers.print_runs["city"] == ["STORM"]
+    expect alerts().is_empty() and not process.stdout().contains("last call")
   })
 }
 

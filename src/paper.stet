@@ -1,6 +1,7 @@
 // All that's known about the paper, and the one way that it changes. Nothing here uses a port.
 import bytes { Bytes }
 import ./edition { Edition, Fate, Slot }
+import ./last_call
 import ./notice { Notice }
 import ./outlook { Outlook, outlook_of }
 import ./page { Content, Outcome, Page }
@@ -27,7 +28,7 @@ pub type Receipt = printed | refused(reason: Text)
 
 pub type Event =
   | time_passed
-  | submitted(Plan)
+  | submitted(Plan, is_forced: Bool)
   | worked(page: Text, Outcome)
   | delivered(edition: Text, Receipt)
   | announced(List<Notice>)
@@ -82,7 +83,7 @@ pub fn Paper.apply(edit self, event: Event, now: Moment) {
   }
 
   // Cutoffs and deliveries lose no work, so a page that's late is there for the next edition.
-  claim if event is not :submitted(_) | :worked(_, _) { @slots == old @slots }
+  claim if event is not :submitted(_, _) | :worked(_, _) { @slots == old @slots }
 
   // An answer changes only its own page, as `Page.record` does.
   claim if event is :worked(name, outcome) {
@@ -104,7 +105,7 @@ pub fn Paper.apply(edit self, event: Event, now: Moment) {
   }
 
   // A plan's drafts and fallbacks replace the old ones, and an unchanged page keeps its work.
-  claim if succeeds and event is :submitted(new_plan) {
+  claim if succeeds and event is :submitted(new_plan, _) {
     every name, slot in @slots {
       new_plan.pages.get(name) is some(planned)
         and follows_plan(slot, planned, (old @slots).get(name))
@@ -112,22 +113,23 @@ pub fn Paper.apply(edit self, event: Event, now: Moment) {
   }
 
   // All of its pages are kept, in its order, which breaks ties between them.
-  claim if succeeds and event is :submitted(new_plan) {
+  claim if succeeds and event is :submitted(new_plan, _) {
     every name, _ in new_plan.pages { @slots.has(name) }
   }
 
-  claim if succeeds and event is :submitted(new_plan) { @slots.keys() == new_plan.pages.keys() }
+  claim if succeeds and event is :submitted(new_plan, _) { @slots.keys() == new_plan.pages.keys() }
 
   // The open editions are the plan's, as it gives them, apart from those that have closed.
-  claim if succeeds and event is :submitted(new_plan) {
+  claim if succeeds and event is :submitted(new_plan, _) {
     every name: Text {
       @open.get(name) == if @closed.has(name) { none } else { new_plan.editions.get(name) }
     }
   }
 
-  // Only a plan is ever refused, and only if it's too late for one of its editions.
-  claim fails
-    == (event is :submitted(new_plan) and any name, planned in new_plan.editions {
+  // Only a plan is ever refused: if it's too late for one of its editions, or else by the guard.
+  claim if fails { fails TooLate or event is :submitted(_, false) }
+  claim (fails TooLate)
+    == (event is :submitted(new_plan, _) and any name, planned in new_plan.editions {
       if @closed.get(name) is some(closed) {
         Edition { ..planned, last_call: none } != Edition { ..closed.edition, last_call: none }
       } else {
@@ -138,7 +140,7 @@ pub fn Paper.apply(edit self, event: Event, now: Moment) {
   // A refused plan changes nothing of the last one. Nor does any other event cancel or move an
   // edition.
   claim if fails { identical(@slots, old @slots) }
-  claim if fails or event is not :submitted(_) {
+  claim if fails or event is not :submitted(_, _) {
     every name: Text {
       @open.get(name)
         == if (old @open).get(name) is some(planned) and planned.cutoff > now {
@@ -173,7 +175,7 @@ pub fn Paper.apply(edit self, event: Event, now: Moment) {
   @freeze_due(now)
   match event {
     :time_passed | :announced(_) => {}
-    :submitted(new_plan) => @adopt(new_plan, now)
+    :submitted(new_plan, is_forced) => @adopt(new_plan, is_forced, now)
     :worked(name, outcome) => @record_work(name, outcome)
     :delivered(name, receipt) => @record_receipt(name, receipt)
   }
@@ -213,6 +215,11 @@ pub fn Paper.next_cutoff(self) -> Moment? {
 // Returns the names of the open editions, nearest cutoff first, with ties in the plan's order.
 pub fn Paper.open_by_cutoff(self) -> List<Text> {
   @open.keys().sorted_by(name => @open[name].cutoff)
+}
+
+// Returns the names of the editions that are closing, in the same order.
+pub fn Paper.closing_at(self, now: Moment) -> List<Text> {
+  @open_by_cutoff().filter(name => @open[name].is_closing(now))
 }
 
 pub fn Paper.outlook(self, name: Str) -> Outlook {
@@ -258,7 +265,7 @@ fn Paper.freeze_due(edit self, now: Moment) {
 
 // The plan takes the place of the last one. It may go on listing closed editions, with the cutoffs
 // and the pages that they had.
-fn Paper.adopt(edit self, new_plan: Plan, now: Moment) {
+fn Paper.adopt(edit self, new_plan: Plan, is_forced: Bool, now: Moment) {
   claim if succeeds { @slots.keys() == new_plan.pages.keys() }
 
   var open = Map<Text, Edition>()
@@ -292,8 +299,10 @@ fn Paper.adopt(edit self, new_plan: Plan, now: Moment) {
     slots[name] = Slot { page: current, fallback: planned.fallback, is_urgent: planned.is_urgent }
   }
 
-  @open = open
-  @slots = slots
+  next = Paper { slots, open }
+  if not is_forced and last_call.refusal(self, next, now) is some(reason) { fail reason }
+  @open = take next.open
+  @slots = take next.slots
 }
 
 fn Paper.record_work(edit self, name: Str, outcome: Outcome) {

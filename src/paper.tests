@@ -11,7 +11,7 @@ fn Paper.submit(
   editions: [(Text, Edition)],
   pages: [(Text, plan.PlannedPage)],
 ) {
-  @apply(:submitted(Plan.new(Map.of_pairs(editions), Map.of_pairs(pages))), minute(now))
+  @apply(:submitted(Plan.new(Map.of_pairs(editions), Map.of_pairs(pages)), false), minute(now))
 }
 
 // Does the work that the page can start now, so two calls complete a new page.

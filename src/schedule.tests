@@ -18,7 +18,7 @@ test "the nearest cutoff goes first, then a page with no fallback, then an urgen
     ("exposed", bare("text")),
   ]
   var state = Paper.new()
-  state.apply(:submitted(Plan.new(Map.of_pairs(editions), Map.of_pairs(pages))), minute(0))
+  state.apply(:submitted(Plan.new(Map.of_pairs(editions), Map.of_pairs(pages)), false), minute(0))
   expect pages_by_priority(state) == ["exposed", "urgent", "plain", "later", "unlisted"]
 
   state.apply(:time_passed, minute(10))

@@ -55,7 +55,7 @@ fn apply_now(take state: Paper, events: [Event]) -> Change {
 pub fn change(folder: Path, events: [Event]) -> Change {
   var made = Change { state: Paper.new() }
   io.update(state_file(folder), wait: turn_wait, contents => {
-    if contents is none and events is not [:submitted(_)] { fail Unusable.no_plan }
+    if contents is none and events is not [:submitted(_, _)] { fail Unusable.no_plan }
     state = if contents is some(saved) { decode(saved) } else { Paper.new() }
     made = apply_now(state, events)
     bytes.encode(made.state)
