@@ -171,7 +171,11 @@ pub fn Paper.apply(edit self, event: Event, now: Moment) {
     @unannounced.has(waiting) or (event is :announced(told) and told.has(waiting))
   }
 
-  if event is :announced(told) { @unannounced.retain(waiting => not told.has(waiting)) }
+  // A notice is known by its position, since a plan may have added the same one again meanwhile.
+  if event is :announced(told) and @unannounced.first_items(told.size) == told {
+    @unannounced.remove_range(0, told.size)
+  }
+
   @freeze_due(now)
   match event {
     :time_passed | :announced(_) => {}

@@ -108,6 +108,17 @@ test "the desk is told of each turn once, and a notice waits until it's announce
   expect state.unannounced == [:frozen("second", []), :printed("second")]
 }
 
+test "announcing a notice doesn't drop a later one that's the same" {
+  var state = started(covered("storm"))
+  state.apply(:worked("front", :rejected(:edit_copy("storm"), "too long")), minute(1))
+  told = copy state.unannounced
+
+  state.submit(2, two_editions, [("front", covered("flood"))])
+  state.apply(:worked("front", :rejected(:edit_copy("flood"), "too long")), minute(2))
+  state.apply(:announced(told), minute(2))
+  expect state.unannounced == [:page_rejected("front", "copy", "too long")]
+}
+
 test "a rejection is announced only if it's of the current draft" {
   var state = started(covered("flood"))
   for text in ["storm", "flood"] {
