@@ -67,6 +67,15 @@ edition.
 
 From its last call until its cutoff, an open edition is *closing*. One with no last call never is.
 
+The desk gets an alert, `last call: ` and then the outlook:
+- when an edition starts closing, by the clock or by a plan, with any page that isn't complete;
+- when a plan keeps it closing, and makes one of its pages worse or adds an incomplete page to it.
+  That's one alert for the edition, however many pages changed.
+
+Neither a clean restart nor the same plan again repeats an alert. A last call that's moved into the
+future counts afresh when it comes. If the worker was down at last call, and is back before the
+cutoff, it alerts then.
+
 ### The guard
 `submit` refuses a plan if it would cancel a closing edition, or give it a missing page that wasn't
 one of its missing pages before:
@@ -77,7 +86,8 @@ one of its missing pages before:
 The message names the first such edition in the order that `outlook` had them, and just its newly
 missing pages. Every other refusal comes first. The last accepted plan decides what's closing, so
 moving or dropping the last call in the same plan doesn't lift the guard. `submit --force` lifts
-these two refusals and no other.
+these two refusals and no other. Canceling a closing edition then alerts the desk:
+`last call: edition city is canceled`.
 
 ## Which call goes first
 `--jobs` is the number of places for production calls. A call is *ready* if it's needed, isn't under

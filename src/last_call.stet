@@ -1,6 +1,7 @@
 // The rules for an edition's last minutes. `was` is the paper before a plan, and `next` has the
 // editions and the pages as that plan would leave them.
 import system
+import ./notice { Notice }
 import ./outlook { Standing, standing }
 import ./paper { Paper }
 
@@ -27,6 +28,34 @@ pub fn refusal(was: Paper, next: Paper, now: Moment) -> Guarded? {
   }
 
   none
+}
+
+// Returns the alerts for the editions that have started closing since the paper's last change.
+pub fn clock_notices(state: Paper, now: Moment) -> List<Notice> {
+  started = state.closing_at(now).filter(name => not state.closing.has(name))
+  started.filter_map(name => starting_alert(state, name))
+}
+
+pub fn plan_notices(was: Paper, next: Paper, now: Moment) -> List<Notice> {
+  canceled = was.closing_at(now).filter(name => not next.open.has(name))
+  canceled.map(name => Notice.canceled(name))
+    + next.closing_at(now).filter_map(name => plan_notice(was, next, name, now))
+}
+
+// Returns what the desk is told about an edition that's closing under the new plan.
+fn plan_notice(was: Paper, next: Paper, name: Str, now: Moment) -> Notice? {
+  was_closing = was.open.get(name) is some(earlier) and earlier.is_closing(now)
+  if not was_closing { return starting_alert(next, name) }
+  if worsened_pages(was, next, name).is_empty() {
+    none
+  } else {
+    :last_call(name, next.outlook(name))
+  }
+}
+
+fn starting_alert(state: Paper, name: Str) -> Notice? {
+  expected = state.outlook(name)
+  if expected is :complete { none } else { :last_call(name, expected) }
 }
 
 // Returns the edition's pages that the plan makes worse, or adds to it incomplete, in print order.

@@ -578,6 +578,135 @@ test "a last call has to be before its cutoff, and a closed edition's can change
   })
 }
 
+const front_alert = "ALERT last call: {would_block("city", "front")}"
+
+// Submits a plan in which only sport has a fallback, and returns its editions. No production call
+// is ever answered.
+fn submit_stalled_city() -> List<Text> {
+  editions = [called_at("00:04", edition_at("city", "00:18", ["front", "sport"]))]
+  submit_plan(editions, [bare("front", "storm"), covered("sport", "draw")])
+  Peers.stuck_pages = ["front", "sport"]
+  editions
+}
+
+test "a forced correction after last call is one alert, and the new text is printed" {
+  at_desk(() => {
+    editions = [called_at("00:08", edition_at("city", "00:22", ["front"]))]
+    submit_plan(editions, [bare("front", "storm")])
+    Peers.answer_delay = 1s
+    process = start_command("run desk")
+    wait(12s)
+    expect try_submit(plan_of(editions, [bare("front", "flood")]), "--force")
+      == printed_lines([would_block("city", "front")])
+    wait(12s)
+    stop(process)
+    expect Peers.print_runs["city"] == ["FLOOD"] and alerts() == [front_alert]
+    expect messages(process.stdout()) == [
+      "page front is complete, and goes in edition city",
+      front_alert,
+      "page front is complete, and goes in edition city",
+      "edition city is frozen, with no fallbacks",
+      "edition city is printed",
+    ]
+  })
+}
+
+test "last call alerts the desk on time, and neither a restart nor the same plan repeats it" {
+  at_desk(() => {
+    editions = submit_stalled_city()
+    first = start_command("run desk")
+    wait(3900ms)
+    expect alerts().is_empty()
+    wait(1200ms)
+    expect alerts() == [front_alert]
+    wait(2900ms)
+    stop(first)
+
+    second = start_command("run desk")
+    wait(2s)
+    submit_plan(editions, [bare("front", "storm"), covered("sport", "draw")])
+    wait(3s)
+    submit_plan(editions, [covered("front", "storm"), covered("sport", "draw")])
+    wait(7s)
+    stop(second)
+    expect Peers.print_runs["city"] == ["standby", "standby"] and alerts() == [front_alert]
+    expect messages(first.stdout() + second.stdout()) == [
+      front_alert,
+      "edition city is frozen, with the fallback for front, sport",
+      "edition city is printed",
+    ]
+  })
+}
+
+test "the guard holds with no worker, which alerts when it starts, and a forced cancel alerts too" {
+  at_desk(() => {
+    _ = submit_stalled_city()
+    no_city = plan_of([], [bare("front", "storm"), covered("sport", "draw")])
+    wait(6s)
+    expect rehearse_and_submit(no_city) == guard_refusal("city", "cancel it")
+    wait(3s)
+    process = start_command("run desk")
+    wait(100ms)
+    expect alerts() == [front_alert]
+
+    canceled = printed_lines(["edition city is canceled"])
+    expect try_submit(no_city, "--force --dry-run") == canceled
+    wait(3900ms)
+    expect alerts() == [front_alert]
+    expect try_submit(no_city, "--force") == canceled
+    wait(7s)
+    stop(process)
+    expect alerts() == [front_alert, "ALERT last call: edition city is canceled"]
+    expect Peers.delivery_count == 0
+  })
+}
+
+test "a worker that missed both the last call and the cutoff reports only the cutoff" {
+  at_desk(() => {
+    _ = submit_stalled_city()
+    wait(18s)
+    expect work_for(5s)
+      == ["ALERT edition city is blocked: no complete page or approved fallback for front"]
+  })
+}
+
+test "a last call counts afresh if a plan or the clock puts it in the future" {
+  at_desk(() => {
+    _ = submit_stalled_city()
+    process = start_command("run desk")
+    wait(6s)
+    if each(true, false) {
+      moved = called_at("00:10", edition_at("city", "00:18", ["front", "sport"]))
+      submit_plan([moved], [bare("front", "storm"), covered("sport", "draw")])
+    } else {
+      move_clock(-6s)
+    }
+
+    wait(3900ms)
+    expect alerts() == [front_alert]
+    wait(1200ms)
+    expect alerts() == [front_alert, front_alert]
+    stop(process)
+  })
+}
+
+test "each plan that adds an incomplete page is an alert, however soon after the same alert" {
+  at_desk(() => {
+    submit_plan([], [])
+    Peers.hangs_until = Clock.now() + 1h
+    process = start_command("run desk")
+    for count in 0..10 {
+      added = numbered("p", count)
+      city = called_at("00:00", edition_at("city", "01:00", added + ["front"]))
+      submit_plan([city], added.map(name => covered(name, name)) + [bare("front", "storm")])
+      wait(400ms)
+    }
+
+    stop(process)
+    expect alerts() == List.filled(10, Text(front_alert))
+  })
+}
+
 // The program saved this before it had last calls. Its alert for `town` wasn't announced yet.
 const old_state = """
   hJcXK6Qru9j0YkRjaXR5gi8+QpphRWZyb250HgB8aC3wdg5hwu40RHRvd25hRGFydHNkRWVhcmx5ghkFdUmCLz5CmmFFZnJv

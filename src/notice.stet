@@ -11,12 +11,15 @@ pub type Notice =
   | blocked(edition: Text, missing: List<Text>)
   | printed(edition: Text)
   | print_refused(edition: Text, reason: Text)
+  | last_call(edition: Text, Outlook)
+  | canceled(edition: Text)
 
 pub Notice is Bytes
 
 // An alert needs someone at the desk to act.
 pub table is_alert(notice: Notice) -> Bool {
   :page_rejected(_, _, _) or :blocked(_, _) or :print_refused(_, _) => true
+  :last_call(_, _) or :canceled(_)                                  => true
   :page_complete(_, _) or :frozen(_, _) or :printed(_)              => false
 }
 
@@ -30,6 +33,8 @@ pub fn Notice.message(self) -> Text {
     :blocked(edition, missing) => "edition {edition} is blocked: {what_blocks(missing)}"
     :printed(edition) => "edition {edition} is printed"
     :print_refused(edition, reason) => "the printer refused edition {edition}: {quoted(reason)}"
+    :last_call(edition, expected) => "last call: {describe_outlook(edition, expected)}"
+    :canceled(edition) => "last call: {describe_cancellation(edition)}"
   }
 }
 

@@ -16,6 +16,8 @@ pub type Paper {
   pub readonly closed: Map<Text, Closed> = Map(),
   // These are saved with the change that caused them, so a crash can't lose an alert.
   pub readonly unannounced: List<Notice> = [],
+  // The editions that were closing at the last change, so that each last call is only given once.
+  pub readonly closing: Set<Text> = Set(),
 }
   claim every name, _ in @open { not @closed.has(name) }
   claim every _, planned in @open {
@@ -47,8 +49,8 @@ pub TooLate is Shown {
 
 pub fn Paper.new() -> Paper { Paper {} }
 
-// Editions that are due freeze before the event is looked at. So it doesn't matter how long after a
-// cutoff the next event comes, or whether the worker was running in between.
+// Cutoffs and last calls that are due come before the event is looked at. So it doesn't matter how
+// long after one the next event comes, or whether the worker was running in between.
 pub fn Paper.apply(edit self, event: Event, now: Moment) {
   // A due edition is made from the pages as they stood before this event.
   claim every name, due in old @open {
@@ -177,6 +179,7 @@ pub fn Paper.apply(edit self, event: Event, now: Moment) {
   }
 
   @freeze_due(now)
+  @give_last_calls(now)
   match event {
     :time_passed | :announced(_) => {}
     :submitted(new_plan, is_forced) => @adopt(new_plan, is_forced, now)
@@ -223,7 +226,15 @@ pub fn Paper.open_by_cutoff(self) -> List<Text> {
 
 // Returns the names of the editions that are closing, in the same order.
 pub fn Paper.closing_at(self, now: Moment) -> List<Text> {
-  @open_by_cutoff().filter(name => @open[name].is_closing(now))
+  names =
+    @open.filter_map((name, planned) => if planned.is_closing(now) { some(name) } else { none })
+  names.sorted_by(name => @open[name].cutoff)
+}
+
+// Returns true if the clock has crossed a cutoff or a last call since the last change.
+pub fn Paper.is_behind(self, now: Moment) -> Bool {
+  (@next_cutoff() is some(cutoff) and cutoff <= now)
+    or @open.any((name, planned) => planned.is_closing(now) != @closing.has(name))
 }
 
 pub fn Paper.outlook(self, name: Str) -> Outlook {
@@ -267,6 +278,11 @@ fn Paper.freeze_due(edit self, now: Moment) {
   @open.retain((_, planned) => planned.cutoff > now)
 }
 
+fn Paper.give_last_calls(edit self, now: Moment) {
+  @unannounced.append(last_call.clock_notices(self, now))
+  @closing = Set.of(@closing_at(now))
+}
+
 // The plan takes the place of the last one. It may go on listing closed editions, with the cutoffs
 // and the pages that they had.
 fn Paper.adopt(edit self, new_plan: Plan, is_forced: Bool, now: Moment) {
@@ -305,6 +321,8 @@ fn Paper.adopt(edit self, new_plan: Plan, is_forced: Bool, now: Moment) {
 
   next = Paper { slots, open }
   if not is_forced and last_call.refusal(self, next, now) is some(reason) { fail reason }
+  @unannounced.append(last_call.plan_notices(self, next, now))
+  @closing = Set.of(next.closing_at(now))
   @open = take next.open
   @slots = take next.slots
 }

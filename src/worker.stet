@@ -178,7 +178,8 @@ fn Worker.wind_up(edit self) {
   _ = @catch_up()
 }
 
-// Saves the replies that have come and any cutoff that's due, and returns the paper as it's saved.
+// Saves the replies that have come, and any cutoff or last call that's due. Returns the paper as
+// it's saved.
 fn Worker.catch_up(edit self) -> Paper {
   claim if succeeds {
     (any store.load(_) returned saved { identical(saved, result) })
@@ -205,7 +206,7 @@ fn Worker.catch_up(edit self) -> Paper {
   for reply in queue.drain(replies) { @receive(reply) }
   if @unsaved.is_empty() {
     state = store.load(@folder)
-    if not (state.next_cutoff() is some(cutoff) and cutoff <= Clock.now()) { return state }
+    if not state.is_behind(Clock.now()) { return state }
     @unsaved.push(:time_passed)
   }
 
