@@ -76,6 +76,9 @@ Neither a clean restart nor the same plan again repeats an alert. A last call th
 future counts afresh when it comes. If the worker was down at last call, and is back before the
 cutoff, it alerts then.
 
+When a closing edition's outlook moves to a better form, and no alert says so, the worker prints the
+same kind of line as progress.
+
 ### The guard
 `submit` refuses a plan if it would cancel a closing edition, or give it a missing page that wasn't
 one of its missing pages before:

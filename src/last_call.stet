@@ -2,7 +2,7 @@
 // editions and the pages as that plan would leave them.
 import system
 import ./notice { Notice }
-import ./outlook { Standing, standing }
+import ./outlook { Standing, standing, worst_standing }
 import ./paper { Paper }
 
 // Why a plan needs --force.
@@ -46,11 +46,20 @@ pub fn plan_notices(was: Paper, next: Paper, now: Moment) -> List<Notice> {
 fn plan_notice(was: Paper, next: Paper, name: Str, now: Moment) -> Notice? {
   was_closing = was.open.get(name) is some(earlier) and earlier.is_closing(now)
   if not was_closing { return starting_alert(next, name) }
-  if worsened_pages(was, next, name).is_empty() {
-    none
-  } else {
-    :last_call(name, next.outlook(name))
-  }
+  if not worsened_pages(was, next, name).is_empty() { return :last_call(name, next.outlook(name)) }
+  progress(next, name, worst_standing(was.outlook(name)))
+}
+
+// Returns the progress from a page that has just been completed, and stood at `earlier` before. It
+// moved an outlook if it was worse than all that's left.
+pub fn page_notices(state: Paper, page: Str, earlier: Standing, now: Moment) -> List<Notice> {
+  carriers = state.closing_at(now).filter(name => state.open[name].pages.has(page))
+  carriers.filter_map(name => progress(state, name, earlier))
+}
+
+fn progress(state: Paper, name: Str, earlier: Standing) -> Notice? {
+  expected = state.outlook(name)
+  if earlier.is_worse_than(worst_standing(expected)) { :improved(name, expected) } else { none }
 }
 
 fn starting_alert(state: Paper, name: Str) -> Notice? {

@@ -605,6 +605,7 @@ test "a forced correction after last call is one alert, and the new text is prin
       "page front is complete, and goes in edition city",
       front_alert,
       "page front is complete, and goes in edition city",
+      "last call: edition city would print, with no fallbacks",
       "edition city is frozen, with no fallbacks",
       "edition city is printed",
     ]
@@ -632,6 +633,7 @@ test "last call alerts the desk on time, and neither a restart nor the same plan
     expect Peers.print_runs["city"] == ["standby", "standby"] and alerts() == [front_alert]
     expect messages(first.stdout() + second.stdout()) == [
       front_alert,
+      "last call: edition city would print, with the fallback for front, sport",
       "edition city is frozen, with the fallback for front, sport",
       "edition city is printed",
     ]

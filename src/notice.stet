@@ -13,14 +13,15 @@ pub type Notice =
   | print_refused(edition: Text, reason: Text)
   | last_call(edition: Text, Outlook)
   | canceled(edition: Text)
+  | improved(edition: Text, Outlook)
 
 pub Notice is Bytes
 
 // An alert needs someone at the desk to act.
 pub table is_alert(notice: Notice) -> Bool {
-  :page_rejected(_, _, _) or :blocked(_, _) or :print_refused(_, _) => true
-  :last_call(_, _) or :canceled(_)                                  => true
-  :page_complete(_, _) or :frozen(_, _) or :printed(_)              => false
+  :page_rejected(_, _, _) or :blocked(_, _) or :print_refused(_, _)       => true
+  :last_call(_, _) or :canceled(_)                                        => true
+  :page_complete(_, _) or :frozen(_, _) or :printed(_) or :improved(_, _) => false
 }
 
 // A reason comes from another service, so it's quoted, and can't pass for a line of ours.
@@ -33,7 +34,8 @@ pub fn Notice.message(self) -> Text {
     :blocked(edition, missing) => "edition {edition} is blocked: {what_blocks(missing)}"
     :printed(edition) => "edition {edition} is printed"
     :print_refused(edition, reason) => "the printer refused edition {edition}: {quoted(reason)}"
-    :last_call(edition, expected) => "last call: {describe_outlook(edition, expected)}"
+    :last_call(edition, expected) | :improved(edition, expected) =>
+      "last call: {describe_outlook(edition, expected)}"
     :canceled(edition) => "last call: {describe_cancellation(edition)}"
   }
 }

@@ -14,6 +14,12 @@ pub fn standing(slot: Slot) -> Standing {
 // The three forms, from best to worst. Their pages are in print order.
 pub type Outlook = complete | covered(fallbacks: List<Text>) | blocked(missing: List<Text>)
 
+pub table worst_standing(expected: Outlook) -> Standing {
+  :complete   => :complete
+  :covered(_) => :covered
+  :blocked(_) => :missing
+}
+
 // This doesn't call `Edition.freeze`, which would copy every page's text.
 pub fn outlook_of(planned: Edition, slots: Map<Text, Slot>) -> Outlook {
   require every name in planned.pages { slots.has(name) }

@@ -3,7 +3,7 @@ import bytes { Bytes }
 import ./edition { Edition, Fate, Slot }
 import ./last_call
 import ./notice { Notice }
-import ./outlook { Outlook, outlook_of }
+import ./outlook { Outlook, outlook_of, standing }
 import ./page { Content, Outcome, Page }
 import ./plan { Plan, PlannedPage }
 
@@ -183,7 +183,7 @@ pub fn Paper.apply(edit self, event: Event, now: Moment) {
   match event {
     :time_passed | :announced(_) => {}
     :submitted(new_plan, is_forced) => @adopt(new_plan, is_forced, now)
-    :worked(name, outcome) => @record_work(name, outcome)
+    :worked(name, outcome) => @record_work(name, outcome, now)
     :delivered(name, receipt) => @record_receipt(name, receipt)
   }
 }
@@ -327,12 +327,16 @@ fn Paper.adopt(edit self, new_plan: Plan, is_forced: Bool, now: Moment) {
   @slots = take next.slots
 }
 
-fn Paper.record_work(edit self, name: Str, outcome: Outcome) {
+fn Paper.record_work(edit self, name: Str, outcome: Outcome, now: Moment) {
   edit slot = @slots.get(name) else return  // The desk dropped the page during the call.
+  earlier = standing(slot)
   if not slot.page.record(outcome) { return }
   match outcome {
     :edited(_, _) | :prepared(_, _) => {}
-    :passed(_) => @unannounced.push(:page_complete(name, @next_edition_for(name)))
+    :passed(_) => {
+      @unannounced.push(:page_complete(name, @next_edition_for(name)))
+      @unannounced.append(last_call.page_notices(self, name, earlier, now))
+    }
     :rejected(work, reason) =>
       @unannounced.push(:page_rejected(name, page.stage_name(work), reason))
   }
