@@ -709,6 +709,52 @@ test "each plan that adds an incomplete page is an alert, however soon after the
   })
 }
 
+test "a plan that comes while the worker is down comes after the last call that has passed" {
+  at_desk(() => {
+    editions = submit_stalled_city()
+    wait(6s)
+    submit_plan(editions, [covered("front", "storm"), covered("sport", "draw")])
+    wait(each(3s, 1m))
+    expect work_for(1s).filter(line => line.contains("last call"))
+      == [front_alert, "last call: edition city would print, with the fallback for front, sport"]
+  })
+}
+
+test "a last call that the worker and the desk's commands reach at once is one alert" {
+  at_desk(() => {
+    _ = submit_stalled_city()
+    wait(4s)
+    simulate(only: [], () => {
+      _ = tasks.all(
+        () => work_for(1s),
+        () => run_command("submit desk plan.json"),
+        () => run_command("submit desk plan.json --dry-run"),
+      )
+    })
+
+    _ = work_for(1s)
+    expect alerts() == [front_alert]
+  })
+}
+
+test "whatever fails, a last call's alert isn't lost" {
+  set_time_limit(120s)
+  at_desk(() => {
+    city = called_at("00:01", edition_due("city", "2099-01-06T23:00:00Z", ["front"]))
+    submit_plan([city], [bare("front", "storm")])
+    Peers.stuck_pages = ["front"]
+    simulate(() => {
+      process = start_command("run desk")
+      wait(3s)
+      process.signal(:term)
+      _ = process.wait_for_exit(1m)
+    })
+
+    _ = work_for(2s)
+    expect alerts().has(front_alert)
+  })
+}
+
 // The program saved this before it had last calls. Its alert for `town` wasn't announced yet.
 const old_state = """
   hJcXK6Qru9j0YkRjaXR5gi8+QpphRWZyb250HgB8aC3wdg5hwu40RHRvd25hRGFydHNkRWVhcmx5ghkFdUmCLz5CmmFFZnJv
