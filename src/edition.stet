@@ -79,8 +79,15 @@ pub fn Edition.freeze(self, slots: Map<Text, Slot>) -> Fate {
 
   claim if result is :blocked(missing) { missing == @pages.filter(name => is_gap(slots[name])) }
 
+  claim if result is :frozen(sheets) {
+    fallback_pages(sheets) == @pages.filter(name => slots[name].page.proof is not :done(_))
+  }
+
   var sheets = List<Sheet>()
-  for name in @pages {
+  for at, name in @pages {
+    invariant sheets.filter(made => made.source is :fallback(_)).map(made => made.page)
+      == @pages[..at].filter(done => slots[done].page.proof is not :done(_))
+
     sheet = slots[name].sheet(name)
       else return :blocked(@pages.filter(other => slots[other].sheet(other) is none))
     sheets.push(sheet)

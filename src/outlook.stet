@@ -1,5 +1,5 @@
 // What an open edition's cutoff would do if it came now.
-import ./edition { Edition, Slot }
+import ./edition { Edition, Slot, fallback_pages }
 
 // Where a page stands, from best to worst.
 pub type Standing = complete | covered | missing
@@ -23,6 +23,14 @@ pub table worst_standing(expected: Outlook) -> Standing {
 // This doesn't call `Edition.freeze`, which would copy every page's text.
 pub fn outlook_of(planned: Edition, slots: Map<Text, Slot>) -> Outlook {
   require every name in planned.pages { slots.has(name) }
+
+  // With the same pages, the cutoff does just what this says.
+  claim match planned.freeze(slots) {
+    :blocked(missing) => result == :blocked(missing)
+    :frozen(sheets) if fallback_pages(sheets).is_empty() => result is :complete
+    :frozen(sheets) => result is :covered(fallbacks) and fallbacks == fallback_pages(sheets)
+    :printed(_) | :refused(_) => false
+  }
 
   missing = planned.pages.filter(name => standing(slots[name]) is :missing)
   if not missing.is_empty() { return :blocked(missing) }

@@ -88,16 +88,7 @@ pub fn Paper.apply(edit self, event: Event, now: Moment) {
   claim if event is not :submitted(_, _) | :worked(_, _) { @slots == old @slots }
 
   // An answer changes only its own page, as `Page.record` does.
-  claim if event is :worked(name, outcome) {
-    @slots.keys() == (old @slots).keys() and every other, was in old @slots {
-      @slots.get(other) is some(slot)
-        and if other == name {
-          page.records(was.page, outcome, slot.page) and slot == Slot { ..was, page: slot.page }
-        } else {
-          slot == was
-        }
-    }
-  }
+  claim if event is :worked(name, outcome) { records_in(old @slots, name, outcome, @slots) }
 
   // A page that stops at a rejection leaves an alert.
   claim if event is :worked(name, :rejected(work, reason))
@@ -131,13 +122,8 @@ pub fn Paper.apply(edit self, event: Event, now: Moment) {
   // Only a plan is ever refused: if it's too late for one of its editions, or else by the guard.
   claim if fails { fails TooLate or event is :submitted(_, false) }
   claim (fails TooLate)
-    == (event is :submitted(new_plan, _) and any name, planned in new_plan.editions {
-      if @closed.get(name) is some(closed) {
-        Edition { ..planned, last_call: none } != Edition { ..closed.edition, last_call: none }
-      } else {
-        planned.cutoff <= now
-      }
-    })
+    == (event is :submitted(new_plan, _)
+      and any name, planned in new_plan.editions { is_too_late(planned, @closed.get(name), now) })
 
   // A refused plan changes nothing of the last one. Nor does any other event cancel or move an
   // edition.
@@ -190,6 +176,27 @@ pub fn Paper.apply(edit self, event: Event, now: Moment) {
 
 spec fn is_receipt_for(event: Event, name: Str) -> Bool {
   event is :delivered(answered, _) and answered == name
+}
+
+spec fn records_in(
+  earlier: Map<Text, Slot>,
+  name: Str,
+  outcome: Outcome,
+  slots: Map<Text, Slot>,
+) -> Bool {
+  slots.keys() == earlier.keys() and every other, was in earlier {
+    slots.get(other) is some(slot)
+      and if other == name {
+        page.records(was.page, outcome, slot.page) and slot == Slot { ..was, page: slot.page }
+      } else {
+        slot == was
+      }
+  }
+}
+
+spec fn is_too_late(planned: Edition, closed: Closed?, now: Moment) -> Bool {
+  was = closed?.edition else return planned.cutoff <= now
+  planned.cutoff != was.cutoff or planned.pages != was.pages
 }
 
 // Each stage keeps its result if its input is the same. Otherwise nothing of the old draft is left.
@@ -279,6 +286,9 @@ fn Paper.freeze_due(edit self, now: Moment) {
 }
 
 fn Paper.give_last_calls(edit self, now: Moment) {
+  claim identical(self, Paper { ..old self, unannounced: @unannounced, closing: @closing })
+  claim every waiting in old @unannounced { @unannounced.has(waiting) }
+
   @unannounced.append(last_call.clock_notices(self, now))
   @closing = Set.of(@closing_at(now))
 }
@@ -287,11 +297,35 @@ fn Paper.give_last_calls(edit self, now: Moment) {
 // and the pages that they had.
 fn Paper.adopt(edit self, new_plan: Plan, is_forced: Bool, now: Moment) {
   claim if succeeds { @slots.keys() == new_plan.pages.keys() }
+  claim (fails TooLate)
+    == any name, planned in new_plan.editions { is_too_late(planned, @closed.get(name), now) }
+  claim if fails {
+    identical(self, old self) and (fails TooLate or not is_forced)
+  }
+
+  claim identical(@closed, old @closed)
+  claim every waiting in old @unannounced { @unannounced.has(waiting) }
+  claim if succeeds {
+    every name, slot in @slots {
+      new_plan.pages.get(name) is some(planned)
+        and follows_plan(slot, planned, (old @slots).get(name))
+    }
+  }
+
+  claim if succeeds {
+    every name: Text {
+      @open.get(name) == if @closed.has(name) { none } else { new_plan.editions.get(name) }
+    }
+  }
 
   var open = Map<Text, Edition>()
   for name, planned in new_plan.editions {
     invariant every kept, same in open {
       new_plan.editions.get(kept) == same and not @closed.has(kept)
+    }
+
+    invariant every done, asked in new_plan.editions {
+      _rest.has(done) or not is_too_late(asked, @closed.get(done), now)
     }
 
     if @closed.get(name) is some(closed) {
@@ -328,6 +362,15 @@ fn Paper.adopt(edit self, new_plan: Plan, is_forced: Bool, now: Moment) {
 }
 
 fn Paper.record_work(edit self, name: Str, outcome: Outcome, now: Moment) {
+  claim identical(self, Paper { ..old self, slots: @slots, unannounced: @unannounced })
+  claim every waiting in old @unannounced { @unannounced.has(waiting) }
+  claim records_in(old @slots, name, outcome, @slots)
+  claim if outcome is :rejected(work, reason)
+      and (old @slots).get(name) is some(was)
+      and was.page.needs(work) {
+    @unannounced.has(:page_rejected(name, page.stage_name(work), reason))
+  }
+
   edit slot = @slots.get(name) else return  // The desk dropped the page during the call.
   earlier = standing(slot)
   if not slot.page.record(outcome) { return }
