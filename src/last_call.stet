@@ -1,6 +1,7 @@
 // The rules for an edition's last minutes. `was` is the paper before a plan, and `next` has the
 // editions and the pages as that plan would leave them.
 import system
+import ./edition { is_gap }
 import ./notice { Notice }
 import ./outlook { Standing, standing, worst_standing }
 import ./paper { Paper }
@@ -19,15 +20,68 @@ pub Guarded is Shown {
   }
 }
 
+pub spec fn is_closing(state: Paper, name: Text, now: Moment) -> Bool {
+  planned = state.open.get(name) else return false
+  planned.last_call is some(last_call) and now >= last_call and now < planned.cutoff
+}
+
+// The page is one of the edition's missing pages.
+pub spec fn lacks(state: Paper, name: Text, page: Text) -> Bool {
+  planned = state.open.get(name) else return false
+  planned.pages.has(page) and state.slots.get(page) is some(slot) and is_gap(slot)
+}
+
+// The plan cancels the edition, or gives it a missing page that it didn't have.
+pub spec fn harms(was: Paper, next: Paper, name: Text) -> Bool {
+  planned = next.open.get(name) else return true
+  any page in planned.pages { lacks(next, name, page) and not lacks(was, name, page) }
+}
+
+// An edition that a plan doesn't harm is still open, and still prints if it would have before.
+pub proof fn unharmed_edition_prints(was: Paper, next: Paper, name: Text) {
+  require was.open.has(name) and not harms(was, next, name)
+  claim next.open.has(name)
+  claim if was.open[name].freeze(was.slots) is :frozen(_) {
+    next.open[name].freeze(next.slots) is :frozen(_)
+  }
+}
+
 // The last accepted plan decides what's closing, so the new one can't lift the guard by itself.
 pub fn refusal(was: Paper, next: Paper, now: Moment) -> Guarded? {
-  for name in was.closing_at(now) {
+  claim (result is none)
+    == every name, _ in was.open { not (is_closing(was, name, now) and harms(was, next, name)) }
+
+  claim if result is some(:cancels(name)) { is_closing(was, name, now) and not next.open.has(name) }
+  claim if result is some(:leaves_without(name, pages)) {
+    is_closing(was, name, now)
+      and not pages.is_empty()
+      and next.open.get(name) is some(planned)
+      and pages
+        == planned.pages.filter(page => lacks(next, name, page) and not lacks(was, name, page))
+  }
+
+  closing = was.closing_at(now)
+  for at, name in closing {
+    invariant every earlier in closing[..at] { not harms(was, next, earlier) }
+
     if not next.open.has(name) { return :cancels(name) }
-    lost = worsened_pages(was, next, name).filter(page => standing(next.slots[page]) is :missing)
+    lost = newly_missing_pages(was, next, name)
     if not lost.is_empty() { return :leaves_without(name, lost) }
   }
 
   none
+}
+
+fn newly_missing_pages(was: Paper, next: Paper, name: Text) -> List<Text> {
+  require was.open.has(name) and next.open.has(name)
+  claim result
+    == next.open[name].pages.filter(page => lacks(next, name, page) and not lacks(was, name, page))
+  claim result.is_empty() == not harms(was, next, name)
+
+  missing = Set.of(was.open[name].pages.filter(page => standing(was.slots[page]) is :missing))
+  next.open[name].pages.filter(
+    page => standing(next.slots[page]) is :missing and not missing.has(page)
+  )
 }
 
 // Returns the alerts for the editions that have started closing since the paper's last change.
@@ -46,7 +100,7 @@ pub fn plan_notices(was: Paper, next: Paper, now: Moment) -> List<Notice> {
 fn plan_notice(was: Paper, next: Paper, name: Str, now: Moment) -> Notice? {
   was_closing = was.open.get(name) is some(earlier) and earlier.is_closing(now)
   if not was_closing { return starting_alert(next, name) }
-  if not worsened_pages(was, next, name).is_empty() { return :last_call(name, next.outlook(name)) }
+  if worsens_a_page(was, next, name) { return :last_call(name, next.outlook(name)) }
   progress(next, name, worst_standing(was.outlook(name)))
 }
 
@@ -67,12 +121,12 @@ fn starting_alert(state: Paper, name: Str) -> Notice? {
   if expected is :complete { none } else { :last_call(name, expected) }
 }
 
-// Returns the edition's pages that the plan makes worse, or adds to it incomplete, in print order.
-fn worsened_pages(was: Paper, next: Paper, name: Str) -> List<Text> {
+// Adding a page that's incomplete counts as making it worse.
+fn worsens_a_page(was: Paper, next: Paper, name: Str) -> Bool {
   require was.open.has(name) and next.open.has(name)
 
   listed = Set.of(was.open[name].pages)
-  next.open[name].pages.filter(page => {
+  next.open[name].pages.any(page => {
     earlier: Standing = if listed.has(page) { standing(was.slots[page]) } else { :complete }
     standing(next.slots[page]).is_worse_than(earlier)
   })

@@ -125,6 +125,13 @@ pub fn Paper.apply(edit self, event: Event, now: Moment) {
     == (event is :submitted(new_plan, _)
       and any name, planned in new_plan.editions { is_too_late(planned, @closed.get(name), now) })
 
+  // Without force, no plan cancels a closing edition, or gives it a new missing page.
+  claim if succeeds and event is :submitted(_, false) {
+    every name, _ in old @open {
+      if last_call.is_closing(old self, name, now) { not last_call.harms(old self, self, name) }
+    }
+  }
+
   // A refused plan changes nothing of the last one. Nor does any other event cancel or move an
   // edition.
   claim if fails { identical(@slots, old @slots) }
@@ -233,6 +240,8 @@ pub fn Paper.open_by_cutoff(self) -> List<Text> {
 
 // Returns the names of the editions that are closing, in the same order.
 pub fn Paper.closing_at(self, now: Moment) -> List<Text> {
+  claim every name: Text { result.has(name) == last_call.is_closing(self, name, now) }
+
   names =
     @open.filter_map((name, planned) => if planned.is_closing(now) { some(name) } else { none })
   names.sorted_by(name => @open[name].cutoff)
@@ -315,6 +324,12 @@ fn Paper.adopt(edit self, new_plan: Plan, is_forced: Bool, now: Moment) {
   claim if succeeds {
     every name: Text {
       @open.get(name) == if @closed.has(name) { none } else { new_plan.editions.get(name) }
+    }
+  }
+
+  claim if succeeds and not is_forced {
+    every name, _ in old @open {
+      if last_call.is_closing(old self, name, now) { not last_call.harms(old self, self, name) }
     }
   }
 
