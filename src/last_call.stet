@@ -84,20 +84,70 @@ fn newly_missing_pages(was: Paper, next: Paper, name: Text) -> List<Text> {
   )
 }
 
+pub spec fn has_last_call(notices: [Notice], name: Text) -> Bool {
+  any news in notices { news is :last_call(called, _) and called == name }
+}
+
+spec fn is_complete(state: Paper, page: Text) -> Bool {
+  state.slots.get(page) is some(slot) and slot.page.proof is :done(_)
+}
+
+pub spec fn is_unfinished(state: Paper, name: Text) -> Bool {
+  state.open.get(name) is some(planned)
+    and any page in planned.pages { not is_complete(state, page) }
+}
+
+// The plan adds an incomplete page to the edition, or makes one of its pages worse.
+spec fn sets_back(was: Paper, next: Paper, name: Text) -> Bool {
+  earlier = was.open.get(name) else return false
+  planned = next.open.get(name) else return false
+  any page in planned.pages {
+    not is_complete(next, page)
+      and (not earlier.pages.has(page)
+        or is_complete(was, page)
+        or (lacks(next, name, page) and not lacks(was, name, page)))
+  }
+}
+
+pub spec fn plan_needs_alert(was: Paper, next: Paper, name: Text, now: Moment) -> Bool {
+  is_closing(next, name, now)
+    and if is_closing(was, name, now) {
+      sets_back(was, next, name)
+    } else {
+      is_unfinished(next, name)
+    }
+}
+
+pub spec fn clock_needs_alert(state: Paper, name: Text, now: Moment) -> Bool {
+  is_closing(state, name, now) and not state.closing.has(name) and is_unfinished(state, name)
+}
+
 // Returns the alerts for the editions that have started closing since the paper's last change.
 pub fn clock_notices(state: Paper, now: Moment) -> List<Notice> {
+  claim every name: Text {
+    has_last_call(result, name) == clock_needs_alert(state, name, now)
+  }
+
   started = state.closing_at(now).filter(name => not state.closing.has(name))
   started.filter_map(name => starting_alert(state, name))
 }
 
 pub fn plan_notices(was: Paper, next: Paper, now: Moment) -> List<Notice> {
+  claim every name: Text {
+    has_last_call(result, name) == plan_needs_alert(was, next, name, now)
+  }
+
+  claim every name: Text {
+    result.has(:canceled(name)) == (is_closing(was, name, now) and not next.open.has(name))
+  }
+
   canceled = was.closing_at(now).filter(name => not next.open.has(name))
   canceled.map(name => Notice.canceled(name))
     + next.closing_at(now).filter_map(name => plan_notice(was, next, name, now))
 }
 
 // Returns what the desk is told about an edition that's closing under the new plan.
-fn plan_notice(was: Paper, next: Paper, name: Str, now: Moment) -> Notice? {
+fn plan_notice(was: Paper, next: Paper, name: Text, now: Moment) -> Notice? {
   was_closing = was.open.get(name) is some(earlier) and earlier.is_closing(now)
   if not was_closing { return starting_alert(next, name) }
   if worsens_a_page(was, next, name) { return :last_call(name, next.outlook(name)) }
@@ -111,19 +161,24 @@ pub fn page_notices(state: Paper, page: Str, earlier: Standing, now: Moment) -> 
   carriers.filter_map(name => progress(state, name, earlier))
 }
 
-fn progress(state: Paper, name: Str, earlier: Standing) -> Notice? {
+fn progress(state: Paper, name: Text, earlier: Standing) -> Notice? {
   expected = state.outlook(name)
   if earlier.is_worse_than(worst_standing(expected)) { :improved(name, expected) } else { none }
 }
 
-fn starting_alert(state: Paper, name: Str) -> Notice? {
+fn starting_alert(state: Paper, name: Text) -> Notice? {
+  require state.open.has(name)
+  claim (result is not none) == is_unfinished(state, name)
+  claim if result is some(news) { news == :last_call(name, state.outlook(name)) }
+
   expected = state.outlook(name)
   if expected is :complete { none } else { :last_call(name, expected) }
 }
 
 // Adding a page that's incomplete counts as making it worse.
-fn worsens_a_page(was: Paper, next: Paper, name: Str) -> Bool {
+fn worsens_a_page(was: Paper, next: Paper, name: Text) -> Bool {
   require was.open.has(name) and next.open.has(name)
+  claim result == sets_back(was, next, name)
 
   listed = Set.of(was.open[name].pages)
   next.open[name].pages.any(page => {

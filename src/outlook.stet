@@ -32,6 +32,8 @@ pub fn outlook_of(planned: Edition, slots: Map<Text, Slot>) -> Outlook {
     :printed(_) | :refused(_) => false
   }
 
+  claim (result is :complete) == every name in planned.pages { slots[name].page.proof is :done(_) }
+
   missing = planned.pages.filter(name => standing(slots[name]) is :missing)
   if not missing.is_empty() { return :blocked(missing) }
 

@@ -1,7 +1,7 @@
 // All that's known about the paper, and the one way that it changes. Nothing here uses a port.
 import bytes { Bytes }
 import ./edition { Edition, Fate, Slot }
-import ./last_call
+import ./last_call { clock_needs_alert, harms, has_last_call, is_closing, plan_needs_alert }
 import ./notice { Notice }
 import ./outlook { Outlook, outlook_of, standing }
 import ./page { Content, Outcome, Page }
@@ -128,7 +128,7 @@ pub fn Paper.apply(edit self, event: Event, now: Moment) {
   // Without force, no plan cancels a closing edition, or gives it a new missing page.
   claim if succeeds and event is :submitted(_, false) {
     every name, _ in old @open {
-      if last_call.is_closing(old self, name, now) { not last_call.harms(old self, self, name) }
+      if is_closing(old self, name, now) { not harms(old self, self, name) }
     }
   }
 
@@ -160,6 +160,24 @@ pub fn Paper.apply(edit self, event: Event, now: Moment) {
         :blocked(name, due.pages.filter(listed => edition.is_gap((old @slots)[listed])))
       )
     }
+  }
+
+  // A last call that has come leaves an alert, and is remembered, so that it doesn't come again.
+  claim every name: Text {
+    if clock_needs_alert(old self, name, now) { has_last_call(@unannounced, name) }
+  }
+
+  claim every name: Text { @closing.has(name) == is_closing(self, name, now) }
+
+  // So does a plan that starts an edition closing, or sets a closing one back, or cancels it.
+  claim if succeeds and event is :submitted(_, _) {
+    every name: Text {
+      if plan_needs_alert(old self, self, name, now) { has_last_call(@unannounced, name) }
+    }
+  }
+
+  claim every name: Text {
+    if is_closing(old self, name, now) and not @open.has(name) { @unannounced.has(:canceled(name)) }
   }
 
   claim every waiting in old @unannounced {
@@ -240,7 +258,7 @@ pub fn Paper.open_by_cutoff(self) -> List<Text> {
 
 // Returns the names of the editions that are closing, in the same order.
 pub fn Paper.closing_at(self, now: Moment) -> List<Text> {
-  claim every name: Text { result.has(name) == last_call.is_closing(self, name, now) }
+  claim every name: Text { result.has(name) == is_closing(self, name, now) }
 
   names =
     @open.filter_map((name, planned) => if planned.is_closing(now) { some(name) } else { none })
@@ -249,6 +267,10 @@ pub fn Paper.closing_at(self, now: Moment) -> List<Text> {
 
 // Returns true if the clock has crossed a cutoff or a last call since the last change.
 pub fn Paper.is_behind(self, now: Moment) -> Bool {
+  claim every name, planned in @open {
+    if planned.cutoff <= now or clock_needs_alert(self, name, now) { result }
+  }
+
   (@next_cutoff() is some(cutoff) and cutoff <= now)
     or @open.any((name, planned) => planned.is_closing(now) != @closing.has(name))
 }
@@ -297,6 +319,10 @@ fn Paper.freeze_due(edit self, now: Moment) {
 fn Paper.give_last_calls(edit self, now: Moment) {
   claim identical(self, Paper { ..old self, unannounced: @unannounced, closing: @closing })
   claim every waiting in old @unannounced { @unannounced.has(waiting) }
+  claim every name: Text { @closing.has(name) == is_closing(self, name, now) }
+  claim every name: Text {
+    if clock_needs_alert(old self, name, now) { has_last_call(@unannounced, name) }
+  }
 
   @unannounced.append(last_call.clock_notices(self, now))
   @closing = Set.of(@closing_at(now))
@@ -329,8 +355,22 @@ fn Paper.adopt(edit self, new_plan: Plan, is_forced: Bool, now: Moment) {
 
   claim if succeeds and not is_forced {
     every name, _ in old @open {
-      if last_call.is_closing(old self, name, now) { not last_call.harms(old self, self, name) }
+      if is_closing(old self, name, now) { not harms(old self, self, name) }
     }
+  }
+
+  claim if succeeds {
+    every name: Text { @closing.has(name) == is_closing(self, name, now) }
+  }
+
+  claim if succeeds {
+    every name: Text {
+      if plan_needs_alert(old self, self, name, now) { has_last_call(@unannounced, name) }
+    }
+  }
+
+  claim every name: Text {
+    if is_closing(old self, name, now) and not @open.has(name) { @unannounced.has(:canceled(name)) }
   }
 
   var open = Map<Text, Edition>()

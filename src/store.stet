@@ -20,11 +20,12 @@ pub Unusable is Shown {
 
 fn state_file(folder: Path) -> Path { "{folder}/state" }
 
-// What's saved reads back as it was, down to the order of the pages.
+// What's saved reads back as it was, down to the order of the pages and the open editions.
 claim every state: Paper {
   bytes.try_decode<Paper>(bytes.encode(state)) is some(loaded)
     and loaded == state
     and loaded.slots.keys() == state.slots.keys()
+    and loaded.open.keys() == state.open.keys()
 }
 
 // Starting afresh from a damaged file would forget which editions have been printed.
