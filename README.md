@@ -37,7 +37,7 @@ An edition's name can only be used once, so remove tmp/desk before you try it ag
 ## Commands
 | Command | What it does |
 |-|-|
-| `submit DESK PLAN` | Replaces the plan that's kept in the folder DESK, whether or not the worker is running. To replace a page, change it and submit the whole plan again. |
+| `submit DESK PLAN` | Replaces the plan that's kept in the folder DESK, whether or not the worker is running. To replace a page, change it and submit the whole plan again. `--dry-run` and `--force` are described below. |
 | `run DESK` | Works until SIGTERM, SIGHUP or Ctrl-C. `--jobs` is how many production calls it makes at once (8), and `--timeout` is how long each call may take (20s). |
 | `status DESK` | Shows where each edition and page stands. |
 | `outlook DESK` | Shows each open edition's outlook, nearest cutoff first, with ties in the plan's order. |
@@ -46,6 +46,9 @@ An edition's name can only be used once, so remove tmp/desk before you try it ag
 they're set. It prints its progress and its alerts, and adds the alerts to DESK/alerts.log. A
 command exits with 0 if it worked or was stopped cleanly, 1 if it failed, and 2 for a wrong command
 line. If a stop leaves half a line in output that's paused, it exits with 101.
+
+Folders from before there were last calls go on working, but the older program can't read what this
+one saves. So restart the worker with this one before you use its `submit`.
 
 ## The outlook
 From best to worst, a page is *complete*, *covered* by an approved fallback, or *missing*. An open
@@ -133,8 +136,9 @@ at the time that it's given.
 - A plan that's accepted sets the open editions and the pages as it gives them, in its order of
   pages. New text drops the edited text and the proof, new pictures drop the prepared pictures and
   the proof, and all other work is kept.
-- A well-formed plan is refused exactly when it's too late for one of its editions, and then changes
-  nothing of the last plan. No plan has an edition that's empty or lists a page twice.
+- A well-formed plan is refused as too late exactly when it's too late for one of its editions, and
+  a forced one for nothing else. A refused plan changes nothing of the last plan. No plan has an
+  edition that's empty, lists a page twice or has a last call that isn't before its cutoff.
 - A frozen edition has each of its pages in order: the complete page, or else its approved fallback.
   An edition is blocked exactly when some page has neither.
 - An edition doesn't close early, and only a plan moves or cancels it. Work or a plan that arrives
@@ -142,6 +146,18 @@ at the time that it's given.
 - A cutoff throws no page away.
 - Blocking an edition records an alert that names just the missing pages. A rejected stage and a
   refused edition record one too. Each is kept until the worker marks it as announced.
+
+**Outlooks, last calls and the guard** (src/outlook, last_call, paper and main). These are about one
+change too.
+- With the same pages, a cutoff does what the outlook said: it's blocked by the same pages, or
+  prints with the same fallbacks, in the same order.
+- Unless it's forced, no accepted plan cancels a closing edition or gives it a new missing page. So
+  one that would have printed still would.
+- The guard's rule objects to nothing else, and names just an edition's newly missing pages.
+- The rules for alerts pick just the editions that are described above, and a change records an
+  alert for each. It also records what's closing, and the clock gives no last call for an edition
+  that's in that record.
+- A dry run writes no file and makes no folder.
 
 **Which calls are made** (src/schedule). These are about one round, given the saved paper.
 - The needed calls are exactly one delivery of each frozen edition, with its frozen contents, and
@@ -180,6 +196,12 @@ real program against fake services, with lost answers, kills, power cuts and a f
 - That the store applies each change whole, in its turn and at that turn's time, and that it lasts.
 - Which notices are alerts, and that each is printed and logged, even if the log is locked for a
   while or the state is damaged.
+- That a refused plan leaves the folder as it was and causes no alert, and that a dry run says what
+  `submit` would.
+- That a last call's alert comes on time, and just once through restarts and repeated plans.
+- The wording and the order of outlooks, cancellations and last-call lines, which edition the guard
+  names first, and when progress is printed. Most of these are compared with a model.
+- That a folder from before there were last calls still works.
 - That a locked log or paused output slows no page and holds up no edition.
 - Timeouts, the delays between retries, stops, their exit codes and restarts.
 - Each request's address and token, the production requests' bodies, and that a good answer is
@@ -187,7 +209,8 @@ real program against fake services, with lost answers, kills, power cuts and a f
 - Reading the plan's JSON, what a refusal names, the rule for names, the command line and `status`.
 
 test/night.py runs the built program on 120 pages of 20 KB, test/stalls.py with answers that never
-end, and test/output.py with its output paused.
+end, test/output.py with its output paused, and test/last_call.py on 20 closing editions of 2,000
+pages.
 
 ### Checked as it runs
 A saved paper that breaks the rules on its types, such as a proof of other text, is refused as
