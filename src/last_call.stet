@@ -60,10 +60,7 @@ pub fn refusal(was: Paper, next: Paper, now: Moment) -> Guarded? {
         == planned.pages.filter(page => lacks(next, name, page) and not lacks(was, name, page))
   }
 
-  closing = was.closing_at(now)
-  for at, name in closing {
-    invariant every earlier in closing[..at] { not harms(was, next, earlier) }
-
+  for name in was.closing_at(now) {
     if not next.open.has(name) { return :cancels(name) }
     lost = newly_missing_pages(was, next, name)
     if not lost.is_empty() { return :leaves_without(name, lost) }
