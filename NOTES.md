@@ -1,7 +1,9 @@
 # Notes
 
 ## Open questions about the spec
-None.
+- Should an edition that was refused before there was `resend` be sent again? The older program
+  threw its pages away, and making them afresh could break rule 2. So `resend` refuses it and says
+  why, and the desk submits a new edition, as it did before.
 
 ## Rules that must always hold
 1. No edition is printed twice, whatever is retried, stopped or restarted.
@@ -21,6 +23,10 @@ None.
 13. If no page or plan changes after an outlook, the cutoff does just what it said.
 14. Without `--force`, no plan cancels a closing edition, or blocks one that would have printed.
 15. A dry run or a refused plan changes nothing, and causes no alert.
+16. A refused edition is sent again only when the desk asks.
+17. Once `resend` is accepted, the edition is sent until the printer confirms or refuses it, through
+    any stop and restart.
+18. `resend` changes no other edition, and no page.
 
 ## Other rules
 - A blocked edition stays blocked. The desk submits a new edition, with a new name.
@@ -68,7 +74,14 @@ None.
   isn't a failure, and earns none.
 - A call's failures are forgotten when it's no longer needed, and when the worker restarts.
 - An edition is sent within about a second of its cutoff. Editions are delivered independently, so
-  one that's being retried can be printed after a later one. One that's refused isn't sent again.
+  one that's being retried can be printed after a later one.
+- An edition that's resent has the contents that it had at cutoff, whatever plans came since, and
+  even if they leave it out. Its failures are counted afresh, and the worker prints no line for the
+  `resend` itself.
+- An edition counts as refused once the worker has saved the refusal. Until then it's waiting for
+  the printer, so a worker that dies in between sends it again when it's back.
+- A `resend` that can't print its line exits with 1, and says that the edition will be sent again.
+  If the disk fails during its save, it exits with 1, and `status` shows whether it counted.
 - A clean stop waits for a delivery that's under way, and abandons production calls, which the next
   run makes again. One that can't save, or can't log an alert, exits with 1. After that or a crash,
   an alert may be repeated.
