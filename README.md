@@ -91,9 +91,9 @@ one of its missing pages before:
 
 The message names the first such edition in the order that `outlook` had them, and just its newly
 missing pages. Every other refusal comes first. The last accepted plan decides what's closing, so
-moving or dropping the last call in the same plan doesn't lift the guard. `submit --force` lifts
-these two refusals and no other. Canceling a closing edition then alerts the desk:
-`last call: edition city is canceled`.
+moving or dropping the last call in the same plan doesn't lift the guard. But a plan that drops a
+last call does lift the guard for the next plan. `submit --force` lifts these two refusals and no
+other. Canceling a closing edition then alerts the desk: `last call: edition city is canceled`.
 
 ## Which call goes first
 `--jobs` is the number of places for production calls. A call is *ready* if it's needed, isn't under
