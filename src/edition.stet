@@ -19,8 +19,8 @@ pub type Source = proofed | fallback(approved_by: Text)
 // A page as it goes to print.
 pub data Sheet { page: Text, content: Content, source: Source }
 
-// An edition after its cutoff. The sheets are dropped once the printing service has answered, so
-// that what's saved stays small.
+// An edition after its cutoff. The sheets are dropped once it's printed, so that what's saved stays
+// small.
 pub type Fate =
   | frozen(List<Sheet>)
   | blocked(missing: List<Text>)

@@ -1,6 +1,6 @@
 // All that's known about the paper, and the one way that it changes. Nothing here uses a port.
 import bytes { Bytes }
-import ./edition { Edition, Fate, Slot }
+import ./edition { Edition, Fate, Sheet, Slot }
 import ./last_call { clock_needs_alert, harms, has_last_call, is_closing, plan_needs_alert }
 import ./notice { Notice }
 import ./outlook { Outlook, outlook_of, standing }
@@ -8,7 +8,12 @@ import ./page { Content, Outcome, Page }
 import ./plan { Plan, PlannedPage }
 
 // An edition whose cutoff has come. It's kept for good, so that its name can't be used again.
-pub data Closed { edition: Edition, fate: Fate }
+pub data Closed {
+  edition: Edition,
+  fate: Fate,
+  // What a refused edition held. It's none if that was refused before there was `resend`.
+  refused_sheets: List<Sheet>? = none,
+}
 
 pub type Paper {
   pub readonly slots: Map<Text, Slot> = Map(),
@@ -33,6 +38,7 @@ pub type Event =
   | submitted(Plan, is_forced: Bool)
   | worked(page: Text, Outcome)
   | delivered(edition: Text, Receipt)
+  | resent(edition: Text)
   | announced(List<Notice>)
 
 // Why a plan isn't accepted.
@@ -43,6 +49,30 @@ pub TooLate is Shown {
     match self {
       :cutoff_passed(name) => "the cutoff of edition {name} is in the past"
       :already_closed(name) => "edition {name} is past its cutoff, so it can't be changed"
+    }
+  }
+}
+
+// Why an edition can't be sent again.
+pub type CannotResend =
+  | unknown(edition: Text)
+  | open(edition: Text)
+  | waiting(edition: Text)
+  | blocked(edition: Text)
+  | printed(edition: Text)
+  | not_kept(edition: Text)
+
+pub CannotResend is Shown {
+  fn text(self) -> LogLine {
+    rule: LogLine = "only a refused edition can be sent again"
+    match self {
+      :unknown(name) => "there is no edition named {name}"
+      :open(name) => "{rule}, and edition {name} is open"
+      :waiting(name) => "{rule}, and edition {name} is waiting for the printer"
+      :blocked(name) => "{rule}, and edition {name} is blocked"
+      :printed(name) => "{rule}, and edition {name} is printed"
+      :not_kept(name) =>
+        "edition {name} can't be sent again, since an older program didn't keep its pages"
     }
   }
 }
@@ -196,6 +226,7 @@ pub fn Paper.apply(edit self, event: Event, now: Moment) {
     :submitted(new_plan, is_forced) => @adopt(new_plan, is_forced, now)
     :worked(name, outcome) => @record_work(name, outcome, now)
     :delivered(name, receipt) => @record_receipt(name, receipt)
+    :resent(name) => @resend(name)
   }
 }
 
@@ -443,12 +474,28 @@ fn Paper.record_work(edit self, name: Str, outcome: Outcome, now: Moment) {
 fn Paper.record_receipt(edit self, name: Str, receipt: Receipt) {
   edit closed = @closed.get(name) else return
   :frozen(sheets) = closed.fate else return
+  if receipt is :refused(_) { closed.refused_sheets = sheets }
   closed.fate = match receipt {
     :printed => :printed(edition.fallback_pages(sheets))
     :refused(reason) => :refused(reason)
   }
 
   @unannounced.push(notice_of(name, closed.fate))
+}
+
+fn Paper.resend(edit self, name: Str) {
+  if @open.has(name) { fail CannotResend.open(name) }
+  edit closed = @closed.get(name) else fail CannotResend.unknown(name)
+  match closed.fate {
+    :frozen(_) => fail CannotResend.waiting(name)
+    :blocked(_) => fail CannotResend.blocked(name)
+    :printed(_) => fail CannotResend.printed(name)
+    :refused(_) => {}
+  }
+
+  // Freezing it afresh would let in pages that came after its cutoff.
+  sheets = closed.refused_sheets.take() else fail CannotResend.not_kept(name)
+  closed.fate = :frozen(sheets)
 }
 
 fn notice_of(name: Str, fate: Fate) -> Notice {

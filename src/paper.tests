@@ -136,6 +136,31 @@ test "an answer for a page that was dropped, or for an edition that's open, chan
   expect state == before
 }
 
+test "a resent edition has the pages of its cutoff, whatever came since, and nothing else changes" {
+  var state = started(covered("storm"))
+  state.apply(:delivered("first", :refused("no plates")), minute(10))
+  state.submit(11, two_editions[1..], [("front", bare("flood"))])
+  state.complete(12, "front")
+  before = copy state
+  state.apply(:resent("first"), minute(13))
+  expect state.texts("first") == ["standby"] and state == Paper { ..before, closed: state.closed }
+
+  state.apply(:delivered("first", :printed), minute(14))
+  expect state.closed["first"].fate == :printed(["front"])
+  expect state.closed["first"].refused_sheets is none
+}
+
+test "only a refused edition can be resent" {
+  var state = started(covered("storm"))
+  expect state.apply(:resent("front"), minute(9)) fails CannotResend.unknown("front")
+  expect state.apply(:resent("first"), minute(9)) fails CannotResend.open("first")
+  expect state.apply(:resent("first"), minute(10)) fails CannotResend.waiting("first")
+  state.apply(:delivered("first", :printed), minute(11))
+  expect state.apply(:resent("first"), minute(11)) fails CannotResend.printed("first")
+  state.submit(12, two_editions, [("front", bare("storm"))])
+  expect state.apply(:resent("second"), minute(20)) fails CannotResend.blocked("second")
+}
+
 // ## A model, written from the spec
 
 // With only two of each, a generated answer is often for a draft that has come and gone.
