@@ -41,14 +41,33 @@ An edition's name can only be used once, so remove tmp/desk before you try it ag
 | `run DESK` | Works until SIGTERM, SIGHUP or Ctrl-C. `--jobs` is how many production calls it makes at once (8), and `--timeout` is how long each call may take (20s). |
 | `status DESK` | Shows where each edition and page stands. |
 | `outlook DESK` | Shows each open edition's outlook, nearest cutoff first, with ties in the plan's order. |
+| `resend DESK EDITION` | Puts an edition that the printer refused back to waiting for the printer. |
 
 `run` needs `PRODUCTION_URL` and `PRINTER_URL`, and sends `PRODUCTION_TOKEN` and `PRINTER_TOKEN` if
 they're set. It prints its progress and its alerts, and adds the alerts to DESK/alerts.log. A
 command exits with 0 if it worked or was stopped cleanly, 1 if it failed, and 2 for a wrong command
 line. If a stop leaves half a line in output that's paused, it exits with 101.
 
-Folders from before there were last calls go on working, but the older program can't read what this
-one saves. So restart the worker with this one before you use its `submit`.
+Folders from before there were last calls or `resend` go on working, but an older program can't read
+what this one saves. So restart the worker with this one before you use its `submit` or `resend`.
+
+## Sending a refused edition again
+Once the printer's trouble is mended, `resend desk city` prints `edition city will be sent again`.
+It calls no service itself. A running worker sends the edition within about a second, and a stopped
+one when it's next started, under the same name and with the pages that it had at cutoff. From then
+on it's a delivery like any other. Each further refusal alerts the desk, which may resend again.
+
+Otherwise `resend` says why not, exits with 1, and changes and creates nothing:
+
+    there is no edition named town
+    only a refused edition can be sent again, and edition city is open
+    edition city can't be sent again, since an older program didn't keep its pages
+
+The first is also for a canceled edition. The second ends in `open`, `blocked`, `printed` or
+`waiting for the printer`. The third is for an edition that was refused before there was `resend`,
+which needs a new edition in its place.
+
+A refused edition's pages stay in the folder's saved state until it's printed.
 
 ## The outlook
 From best to worst, a page is *complete*, *covered* by an approved fallback, or *missing*. An open

@@ -20,6 +20,12 @@ pub shared type Newsroom {
   pub hangs_until: Moment = Moment.epoch(),
   pub stuck_pages: List<Text> = [],
   pub answer_delay: Duration = 0s,
+  // The printer answers its next deliveries with these, and doesn't print them.
+  pub printer_failures: List<FakeResponse> = [],
+}
+
+pub fn refusing(reason: Str) -> FakeResponse {
+  FakeResponse { status: 422, body: json.object().put("reason", reason).finish() }
 }
 
 pub Newsroom is Peers {
@@ -49,10 +55,7 @@ fn Newsroom.work(edit self, stage: Str, request: PeerRequest) -> FakeResponse {
   match stage {
     "copy" => sent.text = sent.text.upper_ascii()
     "picture" => sent.pictures = sent.pictures.map(picture => "{picture}-cmyk")
-    "proof" if sent.text.contains("TYPO") => return FakeResponse {
-      status: 422,
-      body: `{"reason": "a typo"}`,
-    }
+    "proof" if sent.text.contains("TYPO") => return refusing("a typo")
     "proof" => @proofed.push((page, sent.text, sent.pictures))
     else => return FakeResponse { status: 404 }
   }
@@ -76,6 +79,7 @@ fn Newsroom.print(edit self, name: Str, body: Str) -> FakeResponse {
   // A repeat is the same to the byte, so the service can always tell that it is one.
   expect @first_bodies.get_or_insert(name, body) == body
   @delivery_count += 1
+  if not @printer_failures.is_empty() { return @printer_failures.remove(0) }
   @print_runs[name] = sent.pages.map(page => page.text)
   FakeResponse { status: 201, body: json.object().put("edition", name).finish() }
 }

@@ -41,6 +41,8 @@ type Command =
   | run(desk: cli.File, Limits)  // work on that plan until stopped
   | status(desk: cli.File)       // show where each edition and page stands
   | outlook(desk: cli.File)      // show what each open edition's cutoff would do now
+  // send an edition that the printer refused again
+  | resend(desk: cli.File, edition: Text)
 
 data Submit {
   dry_run: Bool,  // show what would happen, and change nothing
@@ -75,6 +77,16 @@ fn submit(folder: Path, plan_file: Path, options: Submit) {
 
   io.write_stdout(status.cancellations(made.canceled) + status.outlooks(made.state)) catch e {
     fail error.other("the plan was accepted, but the output was lost: {e}")
+  }
+}
+
+fn resend(folder: Path, name: Str) {
+  _ = store.load(folder)  // A folder that isn't there has no turn to wait for.
+  _ = store.change(folder, [Event.resent(name)])
+
+  outcome: LogLine = "edition {name} will be sent again"
+  io.write_stdout("{outcome}\n") catch e {
+    fail error.other("{outcome}, but the output was lost: {e}")
   }
 }
 
@@ -146,6 +158,7 @@ fn run(command: Command) -> u8 {
     :run(desk, limits) => return run_worker(desk.path(), limits)
     :status(desk) => io.write_stdout(status.report(current_paper(desk.path())))
     :outlook(desk) => io.write_stdout(status.outlooks(current_paper(desk.path())))
+    :resend(desk, name) => resend(desk.path(), name)
   }
 
   0

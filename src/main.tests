@@ -2,16 +2,17 @@
 import codec
 import io
 import server/scenarios {
-  Behavior, CommandResult, HostProcess, OutgoingCall, Peers, check_all_or_nothing, check_concurrent,
-  checkpoint, main_host, move_clock, peer_address, power_loss, read_file, read_file_bytes,
-  run_command, set_disk_fault, set_peer, set_peer_behavior, start_command, wait, write_file,
+  Behavior, CommandResult, FakeResponse, HostProcess, OutgoingCall, Peers, check_all_or_nothing,
+  check_concurrent, checkpoint, main_host, move_clock, peer_address, power_loss, read_file,
+  read_file_bytes, run_command, set_disk_fault, set_peer, set_peer_behavior, start_command, wait,
+  write_file,
 }
 import tasks
 import ./desk {
   bare, called_at, covered, edition_at, edition_due, plan_of, shown_status, submit_plan, try_submit,
   unapproved, with_last_call,
 }
-import ./fakes { Newsroom }
+import ./fakes { Newsroom, refusing }
 
 with scenarios
 
@@ -885,6 +886,189 @@ test "a correction after last call is refused, and the first text is printed" {
     stop(process)
     expect Peers.print_runs["city"] == ["STORM"]
     expect alerts().is_empty() and not process.stdout().contains("last call")
+  })
+}
+
+// ## Sending a refused edition again
+
+const no_plates_alert = `ALERT the printer refused edition city: "no plates"`
+const city_is_waiting = "edition city: waiting for the printer, with the fallback for sport"
+const city_is_printed = "edition city: printed, with the fallback for sport"
+
+// Submits an edition that's due in 3 s. The calls for its page sport are never answered.
+fn submit_city(printer_failures: [FakeResponse], has_fallback: Bool = true) {
+  sport = if has_fallback { covered("sport", "draw") } else { bare("sport", "draw") }
+  submit_plan([edition_at("city", "00:03", ["front", "sport"])], [bare("front", "storm"), sport])
+  Peers.stuck_pages = ["sport"]
+  Peers.printer_failures = copy printer_failures
+}
+
+fn resend_city() {
+  expect run_command("resend desk city") == printed_lines(["edition city will be sent again"])
+}
+
+fn city_is_not_refused(state: Str) -> CommandResult {
+  refusal("only a refused edition can be sent again, and edition city is {state}")
+}
+
+fn city_status() -> Text? {
+  shown_status().lines().first_where(line => line.starts_with("edition city:"))
+}
+
+test "a refused edition waits for the desk, and then a running worker sends it within a second" {
+  at_desk(() => {
+    submit_city([refusing("no plates")])
+    process = start_command("run desk")
+    wait(8s)
+    expect Peers.delivery_count == 1
+    resend_city()
+    wait(1100ms)
+    expect Peers.print_runs["city"] == ["STORM", "standby"] and city_status() == city_is_printed
+    expect run_command("resend desk city") == city_is_not_refused("printed")
+    wait(5s)
+    stop(process)
+    expect Peers.delivery_count == 2 and alerts() == [no_plates_alert]
+    expect messages(process.stdout()) == [
+      "page front is complete, and goes in edition city",
+      "edition city is frozen, with the fallback for sport",
+      no_plates_alert,
+      "edition city is printed",
+    ]
+  })
+}
+
+test "each further refusal is an alert, and status has the latest reason" {
+  is_log_locked = each(false, true)
+  at_desk(() => {
+    submit_city([refusing("no plates"), refusing("no plates"), refusing("no paper")])
+    var lock: io.Lock? = none
+    if is_log_locked {
+      lock = main_host().run_function(() => io.lock("desk/alerts.log"))
+    }
+
+    process = start_command("run desk")
+    wait(5s)
+    resend_city()
+    wait(3s)
+    resend_city()
+    wait(2s)
+    _ = take lock
+    wait(2s)
+    no_paper_alert = `ALERT the printer refused edition city: "no paper"`
+    expect alerts() == [no_plates_alert, no_plates_alert, no_paper_alert]
+    expect Peers.delivery_count == 3
+    expect city_status() == `edition city: REFUSED by the printer: "no paper"`
+    stop(process)
+  })
+}
+
+test "resend needs no worker and no service, and the next worker sends until it has an answer" {
+  at_desk(() => {
+    submit_city([refusing("no plates"), FakeResponse { status: 503 }])
+    _ = work_for(5s)
+    wait(1s)
+    since = checkpoint()
+    expect run_command("PRODUCTION_URL= PRINTER_URL= resend desk city")
+      == printed_lines(["edition city will be sent again"])
+    expect city_status() == city_is_waiting
+    expect refused_resend("city") == city_is_not_refused("waiting for the printer")
+    wait(2s)
+    expect since.outgoing_calls("").is_empty()
+
+    expect work_for(4s) == [
+      "delivery of edition city failed, and will be tried again: status 503",
+      "edition city is printed",
+    ]
+    expect Peers.delivery_count == 3 and city_status() == city_is_printed
+  })
+}
+
+// Runs a resend that has to leave the folder as it was, so no worker can be running.
+fn refused_resend(arguments: Str) -> CommandResult {
+  before = desk_files()
+  ended = run_command("resend desk {arguments}")
+  expect desk_files() == before
+  ended
+}
+
+test "a blocked edition can't be resent" {
+  at_desk(() => {
+    submit_city([], has_fallback: false)
+    process = start_command("run desk")
+    wait(5s)
+    expect run_command("resend desk city") == city_is_not_refused("blocked")
+    wait(5s)
+    stop(process)
+    expect Peers.delivery_count == 0
+  })
+}
+
+test "a resend that can't be done says why, and changes and creates nothing" {
+  at_desk(() => {
+    no_plan = refusal("no plan has been submitted to that folder")
+    expect refused_resend("city") == no_plan
+    main_host().run_function(() => io.make_folders("desk"))
+    expect refused_resend("city") == no_plan
+
+    (city, pages) = (edition_at("city", "02:00", ["front"]), [covered("front", "storm")])
+    submit_plan([edition_at("town", "01:00", ["front"]), city], pages)
+    expect refused_resend("city") == city_is_not_refused("open")
+    expect refused_resend("front") == refusal("there is no edition named front")
+    expect refused_resend("-- -late_city-2") == refusal("there is no edition named -late_city-2")
+    submit_plan([city], pages)
+    expect refused_resend("town") == refusal("there is no edition named town")
+    for arguments in ["", "city town", "city --force"] {
+      wrong = refused_resend(arguments)
+      expect wrong.exit_code == 2 and wrong.stdout == ""
+    }
+
+    expect run_command("outlook desk")
+      == printed_lines(["edition city would print, with the fallback for front"])
+
+    wait(2m)  // A cutoff counts even if no worker has saved it.
+    expect refused_resend("city") == city_is_not_refused("waiting for the printer")
+    write_file("desk/state", "junk")
+    expect refused_resend("city") == refusal("the folder's saved state can't be read")
+  })
+}
+
+test "a resend whose output is lost says that it was accepted" {
+  at_desk(() => {
+    submit_city([refusing("no plates")])
+    _ = work_for(5s)
+    process = start_command("resend desk city")
+    process.close_output()
+    expect process.wait_for_exit(1s) == 1
+    expect process.stderr().starts_with("page-runner: edition city will be sent again, but the")
+    expect city_status() == city_is_waiting
+  })
+}
+
+// The program saved this before it had `resend`, with `town` refused and `city` waiting.
+const state_before_resend = """
+  hZcX1zcrpCu72PRgYGBkRHRvd26CGQV1SYMvPpZZQpphRWZyb2504B7yBibUaGQGwU+xSW5vIHBsYXRlc0RjaXR5ghkFdUmD
+  Lz6WWUKaYUVmcm9udOAe8gYm1GhkBsHtoaEDFzJ8Uyt7wHMAgsTa2PNgRVNUT1JNRWZyb250YkVmcm9udIMre1r0x/WE+jBV
+  hcTa2POCxNrY82BFc3Rvcm3BgqaCxNrY82BFU1RPUk3BgqZgwYKmRVNUT1JNAOA=
+  """
+
+test "in a folder from before resend, only an edition that's refused afterwards can be resent" {
+  at_desk(() => {
+    saved = codec.from_base64(state_before_resend.replace("\n", "")) else panic("it's base64")
+    write_file("desk/state", saved)
+    expect refused_resend("town")
+      == refusal("edition town can't be sent again, since an older program didn't keep its pages")
+
+    Peers.proofed.push(("front", "STORM", []))
+    Peers.printer_failures = [refusing("no plates")]
+    expect work_for(2s) == [no_plates_alert]
+    resend_city()
+    expect work_for(2s) == ["edition city is printed"]
+    expect shown_status() == """
+      edition town: REFUSED by the printer: "no plates"
+      edition city: printed, with no fallbacks
+      page front: complete
+
+      """
   })
 }
 
