@@ -1044,6 +1044,34 @@ test "a resend whose output is lost says that it was accepted" {
   })
 }
 
+// A save syncs the new file, puts it in place, and syncs the folder. If that fails, the worker
+// saves the same events again in its next round. This has that happen to the coming refusal.
+fn fail_after_saving_refusal() {
+  expect city_status() == city_is_waiting
+  set_disk_fault(:error_after(1))
+  while city_status() == city_is_waiting { wait(100ms) }
+  set_disk_fault(:ok)
+}
+
+fn slowly_refusing(reason: Str) -> FakeResponse {
+  FakeResponse { ..refusing(reason), delay_ms: 500 }
+}
+
+test "a refusal that's saved twice doesn't undo a resend that came in between" {
+  at_desk(() => {
+    submit_city([slowly_refusing("no plates")])
+    process = start_command("run desk")
+    wait(3200ms)
+    fail_after_saving_refusal()
+    resend_city()
+    wait(3s)
+    stop(process)
+    expect city_status() == city_is_printed and Peers.delivery_count == 2
+    expect alerts().size == 2 and alerts()[0].starts_with(unusable_folder)
+    expect alerts()[1] == no_plates_alert
+  })
+}
+
 // The program saved this before it had `resend`, with `town` refused and `city` waiting.
 const state_before_resend = """
   hZcX1zcrpCu72PRgYGBkRHRvd26CGQV1SYMvPpZZQpphRWZyb2504B7yBibUaGQGwU+xSW5vIHBsYXRlc0RjaXR5ghkFdUmD

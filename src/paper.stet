@@ -13,6 +13,8 @@ pub data Closed {
   fate: Fate,
   // What a refused edition held. It's none if that was refused before there was `resend`.
   refused_sheets: List<Sheet>? = none,
+  // How often the desk has resent it. The printer's answer says which sending it's for, by this.
+  resends: Int = 0,
 }
 
 pub type Paper {
@@ -37,7 +39,7 @@ pub type Event =
   | time_passed
   | submitted(Plan, is_forced: Bool)
   | worked(page: Text, Outcome)
-  | delivered(edition: Text, Receipt)
+  | delivered(edition: Text, resends: Int, Receipt)
   | resent(edition: Text)
   | announced(List<Notice>)
 
@@ -105,8 +107,10 @@ pub fn Paper.apply(edit self, event: Event, now: Moment) {
   }
 
   // The printer's answer is recorded as it was given, so it ends the deliveries.
-  claim if event is :delivered(name, receipt)
-      and (old @closed).get(name)?.fate is some(:frozen(_)) {
+  claim if event is :delivered(name, resends, receipt)
+      and (old @closed).get(name) is some(was)
+      and was.resends == resends
+      and was.fate is :frozen(_) {
     match receipt {
       :printed => @closed[name].fate is :printed(_)
       :refused(reason) =>
@@ -225,13 +229,13 @@ pub fn Paper.apply(edit self, event: Event, now: Moment) {
     :time_passed | :announced(_) => {}
     :submitted(new_plan, is_forced) => @adopt(new_plan, is_forced, now)
     :worked(name, outcome) => @record_work(name, outcome, now)
-    :delivered(name, receipt) => @record_receipt(name, receipt)
+    :delivered(name, resends, receipt) => @record_receipt(name, resends, receipt)
     :resent(name) => @resend(name)
   }
 }
 
 spec fn is_receipt_for(event: Event, name: Str) -> Bool {
-  event is :delivered(answered, _) and answered == name
+  event is :delivered(answered, _, _) and answered == name
 }
 
 spec fn records_in(
@@ -471,9 +475,12 @@ fn Paper.record_work(edit self, name: Str, outcome: Outcome, now: Moment) {
   }
 }
 
-fn Paper.record_receipt(edit self, name: Str, receipt: Receipt) {
+fn Paper.record_receipt(edit self, name: Str, resends: Int, receipt: Receipt) {
   edit closed = @closed.get(name) else return
   :frozen(sheets) = closed.fate else return
+
+  // A save that seemed to fail is made again, and its refusal mustn't undo a resend since then.
+  if resends != closed.resends { return }
   if receipt is :refused(_) { closed.refused_sheets = sheets }
   closed.fate = match receipt {
     :printed => :printed(edition.fallback_pages(sheets))
@@ -496,6 +503,7 @@ fn Paper.resend(edit self, name: Str) {
   // Freezing it afresh would let in pages that came after its cutoff.
   sheets = closed.refused_sheets.take() else fail CannotResend.not_kept(name)
   closed.fate = :frozen(sheets)
+  closed.resends += 1
 }
 
 fn notice_of(name: Str, fate: Fate) -> Notice {

@@ -76,7 +76,7 @@ test "an open edition can be moved, but not into the past, and a closed one can'
 test "a printed edition isn't opened again, even if the clock goes back" {
   var state = started(covered("storm"))
   state.apply(:time_passed, minute(10))
-  state.apply(:delivered("first", :printed), minute(11))
+  state.apply(:delivered("first", 0, :printed), minute(11))
   state.submit(1, two_editions, [("front", covered("storm"))])
   state.apply(:time_passed, minute(10))
   expect state.closed["first"].fate == :printed(["front"]) and state.open.keys() == ["second"]
@@ -104,7 +104,7 @@ test "the desk is told of each turn once, and a notice waits until it's announce
   expect told == [:blocked("first", ["front"]), :page_complete("front", "second")]
 
   state.apply(:announced(told), minute(20))
-  for _ in 0..2 { state.apply(:delivered("second", :printed), minute(21)) }
+  for _ in 0..2 { state.apply(:delivered("second", 0, :printed), minute(21)) }
   expect state.unannounced == [:frozen("second", []), :printed("second")]
 }
 
@@ -132,20 +132,20 @@ test "an answer for a page that was dropped, or for an edition that's open, chan
   var state = started(covered("storm"))
   before = copy state
   state.apply(:worked("sport", :edited("storm", "STORM")), minute(1))
-  state.apply(:delivered("first", :printed), minute(1))
+  state.apply(:delivered("first", 0, :printed), minute(1))
   expect state == before
 }
 
 test "a resent edition has the pages of its cutoff, whatever came since, and nothing else changes" {
   var state = started(covered("storm"))
-  state.apply(:delivered("first", :refused("no plates")), minute(10))
+  state.apply(:delivered("first", 0, :refused("no plates")), minute(10))
   state.submit(11, two_editions[1..], [("front", bare("flood"))])
   state.complete(12, "front")
   before = copy state
   state.apply(:resent("first"), minute(13))
   expect state.texts("first") == ["standby"] and state == Paper { ..before, closed: state.closed }
 
-  state.apply(:delivered("first", :printed), minute(14))
+  state.apply(:delivered("first", 1, :printed), minute(14))
   expect state.closed["first"].fate == :printed(["front"])
   expect state.closed["first"].refused_sheets is none
 }
@@ -155,7 +155,7 @@ test "only a refused edition can be resent" {
   expect state.apply(:resent("front"), minute(9)) fails CannotResend.unknown("front")
   expect state.apply(:resent("first"), minute(9)) fails CannotResend.open("first")
   expect state.apply(:resent("first"), minute(10)) fails CannotResend.waiting("first")
-  state.apply(:delivered("first", :printed), minute(11))
+  state.apply(:delivered("first", 0, :printed), minute(11))
   expect state.apply(:resent("first"), minute(11)) fails CannotResend.printed("first")
   state.submit(12, two_editions, [("front", bare("storm"))])
   expect state.apply(:resent("second"), minute(20)) fails CannotResend.blocked("second")

@@ -6,12 +6,12 @@ import ./paper { Paper }
 // A call that has failed this many times in a row is troubled, and is reported.
 pub const troubled_after = 3
 
-pub type Call = stage(page: Text, Work) | delivery(edition: Text, List<Sheet>)
+pub type Call = stage(page: Text, Work) | delivery(edition: Text, resends: Int, List<Sheet>)
 
 pub fn Call.describe(self) -> Text {
   match self {
     :stage(name, work) => "{page.stage_name(work)} of page {name}"
-    :delivery(name, _) => "delivery of edition {name}"
+    :delivery(name, _, _) => "delivery of edition {name}"
   }
 }
 
@@ -19,7 +19,8 @@ pub fn Call.describe(self) -> Text {
 spec fn is_needed(state: Paper, call: Call) -> Bool {
   match call {
     :stage(name, work) => state.slots.get(name) is some(slot) and slot.page.needs(work)
-    :delivery(name, sheets) => state.closed.get(name)?.fate == :frozen(sheets)
+    :delivery(name, resends, sheets) =>
+      state.closed.get(name) is some(due) and due.resends == resends and due.fate == :frozen(sheets)
   }
 }
 
@@ -75,7 +76,7 @@ pub fn needed_calls(state: Paper) -> List<Call> {
 
 fn needed_deliveries(state: Paper) -> List<Call> {
   claim every call: Call {
-    result.has(call) == (call is :delivery(_, _) and is_needed(state, call))
+    result.has(call) == (call is :delivery(_, _, _) and is_needed(state, call))
   }
 
   claim result.all_distinct(call => call)
@@ -84,10 +85,10 @@ fn needed_deliveries(state: Paper) -> List<Call> {
   for name, closed in state.closed {
     invariant every call: Call {
       calls.has(call)
-        == (call is :delivery(done, _) and not _rest.has(done) and is_needed(state, call))
+        == (call is :delivery(done, _, _) and not _rest.has(done) and is_needed(state, call))
     }
 
-    if closed.fate is :frozen(sheets) { calls.push(:delivery(name, sheets)) }
+    if closed.fate is :frozen(sheets) { calls.push(:delivery(name, closed.resends, sheets)) }
   }
 
   calls
@@ -237,7 +238,7 @@ pub fn Dispatcher.start(edit self, needed: [Call], now: MonotonicTime) -> List<C
 
   claim every call: Call {
     @deliveries.has(call)
-      == ((old @deliveries).has(call) or (call is :delivery(_, _) and result.has(call)))
+      == ((old @deliveries).has(call) or (call is :delivery(_, _, _) and result.has(call)))
   }
 
   // A ready delivery always starts, and no place stays empty while a stage is ready.
@@ -258,7 +259,7 @@ pub fn Dispatcher.start(edit self, needed: [Call], now: MonotonicTime) -> List<C
   }
 
   @retries.retain((call, _) => needed.has(call))
-  deliveries = needed.filter(call => call is :delivery(_, _) and @is_ready(call, now))
+  deliveries = needed.filter(call => call is :delivery(_, _, _) and @is_ready(call, now))
   stages = needed.filter(call => call is :stage(_, _) and @is_ready(call, now))
   prove stages == ready
   @deliveries.extend(deliveries)

@@ -31,8 +31,8 @@ test "only so many stages run at once, none twice, and a delivery doesn't wait f
   var needed: List<Call> = [copy_of("a"), copy_of("b"), copy_of("c")]
   expect dispatcher.start(needed, now) == [copy_of("a"), copy_of("b")]
 
-  needed.push(:delivery("first", []))
-  expect dispatcher.start(needed, now) == [Call.delivery("first", [])]
+  needed.push(:delivery("first", 0, []))
+  expect dispatcher.start(needed, now) == [Call.delivery("first", 0, [])]
 
   dispatcher.finish(copy_of("a"))
   expect dispatcher.start(needed[1..], now) == [copy_of("c")]
@@ -190,7 +190,7 @@ test "whatever has failed, each free place goes to the call whose turn it is" (s
     }
 
     // A delivery starts at once, however often it has failed, and is no part of the turns.
-    delivery = Call.delivery("e{round / 5}", [])
+    delivery = Call.delivery("e{round / 5}", 0, [])
     stages = calls.filter(watched => watched.is_needed).map(watched => watched.call)
     started = dispatcher.start([delivery] + stages, now)
     expect started.has(delivery) and started.filter(call => call != delivery) == expected

@@ -79,7 +79,7 @@ fn Services.answer(self, call: Call) {
 fn Services.make(self, call: Call) -> Event {
   // A service gets the call as it was scheduled, and its answer is filed under the same name.
   claim before Printer.deliver(_, name, sheets) {
-    call is :delivery(due, frozen) and name == due and sheets == frozen
+    call is :delivery(due, _, frozen) and name == due and sheets == frozen
   }
 
   claim before Production.perform(_, name, work) {
@@ -91,8 +91,8 @@ fn Services.make(self, call: Call) -> Event {
       :stage(name, _) => any Production.perform(_, _, _) returned outcome {
         result == :worked(name, outcome)
       }
-      :delivery(name, _) => any Printer.deliver(_, _, _) returned receipt {
-        result == :delivered(name, receipt)
+      :delivery(name, resends, _) => any Printer.deliver(_, _, _) returned receipt {
+        result == :delivered(name, resends, receipt)
       }
     }
   }
@@ -101,8 +101,8 @@ fn Services.make(self, call: Call) -> Event {
     :stage(name, work) => :worked(name, @production.perform(name, work))
     // A stop waits for the printer's answer, or its timeout, so that the next run needn't ask
     // again.
-    :delivery(name, sheets) =>
-      :delivered(name, tasks.uncanceled(forever, () => @printer.deliver(name, sheets)))
+    :delivery(name, resends, sheets) =>
+      :delivered(name, resends, tasks.uncanceled(forever, () => @printer.deliver(name, sheets)))
   }
 }
 
