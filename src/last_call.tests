@@ -107,7 +107,7 @@ fn Model.revise(edit self, edit rng: Rng) {
 // Returns the last-call lines that were waiting, as the worker would print them.
 fn announce(edit state: Paper, now: Int) -> List<Text> {
   told = copy state.unannounced
-  state.apply(:announced(told), minute(now))
+  state.apply(:announced(state.announced_count, told), minute(now))
   lines =
     told.map(news => if notice.is_alert(news) { "ALERT {news.message()}" } else { news.message() })
   lines.filter(line => line.contains("last call"))

@@ -1072,6 +1072,25 @@ test "a refusal that's saved twice doesn't undo a resend that came in between" {
   })
 }
 
+test "a refusal that's saved twice is still an alert, straight after the same alert" {
+  at_desk(() => {
+    submit_city([refusing("no plates"), slowly_refusing("no plates")])
+    lock = main_host().run_function(() => io.lock("desk/alerts.log"))
+    process = start_command("run desk")
+    wait(5500ms)
+    resend_city()
+
+    // The first refusal is logged only now, so it's marked in the same save as the second.
+    _ = take lock
+    while Peers.delivery_count < 2 { wait(100ms) }
+    fail_after_saving_refusal()
+    wait(3s)
+    stop(process)
+    expect alerts().size == 3 and alerts()[1].starts_with(unusable_folder)
+    expect alerts().count(line => line == no_plates_alert) == 2
+  })
+}
+
 // The program saved this before it had `resend`, with `town` refused and `city` waiting.
 const state_before_resend = """
   hZcX1zcrpCu72PRgYGBkRHRvd26CGQV1SYMvPpZZQpphRWZyb2504B7yBibUaGQGwU+xSW5vIHBsYXRlc0RjaXR5ghkFdUmD

@@ -23,6 +23,8 @@ pub type Paper {
   pub readonly closed: Map<Text, Closed> = Map(),
   // These are saved with the change that caused them, so a crash can't lose an alert.
   pub readonly unannounced: List<Notice> = [],
+  // How many notices came before those.
+  pub readonly announced_count: Int = 0,
   // The editions that were closing at the last change, so that each last call is only given once.
   pub readonly closing: Set<Text> = Set(),
 }
@@ -41,7 +43,7 @@ pub type Event =
   | worked(page: Text, Outcome)
   | delivered(edition: Text, resends: Int, Receipt)
   | resent(edition: Text)
-  | announced(List<Notice>)
+  | announced(earlier_count: Int, List<Notice>)
 
 // Why a plan isn't accepted.
 pub type TooLate = cutoff_passed(edition: Text) | already_closed(edition: Text)
@@ -215,18 +217,22 @@ pub fn Paper.apply(edit self, event: Event, now: Moment) {
   }
 
   claim every waiting in old @unannounced {
-    @unannounced.has(waiting) or (event is :announced(told) and told.has(waiting))
+    @unannounced.has(waiting) or (event is :announced(_, told) and told.has(waiting))
   }
 
-  // A notice is known by its position, since a plan may have added the same one again meanwhile.
-  if event is :announced(told) and @unannounced.first_items(told.size) == told {
+  // A notice is known by its position among all that there have been. The same one may have been
+  // added again meanwhile, even by a save of this very event that seemed to fail.
+  if event is :announced(earlier_count, told)
+      and earlier_count == @announced_count
+      and @unannounced.first_items(told.size) == told {
     @unannounced.remove_range(0, told.size)
+    @announced_count += told.size
   }
 
   @freeze_due(now)
   @give_last_calls(now)
   match event {
-    :time_passed | :announced(_) => {}
+    :time_passed | :announced(_, _) => {}
     :submitted(new_plan, is_forced) => @adopt(new_plan, is_forced, now)
     :worked(name, outcome) => @record_work(name, outcome, now)
     :delivered(name, resends, receipt) => @record_receipt(name, resends, receipt)

@@ -103,7 +103,7 @@ test "the desk is told of each turn once, and a notice waits until it's announce
   told = copy state.unannounced
   expect told == [:blocked("first", ["front"]), :page_complete("front", "second")]
 
-  state.apply(:announced(told), minute(20))
+  state.apply(:announced(0, told), minute(20))
   for _ in 0..2 { state.apply(:delivered("second", 0, :printed), minute(21)) }
   expect state.unannounced == [:frozen("second", []), :printed("second")]
 }
@@ -115,7 +115,7 @@ test "announcing a notice doesn't drop a later one that's the same" {
 
   state.submit(2, two_editions, [("front", covered("flood"))])
   state.apply(:worked("front", :rejected(:edit_copy("flood"), "too long")), minute(2))
-  state.apply(:announced(told), minute(2))
+  state.apply(:announced(0, told), minute(2))
   expect state.unannounced == [:page_rejected("front", "copy", "too long")]
 }
 

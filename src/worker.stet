@@ -256,9 +256,11 @@ fn Worker.announce(edit self, state: Paper, lock_wait: Duration) {
     == if fails or state.unannounced.is_empty() {
       old @unsaved
     } else {
-      old @unsaved + [Event.announced(state.unannounced)]
+      old @unsaved + [Event.announced(state.announced_count, state.unannounced)]
     }
 
   @reporter.announce(state.unannounced, lock_wait)
-  if not state.unannounced.is_empty() { @unsaved.push(:announced(state.unannounced)) }
+  if not state.unannounced.is_empty() {
+    @unsaved.push(:announced(state.announced_count, state.unannounced))
+  }
 }
