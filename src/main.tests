@@ -1044,6 +1044,86 @@ test "a resend whose output is lost says that it was accepted" {
   })
 }
 
+fn with_refused_city(scene: fn()) {
+  at_desk(() => {
+    submit_city([refusing("no plates")])
+    _ = work_for(4s)
+    scene()
+  })
+}
+
+test "whatever fails, a resend is saved whole or not at all" {
+  with_refused_city(() => check_all_or_nothing("resend desk city", reads: ["status desk"]))
+}
+
+test "a resend and another command at once act as if one ran after the other" {
+  other = each("resend desk city", "submit desk next.json")
+  with_refused_city(() => {
+    write_file("next.json", plan_of([], [bare("arts", "opera")]))
+    check_concurrent("resend desk city", other, reads: ["status desk"], busy: ["it's busy"])
+  })
+}
+
+test "of two resends beside a worker that's saving, one is accepted, and it's sent once" {
+  with_refused_city(() => {
+    Peers.stuck_pages = []
+    simulate(only: [], () => {
+      (_, first, second) = tasks.all(
+        () => work_for(1s),
+        () => run_command("resend desk city"),
+        () => run_command("resend desk city"),
+      )
+      expect [first.exit_code, second.exit_code].sorted() == [0, 1]
+    })
+
+    _ = work_for(2s)
+    expect Peers.delivery_count == 2 and Peers.print_runs["city"] == ["STORM", "standby"]
+    expect shown_status().contains("page sport: complete")
+  })
+}
+
+test "a resend waits for the worker to save the refusal, and gives up after 10 s" {
+  (sync_time, gets_turn) = each((3s, true), (1m, false))
+  at_desk(() => {
+    submit_city([slowly_refusing("no plates")])
+    process = start_command("run desk")
+    wait(3200ms)
+    set_disk_fault(:slow(sync_time))
+    wait(1s)
+    set_disk_fault(:ok)
+
+    began = Clock.now()
+    if gets_turn {
+      resend_city()
+    } else {
+      resent = run_command("resend desk city")
+      expect resent.exit_code == 1 and resent.stderr.contains("it's busy")
+      expect 10s <= Clock.now() - began <= 11s
+    }
+
+    wait(1m)
+    stop(process)
+    expect Peers.print_runs.has("city") == gets_turn
+  })
+}
+
+test "whatever fails, a resent edition is printed" {
+  set_time_limit(120s)
+  with_refused_city(() => {
+    submit_plan([], [])
+    resend_city()
+    simulate(() => {
+      process = start_command("run desk")
+      wait(2s)
+      process.signal(:term)
+      _ = process.wait_for_exit(1m)
+    })
+
+    _ = work_for(2s)
+    expect city_status() == city_is_printed and Peers.print_runs["city"] == ["STORM", "standby"]
+  })
+}
+
 // A save syncs the new file, puts it in place, and syncs the folder. If that fails, the worker
 // saves the same events again in its next round. This has that happen to the coming refusal.
 fn fail_after_saving_refusal() {
@@ -1641,6 +1721,54 @@ test "each alert is printed at once, and is in the log whenever that's free" (tr
       // Whatever the worker says about the log itself is only printed.
       expect messages(process.stdout()).filter(line => not line.contains("alerts.log")) == expected
       if lock is none { expect alerts() == expected }
+    }
+
+    stop(process)
+  })
+}
+
+type Move = resend | new_text | printer_down | printer_up | restart | crash
+
+type Moves = List<Move> where it.size <= 10
+
+// The printer refuses the first three deliveries that reach it.
+test "the printer gets one more delivery for each resend that's accepted" (moves: Moves) {
+  at_desk(() => {
+    submit_plan([edition_at("city", "00:03", ["front"])], [bare("front", "storm")])
+    Peers.printer_failures = List.filled(3, refusing("no plates"))
+    var process = start_command("run desk")
+    var answers = 1, is_waiting = false, is_printer_up = true
+    wait(5s)
+    for i, move in moves + [Move.printer_up] {
+      match move {
+        :resend => if is_waiting {
+          expect run_command("resend desk city") == city_is_not_refused("waiting for the printer")
+        } else if answers == 4 {
+          expect run_command("resend desk city") == city_is_not_refused("printed")
+        } else {
+          resend_city()
+          is_waiting = true
+        }
+        :new_text => submit_plan([], [bare("front", "flood {i}")])
+        :printer_down | :printer_up => {
+          is_printer_up = move is :printer_up
+          set_peer("printer", if is_printer_up { :ok } else { :down }, optional: true)
+        }
+        :restart => {
+          stop(process)
+          process = start_command("run desk")
+        }
+        :crash => {
+          power_loss()
+          process = start_command("run desk")
+        }
+      }
+
+      wait(18s)  // That's time for the longest retry, and to mark its alert as announced.
+      if is_waiting and is_printer_up { (answers, is_waiting) = (answers + 1, false) }
+      expect Peers.delivery_count == answers
+      expect alerts().count(line => line == no_plates_alert) == min(answers, 3)
+      expect (Peers.print_runs.get("city") == ["STORM"]) == (answers == 4)
     }
 
     stop(process)

@@ -1,6 +1,7 @@
 #!/usr/bin/env python3
 # Runs the built program, $PROGRAM, over real sockets with a paper of 120 pages of 20 KB. Some
-# answers are lost, and the worker is stopped and then killed around the cutoff.
+# answers are lost, and the worker is stopped and then killed around the cutoff. The printer
+# refuses the edition at first, and the desk resends it.
 import datetime
 import json
 import os
@@ -18,8 +19,11 @@ class Unreliable(Services):
     calls = 0
     deliveries = 0
     confirms_deliveries = False
+    has_plates = False
 
     def answer(self, path, sent):
+        if path.startswith("/editions/") and not self.has_plates:
+            return 422, {"reason": "no plates"}
         answer = super().answer(path, sent)
         if path.startswith("/editions/"):
             self.deliveries += 1
@@ -69,6 +73,9 @@ submit({
     "city": {"cutoff": cutoff, "pages": names + ["weather"]},
     "county": {"cutoff": cutoff, "pages": names + ["letters"]},
 })
+work_until(lambda: "edition city: REFUSED" in command("status", "desk"))
+services.has_plates = True
+assert command("resend", "desk", "city") == "edition city will be sent again\n"
 work_until(lambda: services.deliveries >= 2, is_killed=True)
 
 services.confirms_deliveries = True
