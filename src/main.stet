@@ -81,6 +81,13 @@ fn submit(folder: Path, plan_file: Path, options: Submit) {
 }
 
 fn resend(folder: Path, name: Str) {
+  // The desk is only told once it's saved, and the sending is left to the worker.
+  claim before io.write_stdout(_) {
+    any store.change(_, events) returned _ { events == [Event.resent(name)] }
+  }
+
+  claim never uses web.Http.send
+
   _ = store.load(folder)  // A folder that isn't there has no turn to wait for.
   _ = store.change(folder, [Event.resent(name)])
 

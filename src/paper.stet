@@ -98,14 +98,39 @@ pub fn Paper.apply(edit self, event: Event, now: Moment) {
     (old @closed).has(name) or ((old @open).get(name) is some(due) and due.cutoff <= now)
   }
 
-  // After that, only the printer's answer changes it. So a printed or blocked edition stays so.
+  // After that, only the printer's answer or the desk's resend changes it. So a printed or blocked
+  // edition stays so, a refused one waits for the desk, and no earlier answer can undo a resend.
   claim every name, was in old @closed {
     @closed.get(name) is some(closed)
       and closed.edition == was.edition
       and (closed == was
         or (was.fate is :frozen(_)
           and closed.fate is :printed(_) | :refused(_)
-          and is_receipt_for(event, name)))
+          and closed.resends == was.resends
+          and event is :delivered(answered, resends, _)
+          and answered == name
+          and resends == was.resends)
+        or (was.fate is :refused(_) and event == :resent(name) and succeeds))
+  }
+
+  // However often it's refused and resent, it holds the sheets of its cutoff until it's printed.
+  claim every name, closed in @closed {
+    closed.fate is :printed(_)
+      or ((old @closed).get(name) is some(was) and held_sheets(closed) == held_sheets(was))
+      or ((old @open).get(name) is some(due)
+        and held_sheets(closed)
+          == held_sheets(Closed { edition: due, fate: due.freeze(old @slots) }))
+  }
+
+  // Just the refused editions whose sheets were kept can be resent, and each is a new sending.
+  claim if event is :resent(name) {
+    if (old @closed).get(name) is some(was)
+        and was.fate is :refused(_)
+        and was.refused_sheets is some(sheets) {
+      succeeds and @closed[name].fate == :frozen(sheets) and @closed[name].resends > was.resends
+    } else {
+      fails CannotResend
+    }
   }
 
   // The printer's answer is recorded as it was given, so it ends the deliveries.
@@ -120,7 +145,7 @@ pub fn Paper.apply(edit self, event: Event, now: Moment) {
     }
   }
 
-  // Cutoffs and deliveries lose no work, so a page that's late is there for the next edition.
+  // Cutoffs, deliveries and resends change no page, so a late one is there for the next edition.
   claim if event is not :submitted(_, _) | :worked(_, _) { @slots == old @slots }
 
   // An answer changes only its own page, as `Page.record` does.
@@ -155,8 +180,9 @@ pub fn Paper.apply(edit self, event: Event, now: Moment) {
     }
   }
 
-  // Only a plan is ever refused: if it's too late for one of its editions, or else by the guard.
-  claim if fails { fails TooLate or event is :submitted(_, false) }
+  // Besides a resend, only a plan is ever refused: if it's too late for one of its editions, or
+  // else by the guard.
+  claim if fails { fails TooLate or event is :submitted(_, false) | :resent(_) }
   claim (fails TooLate)
     == (event is :submitted(new_plan, _)
       and any name, planned in new_plan.editions { is_too_late(planned, @closed.get(name), now) })
@@ -217,7 +243,10 @@ pub fn Paper.apply(edit self, event: Event, now: Moment) {
   }
 
   claim every waiting in old @unannounced {
-    @unannounced.has(waiting) or (event is :announced(_, told) and told.has(waiting))
+    @unannounced.has(waiting)
+      or (event is :announced(earlier_count, told)
+        and earlier_count == old @announced_count
+        and told.has(waiting))
   }
 
   // A notice is known by its position among all that there have been. The same one may have been
@@ -242,6 +271,11 @@ pub fn Paper.apply(edit self, event: Event, now: Moment) {
 
 spec fn is_receipt_for(event: Event, name: Str) -> Bool {
   event is :delivered(answered, _, _) and answered == name
+}
+
+// What the printer is being sent, or would be after a resend.
+spec fn held_sheets(closed: Closed) -> List<Sheet>? {
+  if closed.fate is :frozen(sheets) { sheets } else { closed.refused_sheets }
 }
 
 spec fn records_in(
@@ -497,6 +531,11 @@ fn Paper.record_receipt(edit self, name: Str, resends: Int, receipt: Receipt) {
 }
 
 fn Paper.resend(edit self, name: Str) {
+  claim identical(self, Paper { ..old self, closed: @closed })
+  claim every other: Text {
+    if fails or other != name { @closed.get(other) == (old @closed).get(other) }
+  }
+
   if @open.has(name) { fail CannotResend.open(name) }
   edit closed = @closed.get(name) else fail CannotResend.unknown(name)
   match closed.fate {
