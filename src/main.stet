@@ -90,10 +90,8 @@ fn resend(folder: Path, name: Str) {
 
   _ = store.load(folder)  // A folder that isn't there has no turn to wait for.
   _ = store.change(folder, [Event.resent(name)])
-
-  outcome: LogLine = "edition {name} will be sent again"
-  io.write_stdout("{outcome}\n") catch e {
-    fail error.other("{outcome}, but the output was lost: {e}")
+  io.write_stdout("edition {name} will be sent again\n") catch e {
+    fail error.other("edition {name} will be sent again, but the output was lost: {e}")
   }
 }
 

@@ -1032,6 +1032,16 @@ test "a resend that can't be done says why, and changes and creates nothing" {
   })
 }
 
+test "resend prints a long name as it is" {
+  at_desk(() => {
+    name = "late-city_2".repeat(20)
+    submit_plan([edition_at(name, "00:01", ["front"])], [bare("front", "storm")])
+    Peers.printer_failures = [refusing("no plates")]
+    _ = work_for(3s)
+    expect run_command("resend desk {name}") == printed_lines(["edition {name} will be sent again"])
+  })
+}
+
 test "a resend whose output is lost says that it was accepted" {
   at_desk(() => {
     submit_city([refusing("no plates")])
