@@ -532,6 +532,14 @@ fn Paper.record_receipt(edit self, name: Str, resends: Int, receipt: Receipt) {
 
 fn Paper.resend(edit self, name: Str) {
   claim identical(self, Paper { ..old self, closed: @closed })
+  claim if succeeds {
+    (old @closed).get(name) is some(was)
+      and was.fate is :refused(_)
+      and was.refused_sheets is some(sheets)
+      and @closed[name]
+        == Closed { edition: was.edition, fate: :frozen(sheets), resends: was.resends + 1 }
+  }
+
   claim every other: Text {
     if fails or other != name { @closed.get(other) == (old @closed).get(other) }
   }
