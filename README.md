@@ -161,7 +161,13 @@ at the time that it's given.
 - A frozen edition has each of its pages in order: the complete page, or else its approved fallback.
   An edition is blocked exactly when some page has neither.
 - An edition doesn't close early, and only a plan moves or cancels it. Work or a plan that arrives
-  at or after its cutoff can't get into it, and from then on only the printer's answer changes it.
+  at or after its cutoff can't get into it, and from then on only the printer's answer or a resend
+  changes it.
+- A refused edition stays refused until a resend names it. That's accepted exactly when the edition
+  is refused and its pages were kept, as this program always does. It changes no page and no other
+  edition, apart from saving the cutoffs and last calls that were due.
+- However often an edition is refused and resent, it keeps the pages of its cutoff until it's
+  printed. An answer to an earlier sending can't undo a resend.
 - A cutoff throws no page away.
 - Blocking an edition records an alert that names just the missing pages. A rejected stage and a
   refused edition record one too. Each is kept until the worker marks it as announced.
@@ -181,7 +187,7 @@ change too.
 **Which calls are made** (src/schedule). These are about one round, given the saved paper.
 - The needed calls are exactly one delivery of each frozen edition, with its frozen contents, and
   one call for each waiting stage whose input is there. The printer's answer ends an edition's
-  deliveries. An incomplete page always needs a call, unless a stage rejected it.
+  deliveries, until it's resent. An incomplete page always needs a call, unless a stage rejected it.
 - Only needed, ready calls start, and none is under way twice. A ready delivery always starts.
 - Production calls never hold more places than there are, and no place is left empty while a call is
   ready.
@@ -191,7 +197,7 @@ change too.
 - A call that ends gives up its place. One that failed is ready again at its retry time, and its
   failures are counted for as long as it's needed.
 
-**The worker and the services** (src/worker, printer, production, service and store).
+**The worker and the services** (src/worker, printer, production, service, store and main).
 - A round hands over just the calls that were chosen, once each, and chooses them from the paper as
   it was loaded or saved. Answers that are waiting to be saved are kept if the save fails.
 - The loop that runs the rounds never writes to standard output, and adds to the log without
@@ -202,6 +208,7 @@ change too.
   with the editor's name on a fallback.
 - Only a 200, 201, 409 or 422 settles a call. A proof passes only if the answer names the same text
   and pictures, and an edition counts as printed only if the answer names it.
+- `resend` only says that an edition will be sent again once that's saved, and calls no service.
 - The bytes that are saved for a paper read back as that paper.
 - The compiler checks that files are only written by the store and the reporter, apart from the
   desk's folder and the worker's lock, and that every HTTP call goes through `service.ask`.
@@ -220,7 +227,10 @@ real program against fake services, with lost answers, kills, power cuts and a f
 - That a last call's alert comes on time, and just once through restarts and repeated plans.
 - The wording and the order of outlooks, cancellations and last-call lines, which edition the guard
   names first, and when progress is printed. Most of these are compared with a model.
-- That a folder from before there were last calls still works.
+- That the worker never resends an edition by itself, that one which the desk resent is delivered
+  through stops and crashes, and that each further refusal is one more alert.
+- That a refused `resend` leaves the folder as it was, and which reason it gives.
+- That a folder from before there were last calls or `resend` still works.
 - That a locked log or paused output slows no page and holds up no edition.
 - Timeouts, the delays between retries, stops, their exit codes and restarts.
 - Each request's address and token, the production requests' bodies, and that a good answer is
@@ -238,6 +248,9 @@ damaged when it's read. Reading also refuses a blank `approved_by`.
 ### Not guaranteed
 **That no edition is printed twice also depends on the printing service,** which has to print each
 name once. It's tested that every repeat has the same name and the same bytes.
+
+A worker that dies before it has saved a refusal sends that edition again when it's back, without a
+`resend`, as it would if the answer had been lost.
 
 A healthy page's turn can still come after its cutoff, since each stuck call holds its place for the
 whole of `--timeout`.
