@@ -147,50 +147,58 @@ Deliveries take no place and never wait for one, and there's no limit on how man
 
 ## How we know it works
 ### Proved
-**Pages and editions** (src/page, edition, plan and paper). These are about one change to the paper,
-at the time that it's given.
+The *paper* is all that the folder keeps about pages and editions. A *change* to it is a plan, a
+service's answer, a resend or time passing. The proofs cover what one change does to the paper, and
+the alerts that it records there. That the change then reaches the disk, and that each alert reaches
+the desk, just once, is only tested.
+
+**Pages and editions** (src/page, edition, plan and paper).
 - A page is complete only once a proof has passed its exact edited text and prepared pictures.
 - An answer that a page needs is kept in its own stage, and changes no other page. One about other
   text or pictures changes no page.
 - A plan that's accepted sets the open editions and the pages as it gives them, in its order of
   pages. New text drops the edited text and the proof, new pictures drop the prepared pictures and
   the proof, and all other work is kept.
-- A well-formed plan is refused as too late exactly when it's too late for one of its editions, and
-  a forced one for nothing else. A refused plan changes nothing of the last plan. No plan has an
-  edition that's empty, lists a page twice or has a last call that isn't before its cutoff.
+- No plan is accepted if an edition is empty, lists a page twice or has a last call that isn't
+  before its cutoff.
+- A plan that has been read is refused as too late exactly when it changes a closed edition's cutoff
+  or pages, or gives any other edition a cutoff that has passed.
+- A refused plan changes nothing of the last plan. That a good plan is accepted is only tested.
 - A frozen edition has each of its pages in order: the complete page, or else its approved fallback.
   An edition is blocked exactly when some page has neither.
 - An edition doesn't close early, and only a plan moves or cancels it. Work or a plan that arrives
   at or after its cutoff can't get into it, and from then on only the printer's answer or a resend
   changes it.
-- A refused edition stays refused until a resend names it. That's accepted exactly when the edition
-  is refused and its pages were kept, as this program always does. It changes no page and no other
-  edition, apart from saving the cutoffs and last calls that were due.
+- A refused edition stays refused until it's resent. Any refused edition can be resent, unless an
+  older program threw its pages away, and no other edition can.
+- A resend changes no page and no other edition. Like any change, it first records the cutoffs and
+  last calls that have come.
 - However often an edition is refused and resent, it keeps the pages of its cutoff until it's
   printed. An answer to an earlier sending can't undo a resend.
 - A cutoff throws no page away.
 - Blocking an edition records an alert that names just the missing pages. A rejected stage and a
-  refused edition record one too. Each is kept until the worker marks it as announced.
+  refused edition record one too. Each is kept until the worker marks it as reported.
 
-**Outlooks, last calls and the guard** (src/outlook, last_call, paper and main). These are about one
-change too.
+**Outlooks, last calls and the guard** (src/outlook, last_call, paper and main).
 - With the same pages, a cutoff does what the outlook said: it's blocked by the same pages, or
   prints with the same fallbacks, in the same order.
 - Unless it's forced, no accepted plan cancels a closing edition or gives it a new missing page. So
   one that would have printed still would.
-- The guard's rule objects to nothing else, and names just an edition's newly missing pages.
-- The rules for alerts pick just the editions that are described above, and a change records an
-  alert for each. It also records what's closing, and the clock gives no last call for an edition
-  that's in that record.
+- The guard's check objects to nothing else, and names just an edition's newly missing pages. That
+  `submit` gives the guard's refusal only when that check objects is only tested.
+- Whenever "Last call" above promises an alert, one is recorded for that edition. That it has the
+  right outlook, and that there are no other last-call alerts, is only tested.
 - A dry run writes no file and makes no folder.
 
-**Which calls are made** (src/schedule). These are about one round, given the saved paper.
+**Which calls are made** (src/schedule). The worker goes in *rounds*: it saves the answers that have
+come, and then starts calls. These are about one round.
 - The needed calls are exactly one delivery of each frozen edition, with its frozen contents, and
-  one call for each waiting stage whose input is there. The printer's answer ends an edition's
-  deliveries, until it's resent. An incomplete page always needs a call, unless a stage rejected it.
+  one call for each waiting stage whose input is there. The printer's confirmation ends an edition's
+  deliveries, and so does its refusal, until a resend. An incomplete page always needs a call,
+  unless a stage rejected it.
 - Only needed, ready calls start, and none is under way twice. A ready delivery always starts.
 - Production calls never hold more places than there are, and no place is left empty while a call is
-  ready.
+  ready. That `--jobs` sets the number of places is only tested.
 - The free places go out in the order above, with its two exceptions, which are always applied.
 - Only a failure earns a spare turn, as described above, and each call that starts on one uses it
   up. There are never more spare turns than places.
@@ -202,20 +210,22 @@ change too.
   it was loaded or saved. Answers that are waiting to be saved are kept if the save fails.
 - The loop that runs the rounds never writes to standard output, and adds to the log without
   waiting for its lock.
-- A notice is only marked as announced once the reporter has taken it and written the log. Writing
-  the log adds all of the alerts that are waiting, or else keeps them.
+- No alert is marked as reported while lines are waiting for alerts.log, and those lines are kept
+  until they're written. That each alert gets its line is only tested.
 - A delivery's body depends only on the frozen pages, and has each of them in order, word for word,
   with the editor's name on a fallback.
 - Only a 200, 201, 409 or 422 settles a call. A proof passes only if the answer names the same text
   and pictures, and an edition counts as printed only if the answer names it.
-- `resend` only says that an edition will be sent again once that's saved, and calls no service.
-- The bytes that are saved for a paper read back as that paper.
+- `resend` only says that an edition will be sent again once its save has reported success, and it
+  calls no service.
+- The saved format loses nothing: any paper that's written in it reads back the same.
 - The compiler checks that files are only written by the store and the reporter, apart from the
   desk's folder and the worker's lock, and that every HTTP call goes through `service.ask`.
 
 ### Only tested
-The proofs stop at time, tasks, the disk and the network. These are tested, mostly by running the
-real program against fake services, with lost answers, kills, power cuts and a failing disk:
+Besides the gaps above, the proofs stop at time, tasks, the disk and the network. These are tested,
+mostly by running the real program against fake services, with lost answers, kills, power cuts and a
+failing disk:
 - That rounds keep coming, that a call which was handed over runs without waiting for another, and
   that its answer comes back. So it's only tested that an edition really is delivered, and on time.
 - That a healthy page gets its turn in the end, whatever failed before and however many are stuck.
@@ -243,7 +253,8 @@ pages.
 
 ### Checked as it runs
 A saved paper that breaks the rules on its types, such as a proof of other text, is refused as
-damaged when it's read. Reading also refuses a blank `approved_by`.
+damaged when it's read. Reading also refuses a blank `approved_by`. Damage that breaks no rule, such
+as a changed letter in a fallback's text, isn't noticed.
 
 ### Not guaranteed
 **That no edition is printed twice also depends on the printing service,** which has to print each
