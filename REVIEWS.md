@@ -87,3 +87,64 @@ didn't run the tests on it. README.md now says which part of each rule is only t
 - The worker has 1,000 places, whatever smaller number `--jobs` gives.
 - The reporter skips every new notice, which is then marked as announced.
 - The store saves an empty paper, and reports the change as made.
+
+## 2027-01-07, at 043281e
+I ran the built program against fake services, where the review above didn't look, and found one
+more bug. The printer never got a wrong page. The code hasn't changed, so the four above still stand.
+
+### What I tried
+- **Around a cutoff:** `status` during a save, a worker or a `submit` suspended across it, a plan
+  just after it, and a stop just before it.
+- **Settings:** addresses with paths and queries, a token for each service, and odd tokens, timeouts
+  and folder names.
+- **Signals and https:** `nohup`, each stop signal sent to the whole process group during a delivery,
+  the TLS helper killed or missing, and `--jobs` at the limit on open files with every call stalled.
+- **Answers:** extra, repeated and null fields, bad encodings, 1xx first, a short body, and odd values
+  of `Retry-After`.
+- **Folders:** ones that the two earlier releases left in mid-work, a rotated log, a limit on file
+  size, what 40 kills leave behind, and `submit` beside a worker that never stops saving.
+- **Size and age:** a page of 15 MB, 200,000 pictures, every Unicode character, a folder with 3,650
+  printed editions, and 95,000 flaky calls, through which memory stayed at about 13 MB.
+
+### Bug
+**5. `status` can give an edition one fate, and then it gets another.**
+- Input: `city` has 120 pages of 20 KB with approved fallbacks and stalled calls, except `front`,
+  which is short and has none. Its proof passes 2 to 30 ms before the cutoff. Run `status` at the
+  cutoff, and again a second later.
+- Right: they agree. NOTES.md says that "a blocked edition stays blocked".
+- Seen, in 3 of 25 runs: `edition city: BLOCKED, no complete page or approved fallback for front`,
+  and then `edition city: printed`, with no alert. The desk's cure for a blocked edition is a new
+  name, so it would then print the paper twice.
+- With 400 such pages and instant services, so that work was still going on at cutoff, `status` named
+  other fallbacks than were printed in 7 of 20 runs.
+- It takes a save that spans the cutoff, which is usually a matter of milliseconds. To see it every
+  time, send the worker SIGSTOP once the folder's `.state.*.saving~` has bytes in it, and SIGCONT
+  after `status`.
+- It goes the other way too. With a `submit` of new text suspended like that, `status` said `waiting
+  for the printer` 14 s after the cutoff. The `submit` then went through, and the edition was blocked.
+
+### For the owner to decide
+README.md or NOTES.md names each of these rules. I tried them, and they could hurt.
+- **A rejected stage can't be tried again.** A picture was refused with `no such image`, and the
+  service then got the image. Neither the same plan nor a restart asked again, and the edition was
+  blocked. Should pages have something like `resend`?
+- **Yesterday's page prints again, unnoticed.** Two editions listed `front`, and the desk didn't
+  replace it. The second printed the first one's text, and its last call gave no alert.
+- **Undoing a slip doesn't bring the proof back.** With production down, a complete page was changed
+  and changed straight back. Its edition, which had no last call, was blocked.
+- **Renaming an edition just too late prints both.** A plan that renamed `ctiy` to `city`, with a
+  later cutoff, came 0.3 s after the first cutoff. `submit` exited with 0, and said nothing of `ctiy`.
+- **The guard lets a closing edition lose a page, or be put off for years.** One plan took the first
+  page off its list, and another moved its cutoff to 2072. Neither needed `--force` or gave an alert.
+- **A pause can outlast the cutoff.** A service asked for 30 s and was well after 1 s. The edition was
+  blocked at 20 s, with no earlier alert. Should there be a last try before a cutoff?
+- **A suspended `submit` can stop all printing.** Suspended during its save, it held up a delivery
+  until it was resumed. The worker alerted after 10 s, and said only that the state was busy.
+
+These weren't named anywhere.
+- **An outage buries the alert that matters.** With 120 pages and every call answered with 429, the
+  log got 240 `keeps failing` alerts and one for the blocked edition. `Retry-After` held back only
+  the call that got it, so all 240 were sent within 4 s.
+- **A wrong `PRINTER_URL` isn't noticed until the cutoff.** Its first alert came 3 s after it.
+- **A quick restart can leave no worker.** While a stop waited for the printer, a new `run` exited
+  with 1. Another edition's cutoff came during that wait, and it was left unsent, with no alert.
