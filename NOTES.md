@@ -1,9 +1,7 @@
 # Notes
 
 ## Open questions about the spec
-- Should an edition that was refused before there was `resend` be sent again? The older program
-  threw its pages away, and making them afresh could break rule 2. So `resend` refuses it and says
-  why, and the desk submits a new edition, as it did before.
+None.
 
 ## Rules that must always hold
 1. No edition is printed twice, whatever is retried, stopped or restarted.
@@ -23,7 +21,7 @@
 13. If no page or plan changes after an outlook, the cutoff does just what it said.
 14. Without `--force`, no plan cancels a closing edition, or blocks one that would have printed.
 15. A dry run or a refused plan changes nothing, and causes no alert.
-16. A refused edition is sent again only when the desk asks.
+16. Once its refusal is saved, an edition is sent again only when the desk asks.
 17. Once `resend` is accepted, the edition is sent until the printer confirms or refuses it, through
     any stop and restart.
 18. `resend` changes no other edition, and no page.
