@@ -983,6 +983,24 @@ test "resend needs no worker and no service, and the next worker sends until it 
   })
 }
 
+test "a resend while the worker is down causes no last call for another edition" {
+  town_alert = "ALERT last call: edition town would print, with the fallback for a"
+  (start_after_resend, alert_count) = each((3s, 0), (500ms, 1))
+  at_desk(() => {
+    town = called_at("00:04", edition_at("town", "00:07", ["a"]))
+    submit_plan([edition_at("city", "00:01.5", ["a"]), town], [covered("a", "storm")])
+    Peers.stuck_pages = ["a"]
+    Peers.printer_failures = [refusing("no plates")]
+    _ = work_for(3s)
+    wait(2s)
+    resend_city()
+    wait(start_after_resend)
+    expect work_for(4s).filter(line => line.contains("last call"))
+      == List.filled(alert_count, Text(town_alert))
+    expect Peers.print_runs.keys().sorted() == ["city", "town"]
+  })
+}
+
 // Runs a resend that has to leave the folder as it was, so no worker can be running.
 fn refused_resend(arguments: Str) -> CommandResult {
   before = desk_files()
