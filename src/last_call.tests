@@ -151,3 +151,36 @@ test "every refusal, outlook and last-call line of a drawn night is the model's"
     model = next
   }
 }
+
+// Two papers go through the same night, but only one has an edition that keeps being resent.
+test "a drawn night has the same last-call lines with resends as without" (seed: u64) {
+  var rng = random.new(seed), plain = Paper.new()
+  var model = Model { pages: Map.of(page_names, page => (page, covered("storm"))) }
+  refused = Map.of_pairs([(Text("refused"), Edition { cutoff: minute(0), pages: ["front"] })])
+  plain.apply(:submitted(Plan.new(refused, model.pages), false), minute(-1))
+  plain.apply(:delivered("refused", 0, :refused("no plates")), minute(0))
+
+  var resent = copy plain
+  for _ in 0..100 {
+    now = minute(model.now)
+    match rng.below(6) {
+      0 | 1 => model.now += 1
+      2 => {
+        for _ in 0..rng.below(4) { model.revise(edit rng) }
+        submitted = paper.Event.submitted(Plan.new(model.editions, model.pages), true)
+        plain.apply(submitted, now)
+        resent.apply(submitted, now)
+      }
+      3 | 4 => if resent.closed["refused"].fate is :refused(_) {
+        resent.apply(:resent("refused"), now)
+      }
+      // The worker, which is down for all of the other steps, runs for a moment.
+      else => {
+        if plain.is_behind(now) { plain.apply(:time_passed, now) }
+        resends = resent.closed["refused"].resends
+        resent.apply(:delivered("refused", resends, :refused("no plates")), now)
+        expect announce(edit resent, model.now) == announce(edit plain, model.now)
+      }
+    }
+  }
+}
