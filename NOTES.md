@@ -24,7 +24,7 @@ None.
 16. Once its refusal is saved, an edition is sent again only when the desk asks.
 17. Once `resend` is accepted, the edition is sent until the printer confirms or refuses it, through
     any stop and restart.
-18. `resend` changes no other edition, and no page.
+18. `resend` changes no other edition, and no page. Last-call lines are the same with it as without.
 
 ## Other rules
 - A blocked edition stays blocked. The desk submits a new edition, with a new name.

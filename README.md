@@ -171,8 +171,8 @@ the desk, just once, is only tested.
   changes it.
 - A refused edition stays refused until it's resent. Any refused edition can be resent, unless an
   older program threw its pages away, and no other edition can.
-- A resend changes no page and no other edition. Like any change, it first records the cutoffs and
-  last calls that have come.
+- A resend changes no page and no other edition. Like any change, it first records the cutoffs that
+  have come. It neither gives a last call nor uses one up.
 - However often an edition is refused and resent, it keeps the pages of its cutoff until it's
   printed. An answer to an earlier sending can't undo a resend.
 - A cutoff throws no page away.
@@ -186,8 +186,9 @@ the desk, just once, is only tested.
   one that would have printed still would.
 - The guard's check objects to nothing else, and names just an edition's newly missing pages. That
   `submit` gives the guard's refusal only when that check objects is only tested.
-- Whenever "Last call" above promises an alert, one is recorded for that edition. That it has the
-  right outlook, and that there are no other last-call alerts, is only tested.
+- Whenever "Last call" above promises an alert, any change but a resend records one for that
+  edition. That it has the right outlook, and that there are no other last-call alerts, is only
+  tested.
 - A dry run writes no file and makes no folder.
 
 **Which calls are made** (src/schedule). The worker goes in *rounds*: it saves the answers that have

@@ -119,7 +119,7 @@ pub spec fn clock_needs_alert(state: Paper, name: Text, now: Moment) -> Bool {
   is_closing(state, name, now) and not state.closing.has(name) and is_unfinished(state, name)
 }
 
-// Returns the alerts for the editions that have started closing since the paper's last change.
+// Returns the alerts for the editions that have started closing since last calls were last given.
 pub fn clock_notices(state: Paper, now: Moment) -> List<Notice> {
   claim every name: Text {
     has_last_call(result, name) == clock_needs_alert(state, name, now)

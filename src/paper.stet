@@ -25,7 +25,7 @@ pub type Paper {
   pub readonly unannounced: List<Notice> = [],
   // How many notices came before those.
   pub readonly announced_count: Int = 0,
-  // The editions that were closing at the last change, so that each last call is only given once.
+  // The editions that were closing when last calls were last given, so that each only comes once.
   pub readonly closing: Set<Text> = Set(),
 }
   claim every name, _ in @open { not @closed.has(name) }
@@ -84,7 +84,8 @@ pub CannotResend is Shown {
 pub fn Paper.new() -> Paper { Paper {} }
 
 // Cutoffs and last calls that are due come before the event is looked at. So it doesn't matter how
-// long after one the next event comes, or whether the worker was running in between.
+// long after one the next event comes, or whether the worker was running in between. A resend
+// leaves the last calls to the next event, since the cutoff may have come before anyone hears them.
 pub fn Paper.apply(edit self, event: Event, now: Moment) {
   // A due edition is made from the pages as they stood before this event.
   claim every name, due in old @open {
@@ -225,11 +226,15 @@ pub fn Paper.apply(edit self, event: Event, now: Moment) {
   }
 
   // A last call that has come leaves an alert, and is remembered, so that it doesn't come again.
-  claim every name: Text {
-    if clock_needs_alert(old self, name, now) { has_last_call(@unannounced, name) }
+  claim if event is not :resent(_) {
+    every name: Text {
+      if clock_needs_alert(old self, name, now) { has_last_call(@unannounced, name) }
+    }
   }
 
-  claim every name: Text { @closing.has(name) == is_closing(self, name, now) }
+  claim if event is not :resent(_) {
+    every name: Text { @closing.has(name) == is_closing(self, name, now) }
+  }
 
   // So does a plan that starts an edition closing, or sets a closing one back, or cancels it.
   claim if succeeds and event is :submitted(_, _) {
@@ -240,6 +245,12 @@ pub fn Paper.apply(edit self, event: Event, now: Moment) {
 
   claim every name: Text {
     if is_closing(old self, name, now) and not @open.has(name) { @unannounced.has(:canceled(name)) }
+  }
+
+  // A resend neither gives a last call nor uses one up. It only tells of the cutoffs that have
+  // come.
+  claim if event is :resent(_) {
+    @closing == old @closing and adds_only_cutoffs(old @unannounced, @unannounced)
   }
 
   claim every waiting in old @unannounced {
@@ -259,7 +270,7 @@ pub fn Paper.apply(edit self, event: Event, now: Moment) {
   }
 
   @freeze_due(now)
-  @give_last_calls(now)
+  if event is not :resent(_) { @give_last_calls(now) }
   match event {
     :time_passed | :announced(_, _) => {}
     :submitted(new_plan, is_forced) => @adopt(new_plan, is_forced, now)
@@ -271,6 +282,11 @@ pub fn Paper.apply(edit self, event: Event, now: Moment) {
 
 spec fn is_receipt_for(event: Event, name: Str) -> Bool {
   event is :delivered(answered, _, _) and answered == name
+}
+
+spec fn adds_only_cutoffs(earlier: [Notice], notices: [Notice]) -> Bool {
+  earlier.is_prefix_of(notices)
+    and every at in earlier.size..notices.size { notices[at] is :frozen(_, _) | :blocked(_, _) }
 }
 
 // What the printer is being sent, or would be after a resend.
@@ -340,7 +356,7 @@ pub fn Paper.closing_at(self, now: Moment) -> List<Text> {
   names.sorted_by(name => @open[name].cutoff)
 }
 
-// Returns true if the clock has crossed a cutoff or a last call since the last change.
+// Returns true if the clock has crossed a cutoff or a last call that isn't recorded yet.
 pub fn Paper.is_behind(self, now: Moment) -> Bool {
   claim every name, planned in @open {
     if planned.cutoff <= now or clock_needs_alert(self, name, now) { result }
@@ -380,6 +396,7 @@ fn Paper.freeze_due(edit self, now: Moment) {
   }
 
   claim every waiting in old @unannounced { @unannounced.has(waiting) }
+  claim adds_only_cutoffs(old @unannounced, @unannounced)
 
   for name, due in @open {
     if due.cutoff > now { continue }
