@@ -1227,6 +1227,56 @@ test "in a folder from before resend, only an edition that's refused afterwards 
   })
 }
 
+// ## What status says at a cutoff
+
+test "status waits for a proof that's being saved across the cutoff" {
+  at_desk(() => {
+    stuck = numbered("p", 119)
+    submit_plan(
+      [edition_at("city", "00:05", ["front"] + stuck)],
+      [bare("front", "storm")] + stuck.map(name => covered(name, name)),
+    )
+    Peers.stuck_pages = stuck
+    Peers.answer_delay = 1500ms
+    process = start_command("run desk")
+
+    // The proof passes at 3 s, and saving it takes until 8 s.
+    wait(2500ms)
+    set_disk_fault(:slow(5s))
+    wait(1s)
+    set_disk_fault(:ok)
+    wait(2500ms)
+    fallbacks = "with the fallback for {stuck.join(", ")}"
+    expect city_status() == "edition city: waiting for the printer, {fallbacks}"
+    wait(2s)
+    expect city_status() == "edition city: printed, {fallbacks}"
+    stop(process)
+  })
+}
+
+test "status gives up after 10 s, as submit does, if a plan is being saved across the cutoff" {
+  at_desk(() => {
+    editions = [edition_at("city", "00:06", ["front"])]
+    submit_plan(editions, [bare("front", "storm")])
+    _ = work_for(3s)
+    write_file("plan.json", plan_of(editions, [bare("front", "flood")]))
+    set_disk_fault(:slow(15s))
+    suspended = start_command("submit desk plan.json")
+    wait(1s)
+
+    // Until the cutoff, there's nothing to wait for.
+    expect city_status() == "edition city: open until 2027-03-01T09:00:06.000Z, 1 of 1 complete"
+    wait(3s)
+    began = Clock.now()
+    shown = run_command("status desk")
+    expect shown == refusal(`"desk/state": it's busy`) and 10s <= Clock.now() - began <= 11s
+
+    set_disk_fault(:ok)
+    expect suspended.wait_for_exit(1m) == 0
+    expect city_status() == "edition city: BLOCKED, no complete page or approved fallback for front"
+  })
+}
+
 // ## Which pages go first when calls stall
 
 // Returns names such as a1, a2 and a3. These tests also use a page's name as its text.
