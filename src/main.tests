@@ -1,6 +1,7 @@
 // These tests run the real main on a simulated machine.
 import codec
 import io
+import sim
 import server/scenarios {
   Behavior, CommandResult, FakeResponse, HostProcess, OutgoingCall, Peers, check_all_or_nothing,
   check_concurrent, checkpoint, main_host, move_clock, peer_address, power_loss, read_file,
@@ -1274,6 +1275,52 @@ test "status gives up after 10 s, as submit does, if a plan is being saved acros
     set_disk_fault(:ok)
     expect suspended.wait_for_exit(1m) == 0
     expect city_status() == "edition city: BLOCKED, no complete page or approved fallback for front"
+  })
+}
+
+// Whichever of these gets in before the cutoff changes what becomes of the edition.
+type Writer = worker | plan_with_fallback | plan_that_cancels | plan_that_postpones
+
+// How a writer that was suspended across the cutoff comes to an end.
+type Ending = resumed | resumed_during_status | killed_before_power_cut
+
+test "wherever a writer is suspended across a cutoff, what status says the cutoff did is final" {
+  set_time_limit(120s)
+  (writer, ending) = (each(Writer.all), each(Ending.all))
+  last_operation = if writer is :worker { 200 } else { 60 }
+  operation = each(1..=last_operation)
+  at_desk(() => {
+    (city, pages) = (edition_at("city", "00:02", ["front"]), [bare("front", "storm")])
+    submit_plan([city], pages)
+    set_peer("printer", :down, optional: true)
+    write_file("plan.json", match writer {
+      :worker | :plan_with_fallback => plan_of([city], [covered("front", "storm")])
+      :plan_that_cancels => plan_of([], pages)
+      :plan_that_postpones => plan_of([edition_at("city", "30:00", ["front"])], pages)
+    })
+
+    command = if writer is :worker { "run desk" } else { "submit desk plan.json" }
+    began = Clock.now()
+    (_, shown) = sim.pause_at_file_operation(
+      operation,
+      if ending is :resumed_during_status { 5s } else { 1m },
+      () => start_command(command).wait_for_exit(15s),
+      caller => {
+        if Clock.now() - began > 500ms { return none }  // The worker has finished the page.
+        wait(3s)
+        if ending is :killed_before_power_cut { sim.kill(caller) }
+        some(run_command("status desk"))
+      },
+    )
+
+    some(some(during)) = shown else return
+    expect operation < last_operation  // So no operation was left out.
+    wait(1s)
+    if ending is :killed_before_power_cut { power_loss() }
+    if ending is :resumed and during == refusal(`"desk/state": it's busy`) { return }
+    expect during.exit_code == 0
+    said = during.stdout.lines().first_where(line => line.starts_with("edition city:"))
+    if said is some(line) and not line.contains("open until") { expect city_status() == line }
   })
 }
 
