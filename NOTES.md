@@ -25,6 +25,7 @@ None.
 17. Once `resend` is accepted, the edition is sent until the printer confirms or refuses it, through
     any stop and restart.
 18. `resend` changes no other edition, and no page. Last-call lines are the same with it as without.
+19. What `status` says a cutoff did, fallbacks included, is what it did.
 
 ## Other rules
 - A blocked edition stays blocked. The desk submits a new edition, with a new name.
@@ -43,6 +44,8 @@ None.
   later one wins.
 - A refused plan doesn't create the desk's folder. A dry run only reads, so it can't tell that a
   save would fail or find the state busy.
+- `status` only waits if a cutoff has come that isn't saved yet, and needs no right to write.
+  `outlook` never waits, since it doesn't say what a cutoff did.
 - A `submit` that can't print its outlooks exits with 1, and says that the plan was accepted.
 - Each last-call line has the outlook from when its cause happened. A plan that's accepted while the
   worker is down comes after any last call that has passed, and the worker gives the lines of both

@@ -39,7 +39,7 @@ An edition's name can only be used once, so remove tmp/desk before you try it ag
 |-|-|
 | `submit DESK PLAN` | Replaces the plan that's kept in the folder DESK, whether or not the worker is running. To replace a page, change it and submit the whole plan again. `--dry-run` and `--force` are described below. |
 | `run DESK` | Works until SIGTERM, SIGHUP or Ctrl-C. `--jobs` is how many production calls it makes at once (8), and `--timeout` is how long each call may take (20s). |
-| `status DESK` | Shows where each edition and page stands. |
+| `status DESK` | Shows where each edition and page stands, and changes nothing. What it says a cutoff did is final, so at a cutoff it waits for a save that's under way. After 10 s it gives up, and says that the state is busy. |
 | `outlook DESK` | Shows each open edition's outlook, nearest cutoff first, with ties in the plan's order. |
 | `resend DESK EDITION` | Puts an edition that the printer refused back to waiting for the printer. |
 
@@ -231,6 +231,7 @@ failing disk:
   that its answer comes back. So it's only tested that an edition really is delivered, and on time.
 - That a healthy page gets its turn in the end, whatever failed before and however many are stuck.
 - That the store applies each change whole, in its turn and at that turn's time, and that it lasts.
+- That what `status` says a cutoff did is final, wherever a save is suspended or killed.
 - Which notices are alerts, and that each is printed and logged, even if the log is locked for a
   while or the state is damaged.
 - That a refused plan leaves the folder as it was and causes no alert, and that a dry run says what
@@ -263,6 +264,9 @@ name once. It's tested that every repeat has the same name and the same bytes.
 
 A worker that dies before it has saved a refusal sends that edition again when it's back, without a
 `resend`, as it would if the answer had been lost.
+
+`status` goes by the clock for a cutoff that isn't saved yet. If the clock is set back to before it,
+and nothing has saved it meanwhile, that edition is open again.
 
 A healthy page's turn can still come after its cutoff, since each stuck call holds its place for the
 whole of `--timeout`.

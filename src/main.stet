@@ -24,6 +24,7 @@ claim never uses files except [
   io.make_folders,
   io.lock,
   store.change,
+  store.load_settled,
   reporter.Reporter.write_log,
 ]
 
@@ -161,7 +162,7 @@ fn run(command: Command) -> u8 {
   match command {
     :submit(desk, plan_file, options) => submit(desk.path(), plan_file.path(), options)
     :run(desk, limits) => return run_worker(desk.path(), limits)
-    :status(desk) => io.write_stdout(status.report(current_paper(desk.path())))
+    :status(desk) => io.write_stdout(status.report(store.load_settled(desk.path())))
     :outlook(desk) => io.write_stdout(status.outlooks(current_paper(desk.path())))
     :resend(desk, name) => resend(desk.path(), name)
   }

@@ -1261,9 +1261,13 @@ test "status gives up after 10 s, as submit does, if a plan is being saved acros
     submit_plan(editions, [bare("front", "storm")])
     _ = work_for(3s)
     write_file("plan.json", plan_of(editions, [bare("front", "flood")]))
-    set_disk_fault(:slow(15s))
+
+    // Its first sync is of the folder, before its turn. The second is of the new state.
+    set_disk_fault(:slow(800ms))
     suspended = start_command("submit desk plan.json")
-    wait(1s)
+    wait(500ms)
+    set_disk_fault(:slow(16s))
+    wait(500ms)
 
     // Until the cutoff, there's nothing to wait for.
     expect city_status() == "edition city: open until 2027-03-01T09:00:06.000Z, 1 of 1 complete"
@@ -1275,6 +1279,15 @@ test "status gives up after 10 s, as submit does, if a plan is being saved acros
     set_disk_fault(:ok)
     expect suspended.wait_for_exit(1m) == 0
     expect city_status() == "edition city: BLOCKED, no complete page or approved fallback for front"
+  })
+}
+
+test "status changes nothing at a cutoff that isn't saved yet" {
+  at_desk(() => {
+    submit_city([])
+    wait(4s)
+    before = desk_files()
+    expect city_status() is some(line) and line.contains("BLOCKED") and desk_files() == before
   })
 }
 

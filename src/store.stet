@@ -20,6 +20,16 @@ pub Unusable is Shown {
 
 fn state_file(folder: Path) -> Path { "{folder}/state" }
 
+// The turn is a lock on the folder. `io.update` has one too, but only a writer can wait for that.
+fn take_turn(folder: Path, shared: Bool = false) -> io.Lock {
+  {
+    opened = if shared { io.Folder.open_to_read(folder) } else { io.Folder.open_to_edit(folder) }
+    opened.lock(turn_wait, shared)
+  } catch e {
+    fail io.error(state_file(folder), e.reason)
+  }
+}
+
 // What's saved reads back as it was, down to the order of the pages and the open editions.
 claim every state: Paper {
   bytes.try_decode<Paper>(bytes.encode(state)) is some(loaded)
@@ -39,6 +49,25 @@ pub fn load(folder: Path) -> Paper {
   decode(saved)
 }
 
+// Returns the paper with the cutoffs that have come, saved or not. What they did is final.
+pub fn load_settled(folder: Path) -> Paper {
+  claim never uses files except [files.read, take_turn, io.sync]
+
+  var state = load(folder), now = Clock.now()
+  if state.next_cutoff() is some(cutoff) and cutoff <= now {
+    // A change that got its turn before the cutoff may not be saved yet. Any that gets it after
+    // this moment comes after the cutoff, so the turn needn't be kept.
+    turn = take_turn(folder, shared: true)
+    now = Clock.now()
+    _ = take turn
+    state = load(folder)
+    io.sync(folder)  // Or a power cut could undo the save of a command that was killed.
+  }
+
+  state.apply(:time_passed, now)
+  state
+}
+
 // The paper after some events, and the editions that they canceled, in the order of the outlook.
 pub data Change { state: Paper, canceled: List<Text> = [] }
 
@@ -54,6 +83,7 @@ fn apply_now(take state: Paper, events: [Event]) -> Change {
 // Saves all of the events or none, and returns the paper as it was saved. They happen at the time
 // when this run gets its turn, so nothing can be slipped in behind a cutoff.
 pub fn change(folder: Path, events: [Event]) -> Change {
+  _turn = take_turn(folder)
   var made = Change { state: Paper.new() }
   io.update(state_file(folder), wait: turn_wait, contents => {
     if contents is none and events is not [:submitted(_, _)] { fail Unusable.no_plan }

@@ -77,3 +77,20 @@ try:
 finally:
     worker.kill()
     worker.wait()
+
+# A status that's paused in the middle of its report on a cutoff holds up no other command.
+pathlib.Path("plan.json").write_text(json.dumps({
+    "editions": {"town": {"cutoff": after(3), "pages": names}},
+    "pages": {name: {"text": "Flood"} for name in names},
+}))
+subprocess.run([program, "submit", "desk", "plan.json"], check=True)
+time.sleep(3)
+reader, output = nearly_full_pipe()
+status = subprocess.Popen([program, "status", "desk"], stdout=output)
+try:
+    time.sleep(1)
+    subprocess.run([program, "submit", "desk", "plan.json"], check=True)
+    assert status.poll() is None
+finally:
+    status.kill()
+    status.wait()
