@@ -1337,6 +1337,48 @@ test "wherever a writer is suspended across a cutoff, what status says the cutof
   })
 }
 
+// ## A folder that's replaced under a worker
+
+const folder_is_taken = "page-runner: another worker is using that folder\n"
+
+fn move_desk_away() { main_host().run_function(() => io.rename("desk", "old")) }
+
+// Starts a worker, and at 2 s puts a new folder in place of its own. Returns that worker.
+fn replace_folder_under_worker() -> HostProcess {
+  submit_plan([], [])
+  first = start_command("run desk")
+  wait(2s)
+  move_desk_away()
+  submit_plan([edition_at("city", "00:05", ["front"])], [bare("front", "storm")])
+  Peers.printer_failures = List.filled(2, FakeResponse { ..refusing("no plates"), delay_ms: 1500 })
+  first
+}
+
+test "of two workers, just one goes on with a folder that took the place of the first one's" {
+  second_start = each(0s, 1500ms)
+  at_desk(() => {
+    first = replace_folder_under_worker()
+    wait(second_start)
+    second = start_command("run desk")
+    wait(8s - second_start)
+    (running, ended) = if first.exit_code() is none { (first, second) } else { (second, first) }
+    expect ended.exit_code() == 1 and ended.stderr() == folder_is_taken
+    expect Peers.delivery_count == 1 and alerts().count(line => line == no_plates_alert) == 1
+    stop(running)
+  })
+}
+
+test "a worker alone carries on with the new folder, and leaves the old one free" {
+  at_desk(() => {
+    first = replace_folder_under_worker()
+    wait(8s)
+    expect Peers.delivery_count == 1 and alerts().count(line => line == no_plates_alert) == 1
+    expect start_command("run desk").wait_for_exit(1s) == 1
+    expect work_for(1s, "run old").is_empty()
+    stop(first)
+  })
+}
+
 // ## Which pages go first when calls stall
 
 // Returns names such as a1, a2 and a3. These tests also use a page's name as its text.
