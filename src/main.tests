@@ -1379,6 +1379,37 @@ test "a worker alone carries on with the new folder, and leaves the old one free
   })
 }
 
+// The test itself stands in for the new folder's worker, so nothing should happen there at all.
+test "whenever its folder is replaced by another worker's, a worker leaves that alone and exits" {
+  set_time_limit(120s)
+  (operation, is_stopped) = (each(1..=300), each(false, true))
+  at_desk(() => {
+    submit_plan([edition_at("city", "00:01", ["front"])], [bare("front", "storm")])
+    process = start_command("run desk")
+    (_, replaced) = sim.pause_at_file_operation(
+      operation,
+      1m,
+      () => process.wait_for_exit(10s),
+      _ => {
+        was_printed = process.stdout().contains("edition city is printed")
+        move_desk_away()
+        town = edition_due("town", "{Clock.now() + 1s}", ["arts"])
+        submit_plan([town], [covered("arts", "opera")])
+        lock = main_host().run_function(() => io.lock("desk/worker.lock"))
+        wait(2s)
+        if is_stopped { process.signal(:term) }
+        (lock, desk_files(), was_printed)
+      },
+    )
+
+    (_lock, before, was_printed) = take replaced else return
+    if operation == 300 { expect was_printed }  // So no step of the night was left out.
+    expect process.wait_for_exit(3s) == 1 and process.stderr() == folder_is_taken
+    expect desk_files() == before and not run_command("status old").stdout.contains("town")
+    expect not Peers.print_runs.has("town") and not Peers.stage_calls.has("copy arts")
+  })
+}
+
 // ## Which pages go first when calls stall
 
 // Returns names such as a1, a2 and a3. These tests also use a page's name as its text.
