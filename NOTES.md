@@ -26,6 +26,7 @@ None.
     any stop and restart.
 18. `resend` changes no other edition, and no page. Last-call lines are the same with it as without.
 19. What `status` says a cutoff did, fallbacks included, is what it did.
+20. Only one worker works on a folder at a time.
 
 ## Other rules
 - A blocked edition stays blocked. The desk submits a new edition, with a new name.
@@ -93,5 +94,8 @@ None.
 - `run` refuses a `--jobs` that leaves fewer than 64 of the process's open files (`ulimit -Hn`) to
   spare, since stalled calls could then hold up a cutoff.
 - `run` refuses to start if a token would go over plain http to another machine.
-- Only one worker can use a folder at a time. A `submit` that has waited 10 s for another command's
-  change gives up, and says that the state is busy.
+- If another folder takes the name of a worker's own, the worker moves to it within about a second,
+  with any answers that it hasn't saved, and leaves the old one free. If another worker got there
+  first, it exits with 1 instead, once any delivery has ended, and saves nothing more.
+- A `submit` that has waited 10 s for another command's change gives up, and says that the state is
+  busy.

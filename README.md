@@ -244,6 +244,7 @@ failing disk:
 - That a refused `resend` leaves the folder as it was, and which reason it gives.
 - That a folder from before there were last calls or `resend` still works.
 - That a locked log or paused output slows no page and holds up no edition.
+- That only one worker works on a folder, even one that's replaced while a worker is running.
 - Timeouts, the delays between retries, stops, their exit codes and restarts.
 - Each request's address and token, the production requests' bodies, and that a good answer is
   accepted and read correctly.

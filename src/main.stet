@@ -17,6 +17,7 @@ import ./service
 import ./status
 import ./store
 import ./worker { Services }
+import ./worker_lock { WorkerLock }
 
 // The saved paper only changes through `store.change`, and the services are only called by `ask`.
 claim never uses files except [
@@ -84,7 +85,7 @@ fn submit(folder: Path, plan_file: Path, options: Submit) {
 fn resend(folder: Path, name: Str) {
   // The desk is only told once it's saved, and the sending is left to the worker.
   claim before io.write_stdout(_) {
-    any store.change(_, events) returned _ { events == [Event.resent(name)] }
+    any store.change(_, events, _) returned _ { events == [Event.resent(name)] }
   }
 
   claim never uses web.Http.send
@@ -119,11 +120,9 @@ fn connect(timeout: Duration) -> Services {
 }
 
 // Loading first reports a mistyped folder now, so that it isn't waited on all night.
-fn claim_folder(folder: Path) -> io.Lock {
+fn claim_folder(folder: Path) -> WorkerLock {
   _ = store.load(folder)
-  io.lock("{folder}/worker.lock", 0s) catch io.Error { reason: :busy, .. } {
-    fail error.other("another worker is using that folder")
-  }
+  WorkerLock.new(folder)
 }
 
 // Enough for the runtime, the desk's folder and the deliveries.
@@ -152,10 +151,10 @@ fn run_worker(folder: Path, limits: Limits) -> u8 {
 }
 
 fn work(folder: Path, services: Services, jobs: Jobs) {
-  _lock = tasks.uncanceled(forever, () => claim_folder(folder))
+  lock = tasks.uncanceled(forever, () => claim_folder(folder))
 
   // The worker reports failed calls itself.
-  with Http = client.new_pool(quiet: true) { worker.run(folder, services, jobs) }
+  with Http = client.new_pool(quiet: true) { worker.run(folder, lock, services, jobs) }
 }
 
 fn run(command: Command) -> u8 {

@@ -1379,10 +1379,41 @@ test "a worker alone carries on with the new folder, and leaves the old one free
   })
 }
 
+test "a worker whose lock file is removed still has the folder to itself" {
+  at_desk(() => {
+    submit_plan([], [])
+    process = start_command("run desk")
+    wait(1s)
+    main_host().run_function(() => io.remove("desk/worker.lock"))
+    wait(1100ms)
+    expect start_command("run desk").wait_for_exit(1s) == 1
+    stop(process)
+  })
+}
+
+test "a worker that loses its folder waits for the printer, and then saves and logs nothing" {
+  at_desk(() => {
+    submit_plan([edition_at("city", "00:01", ["front"])], [bare("front", "storm")])
+    Peers.printer_failures = [FakeResponse { ..refusing("no plates"), delay_ms: 8000 }]
+    first = start_command("run desk")
+    wait(2500ms)
+    move_desk_away()
+    wait(2s)
+    expect first.stdout().contains("{unusable_folder}: no plan has been submitted to that folder")
+
+    submit_plan([], [])
+    second = start_command("run desk")
+    wait(3s)
+    expect first.exit_code() is none and first.wait_for_exit(3s) == 1
+    expect first.stderr() == folder_is_taken and alerts().is_empty()
+    stop(second)
+  })
+}
+
 // The test itself stands in for the new folder's worker, so nothing should happen there at all.
 test "whenever its folder is replaced by another worker's, a worker leaves that alone and exits" {
   set_time_limit(120s)
-  (operation, is_stopped) = (each(1..=300), each(false, true))
+  (operation, is_stopped) = (each(1..=200), each(false, true))
   at_desk(() => {
     submit_plan([edition_at("city", "00:01", ["front"])], [bare("front", "storm")])
     process = start_command("run desk")
@@ -1402,8 +1433,8 @@ test "whenever its folder is replaced by another worker's, a worker leaves that 
       },
     )
 
-    (_lock, before, was_printed) = take replaced else return
-    if operation == 300 { expect was_printed }  // So no step of the night was left out.
+    (_lock, before, was_printed) = take replaced else panic("the worker gets that far")
+    if operation == 200 { expect was_printed }  // So no step of the night was left out.
     expect process.wait_for_exit(3s) == 1 and process.stderr() == folder_is_taken
     expect desk_files() == before and not run_command("status old").stdout.contains("town")
     expect not Peers.print_runs.has("town") and not Peers.stage_calls.has("copy arts")

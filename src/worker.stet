@@ -12,6 +12,7 @@ import ./reporter { Reporter, Unprinted }
 import ./schedule { Call, Dispatcher }
 import ./service { Setback }
 import ./store
+import ./worker_lock { Taken, WorkerLock }
 
 // How often to look for a new plan, a cutoff or a retry, if no call ends sooner.
 const poll_interval = 1s
@@ -34,12 +35,20 @@ shared port Replies = queue.Queue<Reply> { handle }
 fn calls(take request: queue.Request<Call>) -> queue.Response<Call> { Calls.handle(request) }
 fn replies(take request: queue.Request<Reply>) -> queue.Response<Reply> { Replies.handle(request) }
 
-type Worker { folder: Path, dispatcher: Dispatcher, reporter: Reporter, unsaved: List<Event> = [] }
+type Worker {
+  folder: Path,
+  lock: WorkerLock,
+  dispatcher: Dispatcher,
+  reporter: Reporter,
+  unsaved: List<Event> = [],
+}
 
-// Works until it's canceled, and then saves the answers that have come.
-pub fn run(folder: Path, services: Services, max_stages: Int) {
+// Works until it's canceled, and then saves the answers that have come. Fails if another
+// worker takes over the folder's name.
+pub fn run(folder: Path, take lock: WorkerLock, services: Services, max_stages: Int) {
   var worker = Worker {
     folder,
+    lock,
     dispatcher: Dispatcher.new(max_stages),
     reporter: Reporter.new(folder),
   }
@@ -49,16 +58,18 @@ pub fn run(folder: Path, services: Services, max_stages: Int) {
   with Calls = queue.Queue<Call>.new(system.no_limit),
       Replies = queue.Queue<Reply>.new(system.no_limit),
       Unprinted = queue.Queue<Text>.new(system.no_limit) {
-    _ = tasks.all(
-      () => worker.coordinate(),
-      () => tasks.workers(
-        max_tasks: tasks.unlimited,
-        () => queue.pop(calls),
-        call => services.answer(call),
-      ),
-      () => reporter.print_lines(),
-    )
-    tasks.uncanceled(last_save_limit, () => worker.wind_up()) catch e {
+    {
+      _ = tasks.all(
+        () => worker.coordinate(),
+        () => tasks.workers(
+          max_tasks: tasks.unlimited,
+          () => queue.pop(calls),
+          call => services.answer(call),
+        ),
+        () => reporter.print_lines(),
+      )
+      tasks.uncanceled(last_save_limit, () => worker.wind_up())
+    } catch e {
       reporter.print_last_lines(last_report_wait)
       fail e
     }
@@ -119,11 +130,12 @@ fn Worker.coordinate(edit self) {
       false
     } catch e {
       if tasks.is_canceled() { return }
+      if e is Taken(taken) { fail taken }
       if not is_stuck {
         @reporter.alert("can't use the desk's folder, and will keep trying: {e}")
       }
 
-      @reporter.write_log(lock_wait: 0s) catch _ {}  // The next round tries again.
+      @log_alerts(lock_wait: 0s) catch _ {}  // The next round tries again.
       true
     }
 
@@ -170,7 +182,7 @@ fn send_off(take call: Call) {
 
 fn Worker.wind_up(edit self) {
   state = @catch_up() catch e {
-    @reporter.write_log(last_report_wait) catch _ {}  // The failed save is the worse news.
+    @log_alerts(last_report_wait) catch _ {}  // The failed save is the worse news.
     fail e
   }
 
@@ -178,18 +190,23 @@ fn Worker.wind_up(edit self) {
   _ = @catch_up()
 }
 
+// After a failure, the folder may not be this worker's any more.
+fn Worker.log_alerts(edit self, lock_wait: Duration) {
+  if not @lock.is_superseded() { @reporter.write_log(lock_wait) }
+}
+
 // Saves the replies that have come, and any cutoff or last call that's due. Returns the paper as
 // it's saved.
 fn Worker.catch_up(edit self) -> Paper {
   claim if succeeds {
     (any store.load(_) returned saved { identical(saved, result) })
-      or (any store.change(_, _) returned saved { identical(saved.state, result) })
+      or (any store.change(_, _, _) returned saved { identical(saved.state, result) })
   }
 
   // An answer is only forgotten once it's saved.
   claim if succeeds { @unsaved.is_empty() } else { (old @unsaved).is_prefix_of(@unsaved) }
   claim if succeeds and not (old @unsaved).is_empty() {
-    any store.change(_, events) returned _ { (old @unsaved).is_prefix_of(events) }
+    any store.change(_, events, _) returned _ { (old @unsaved).is_prefix_of(events) }
   }
 
   // That goes for one that has just come, too.
@@ -197,20 +214,29 @@ fn Worker.catch_up(edit self) -> Paper {
     if fails and reply is :answered(_, event) { @unsaved.has(event) }
   }
 
-  claim before store.change(_, events) {
+  claim before store.change(_, events, _) {
     every Worker.receive(_, reply) returned _ {
       if reply is :answered(_, event) { events.has(event) }
     }
   }
 
+  // Nothing is done with a paper until it's known to be from the folder that this worker has
+  // locked.
+  claim after store.load(_) returned _ { WorkerLock.check called }
+  claim after store.change(_, _, _) returned _ { WorkerLock.check called }
+  claim if succeeds { WorkerLock.check never failed }
+
   for reply in queue.drain(replies) { @receive(reply) }
+  @lock.follow()
   if @unsaved.is_empty() {
     state = store.load(@folder)
+    @lock.check()
     if not state.is_behind(Clock.now()) { return state }
     @unsaved.push(:time_passed)
   }
 
-  saved = store.change(@folder, @unsaved)
+  saved = store.change(@folder, @unsaved, @lock)
+  @lock.check()
   @unsaved.clear()
   saved.state
 }
