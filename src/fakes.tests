@@ -43,12 +43,14 @@ pub Newsroom is Peers {
 }
 
 // Text with "slow" in it takes 15 s at copy and again at proof, and text with "typo" fails proof.
+// Text with "stall" in it is never answered, and text with "crash" gets 503 after 2 s.
 fn Newsroom.work(edit self, stage: Str, request: PeerRequest) -> FakeResponse {
   page = request.text_at("page")
   var sent = json.try_decode<Sent>(request.body) else return FakeResponse { status: 400 }
   @stage_calls.push("{stage} {page}")
   if request.at < @unavailable_until { return FakeResponse { status: 503 } }
-  if request.at < @hangs_until or @stuck_pages.has(page) {
+  if sent.text.contains("crash") { return FakeResponse { status: 503, delay_ms: 2000 } }
+  if request.at < @hangs_until or @stuck_pages.has(page) or sent.text.contains("stall") {
     return FakeResponse { status: 0, delay_ms: 24h.ms() }
   }
 

@@ -1441,6 +1441,51 @@ test "whenever its folder is replaced by another worker's, a worker leaves that 
   })
 }
 
+// ## Calls that a plan makes needless
+
+fn is_complete(page: Str) -> Bool { shown_status().lines().has("page {page}: complete") }
+
+fn call_count(stage_and_page: Str) -> Int {
+  Peers.stage_calls.count(call => call == stage_and_page)
+}
+
+test "new text takes the places of the stalled calls that it replaces, and the others carry on" {
+  replaced = each(8, 1)
+  at_desk(() => {
+    names = numbered("p", 8)
+    editions = [edition_at("city", "00:15", names)]
+    submit_plan(editions, names.map(name => covered(name, "stall")))
+    process = start_command("run desk")
+    wait(3s)
+    (mended, stalled) = (names[..replaced], names[replaced..])
+    submit_plan(
+      editions,
+      mended.map(name => covered(name, name)) + stalled.map(name => covered(name, "stall")),
+    )
+    wait(3s)
+    expect mended.all(is_complete)
+    wait(13s)
+    stop(process)
+    expect Peers.print_runs["city"]
+      == numbered("P", replaced) + List.filled(stalled.size, Text("standby"))
+    expect stalled.all(name => call_count("copy {name}") == 1)
+    expect not process.stdout().contains("failed")
+  })
+}
+
+test "a call that fails after a plan has dropped its page gives no line, and isn't made again" {
+  (drop_at, is_stopped) = (each(500ms, 1700ms), each(false, true))
+  at_desk(() => {
+    submit_plan([], [bare("a", "crash")])
+    process = start_command("run desk")
+    wait(drop_at)
+    submit_plan([], [])
+    wait(if is_stopped { 2s - drop_at } else { 6s })
+    stop(process)
+    expect process.stdout() == "" and call_count("copy a") == 1
+  })
+}
+
 // ## Which pages go first when calls stall
 
 // Returns names such as a1, a2 and a3. These tests also use a page's name as its text.
