@@ -1486,6 +1486,36 @@ test "a call that fails after a plan has dropped its page gives no line, and isn
   })
 }
 
+type Draft = dropped | healthy | stall | crash
+type DrawnPage = a | b | c
+
+type Redrafts = List<(DrawnPage, Draft)> where it.size <= 12
+
+// Each page stalls or fails in one place at most, so the calls that are needed leave one free.
+test "whatever its earlier drafts do, a new one isn't held up or blamed" (redrafts: Redrafts) {
+  at_desk(() => {
+    submit_plan([], [])
+    process = start_command("run desk --jobs 4 --timeout 1m")
+    var pages = Map<DrawnPage, Text>(), redrafted_at = Map<DrawnPage, Int>()
+    for i, (page, draft) in redrafts {
+      _ = pages.swap_remove(page)
+      if draft is not :dropped { pages[page] = covered(page.name, "{draft.name} {i}") }
+      submit_plan([], pages.values())
+      redrafted_at[page] = process.stdout().size
+      wait(1300ms)
+      expect is_complete(page.name) == (draft is :healthy)
+
+      // Only a draft that crashes has a call that fails, and that takes longer than this.
+      for other, since in redrafted_at {
+        may_fail = other != page and pages.get(other) is some(text) and text.contains("crash")
+        expect may_fail or not process.stdout()[since..].contains(" of page {other.name} ")
+      }
+    }
+
+    stop(process)
+  })
+}
+
 // ## Which pages go first when calls stall
 
 // Returns names such as a1, a2 and a3. These tests also use a page's name as its text.
