@@ -27,6 +27,8 @@ None.
 18. `resend` changes no other edition, and no page. Last-call lines are the same with it as without.
 19. What `status` says a cutoff did, fallbacks included, is what it did.
 20. Only one worker works on a folder at a time.
+21. No needless call keeps another waiting beyond about a second. No delivery is ever hung up on
+    before its timeout.
 
 ## Other rules
 - A blocked edition stays blocked. The desk submits a new edition, with a new name.
@@ -70,8 +72,9 @@ None.
   unless the service asks for longer. Its third failure in a row alerts the desk. A retry that has
   come due, like a new plan, is noticed within about a second.
 - A call's place, or its turn with `--jobs 1`, counts as troubled if the call was troubled when it
-  started. A call that a new plan makes needless keeps its place until it ends, and can still
-  earn a spare turn.
+  started.
+- A failure is only reported and counted once the worker has read the plan and still needs the call.
+  So while it can't use its folder, those lines wait.
 - A spare turn is spent even if it goes to the call that was first in the order anyway. A refusal
   isn't a failure, and earns none.
 - A call's failures are forgotten when it's no longer needed, and when the worker restarts.

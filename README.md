@@ -143,6 +143,10 @@ one.
 - Spare turns belong to no page, and are kept until they're spent or the worker restarts. Once calls
   stop failing, no more than `--jobs` further calls start on them.
 
+Once a plan makes a production call needless, the worker hangs up on it within about a second, and
+its place is free. If it fails first, that gives no line, alert or spare turn. A call that the plan
+still needs carries on.
+
 Deliveries take no place and never wait for one, and there's no limit on how many run at once.
 
 ## How we know it works
@@ -205,6 +209,8 @@ come, and then starts calls. These are about one round.
   up. There are never more spare turns than places.
 - A call that ends gives up its place. One that failed is ready again at its retry time, and its
   failures are counted for as long as it's needed.
+- Before any call starts, just the needless ones lose their places. If one has failed, it isn't
+  retried or reported, and earns no spare turn.
 
 **The worker and the services** (src/worker, printer, production, service, store and main).
 - A round hands over just the calls that were chosen, once each, and chooses them from the paper as
@@ -229,6 +235,7 @@ mostly by running the real program against fake services, with lost answers, kil
 failing disk:
 - That rounds keep coming, that a call which was handed over runs without waiting for another, and
   that its answer comes back. So it's only tested that an edition really is delivered, and on time.
+- That hanging up ends a call, and does so before another takes its place.
 - That a healthy page gets its turn in the end, whatever failed before and however many are stuck.
 - That the store applies each change whole, in its turn and at that turn's time, and that it lasts.
 - That what `status` says a cutoff did is final, wherever a save is suspended or killed.
@@ -251,8 +258,8 @@ failing disk:
 - Reading the plan's JSON, what a refusal names, the rule for names, the command line and `status`.
 
 test/night.py runs the built program on 120 pages of 20 KB, test/stalls.py with answers that never
-end, test/output.py with its output paused, and test/last_call.py on 20 closing editions of 2,000
-pages.
+end, test/hang_ups.py with a service that sees it hang up, test/output.py with its output paused,
+and test/last_call.py on 20 closing editions of 2,000 pages.
 
 ### Checked as it runs
 A saved paper that breaks the rules on its types, such as a proof of other text, is refused as

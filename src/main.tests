@@ -397,17 +397,18 @@ test "many pages move at once, up to --jobs" {
   })
 }
 
-test "a call that a new plan makes needless keeps its place, and its answer is dropped" {
+test "a call that a new plan makes needless gives up its place within a second" {
   at_desk(() => {
     editions = [edition_at("first", "00:30", ["front"])]
     submit_plan(editions, [covered("front", "storm"), bare("arts", "slow opera")])
     process = start_command("run desk --jobs 1")
     wait(2s)
-    submit_plan(editions, [covered("front", "flood")])
-    wait(12s)
     expect Peers.stage_calls.last() == "copy arts"
+    submit_plan(editions, [covered("front", "flood")])
+    wait(1100ms)
+    expect Peers.stage_calls.last() == "proof front"
 
-    wait(20s)
+    wait(31s)
     stop(process)
     expect Peers.print_runs["first"] == ["FLOOD"] and not shown_status().contains("arts")
   })
@@ -1495,7 +1496,8 @@ type Redrafts = List<(DrawnPage, Draft)> where it.size <= 12
 test "whatever its earlier drafts do, a new one isn't held up or blamed" (redrafts: Redrafts) {
   at_desk(() => {
     submit_plan([], [])
-    process = start_command("run desk --jobs 4 --timeout 1m")
+    process = start_command("run desk --jobs 4")
+    wait(100ms)
     var pages = Map<DrawnPage, Text>(), redrafted_at = Map<DrawnPage, Int>()
     for i, (page, draft) in redrafts {
       _ = pages.swap_remove(page)

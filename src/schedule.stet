@@ -178,8 +178,7 @@ type Turn = untroubled | troubled | spare
 // The calls that are under way or waiting for a retry. It isn't saved, as any call can be repeated.
 pub type Dispatcher {
   max_stages: Int,
-  // Each running stage, and how it started out. `retries` can't tell, since it forgets a call
-  // that's no longer needed, which still holds its place until it ends.
+  // Each running stage, and how it started out.
   places: Map<Call, Turn> = Map(),
   was_last_stage_troubled: Bool = false,
   spare_turns: Size = 0,
@@ -187,6 +186,7 @@ pub type Dispatcher {
   retries: Map<Call, Retry> = Map(),
 }
   claim @places.size <= @max_stages
+  claim every call, _ in @places { call is :stage(_, _) }
   // However long an outage was, it leaves no more spare turns than there are places.
   claim @spare_turns + @places.count((_, turn) => turn is :troubled) <= @max_stages
   claim every method { @max_stages == old @max_stages }
@@ -218,10 +218,31 @@ pub fn Dispatcher.new(max_stages: Int) -> Dispatcher {
   Dispatcher { max_stages }
 }
 
+// Frees the places of the stages that are no longer needed, and returns those, to be hung up on.
+pub fn Dispatcher.drop_needless(edit self, needed: [Call]) -> List<Call> {
+  claim every call: Call {
+    result.has(call) == ((old @places).has(call) and not needed.has(call))
+  }
+
+  claim every call: Call {
+    @places.get(call) == if needed.has(call) { (old @places).get(call) } else { none }
+  }
+
+  // That earns no spare turn, and no delivery is touched.
+  claim identical(self, Dispatcher { ..old self, places: @places })
+
+  needless = @places.filter_map((call, _) => if needed.has(call) { none } else { some(call) })
+  @places.retain((call, _) => needed.has(call))
+  needless
+}
+
 // Returns the calls to make now, from `needed`, which has the most pressing first. Deliveries
 // aren't limited, so they never wait behind the stages.
 pub fn Dispatcher.start(edit self, needed: [Call], now: MonotonicTime) -> List<Call> {
   proved require needed.all_distinct(call => call)
+
+  // No needless call can keep another waiting.
+  proved require every call, _ in @places { needed.has(call) }
 
   // Only calls that are needed and ready start, so none is ever under way twice.
   claim every call in result { needed.has(call) and (old self).can_start(call, now) }

@@ -59,7 +59,7 @@ test "a call that failed waits its time, and with one place takes turns once it 
   expect dispatcher.start(needed[..1], now) == [copy_of("a")]
 }
 
-test "a troubled call that's no longer needed counts as troubled until it ends" {
+test "a troubled call that's no longer needed frees its place, and earns no spare turn" {
   now = Clock.monotonic()
   (a, b, c) = (copy_of("a"), copy_of("b"), copy_of("c"))
   var dispatcher = Dispatcher.new(2)
@@ -68,7 +68,7 @@ test "a troubled call that's no longer needed counts as troubled until it ends" 
   }
 
   expect dispatcher.start([a, b], now) == [a, b]
-  dispatcher.retry_later(b, now, 0s)
+  expect dispatcher.drop_needless([b, c]) == [a] and dispatcher.spare_turns == 0
   expect dispatcher.start([b, c], now) == [c]
 }
 
@@ -145,10 +145,6 @@ fn Watched.move_on(
 ) {
   @rounds_since_failure += 1
   if @rounds_to_retry > 0 { @rounds_to_retry -= 1 }
-  if not @is_needed {
-    self = Watched { call: @call, is_needed: false, place: @place }
-  }
-
   if @place is not :not_held and rng.below(3) > 0 {
     if rng.below(6) == 0 {
       @failures = 0
@@ -173,7 +169,13 @@ test "whatever has failed, each free place goes to the call whose turn it is" (s
   var calls = List.filled_by(12, i => Watched { call: copy_of("p{i}") }), was_last_troubled = false
   var spare_turns = 0
   for round in 0..60 {
-    var expected = List<Call>()
+    var expected = List<Call>(), needless = Set<Call>()
+    for edit watched in calls {
+      if watched.is_needed { continue }
+      if watched.place is not :not_held { needless.add(watched.call) }
+      watched = Watched { call: watched.call, is_needed: false }
+    }
+
     while next_to_start(calls, jobs, was_last_troubled) is some(due) {
       was_last_troubled = calls[due].failures >= 3
       (at, place) = if not was_last_troubled {
@@ -192,6 +194,7 @@ test "whatever has failed, each free place goes to the call whose turn it is" (s
     // A delivery starts at once, however often it has failed, and is no part of the turns.
     delivery = Call.delivery("e{round / 5}", 0, [])
     stages = calls.filter(watched => watched.is_needed).map(watched => watched.call)
+    expect Set.of(dispatcher.drop_needless([delivery] + stages)) == needless
     started = dispatcher.start([delivery] + stages, now)
     expect started.has(delivery) and started.filter(call => call != delivery) == expected
     dispatcher.retry_later(delivery, now, 0s)

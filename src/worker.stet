@@ -12,6 +12,7 @@ import ./reporter { Reporter, Unprinted }
 import ./schedule { Call, Dispatcher }
 import ./service { Setback }
 import ./store
+import ./switchboard { Lines, Switchboard }
 import ./worker_lock { Taken, WorkerLock }
 
 // How often to look for a new plan, a cutoff or a retry, if no call ends sooner.
@@ -29,6 +30,8 @@ pub data Services { production: Production, printer: Printer }
 
 type Reply = answered(Call, Event) | failed(Call, Setback)
 
+data Failure { call: Call, setback: Setback, at: MonotonicTime }
+
 shared port Calls = queue.Queue<Call> { handle }
 shared port Replies = queue.Queue<Reply> { handle }
 
@@ -41,6 +44,8 @@ type Worker {
   dispatcher: Dispatcher,
   reporter: Reporter,
   unsaved: List<Event> = [],
+  // What a failure means depends on the plan, so these wait until the paper has been read.
+  uncounted: List<Failure> = [],
 }
 
 // Works until it's canceled, and then saves the answers that have come. Fails if another
@@ -57,6 +62,7 @@ pub fn run(folder: Path, take lock: WorkerLock, services: Services, max_stages: 
   // up while the output is paused, at a few for each draft and edition.
   with Calls = queue.Queue<Call>.new(system.no_limit),
       Replies = queue.Queue<Reply>.new(system.no_limit),
+      Lines = Switchboard.new(),
       Unprinted = queue.Queue<Text>.new(system.no_limit) {
     {
       _ = tasks.all(
@@ -79,12 +85,20 @@ pub fn run(folder: Path, take lock: WorkerLock, services: Services, max_stages: 
 }
 
 fn Services.answer(self, call: Call) {
-  reply: Reply = Reply.answered(call, @make(call)) catch setback {
-    if tasks.is_canceled() { return }
-    :failed(call, setback)
+  ended = match call {
+    :stage(_, _) => switchboard.until_hung_up(call, () => @reply_to(call))
+    :delivery(_, _, _) => @reply_to(call)
   }
 
+  reply = ended else return
   if not queue.try_put(replies, reply) { panic("the queue has no limit, and is never closed") }
+}
+
+// Returns none if the worker stopped or hung up first, which isn't a failure.
+fn Services.reply_to(self, call: Call) -> Reply? {
+  some(Reply.answered(call, @make(call))) catch setback {
+    if tasks.is_canceled() { none } else { Reply.failed(call, setback) }
+  }
 }
 
 fn Services.make(self, call: Call) -> Event {
@@ -157,6 +171,13 @@ fn Worker.run_round(edit self) {
     last Dispatcher.start returned chosen and chosen.has(call) and not send_off(call) called
   }
 
+  // The worker hangs up on just the calls that lost their places, before any other starts.
+  claim before switchboard.hang_up(ended) {
+    last Dispatcher.drop_needless returned needless and ended == needless
+  }
+
+  claim before send_off(_) { switchboard.hang_up returned _ }
+
   // Once the paper is saved, each of those calls starts, whatever becomes of the alerts.
   claim Worker.catch_up called
   claim after Worker.catch_up(_) returned _ { Dispatcher.start called }
@@ -165,7 +186,10 @@ fn Worker.run_round(edit self) {
   }
 
   state = @catch_up()
-  started = @dispatcher.start(schedule.needed_calls(state), Clock.monotonic())
+  needed = schedule.needed_calls(state)
+  @count_failures(needed)
+  switchboard.hang_up(@dispatcher.drop_needless(needed))
+  started = @dispatcher.start(needed, Clock.monotonic())
   for at, call in started {
     invariant every earlier in started[..at] { send_off(earlier) called }
 
@@ -177,6 +201,7 @@ fn Worker.run_round(edit self) {
 }
 
 fn send_off(take call: Call) {
+  if call is :stage(_, _) { Lines.connect(call) }
   if not queue.try_put(calls, call) { panic("the queue has no limit, and is never closed") }
 }
 
@@ -186,6 +211,7 @@ fn Worker.wind_up(edit self) {
     fail e
   }
 
+  @count_failures(schedule.needed_calls(state))
   @announce(state, last_report_wait)
   _ = @catch_up()
 }
@@ -244,11 +270,13 @@ fn Worker.catch_up(edit self) -> Paper {
 fn Worker.receive(edit self, reply: Reply) {
   claim @unsaved == if reply is :answered(_, event) { old @unsaved + [event] } else { old @unsaved }
 
-  // However a call ends, it gives up its place, and one that failed is set to be tried again.
+  // A call that's answered gives up its place, and one that failed is kept until it's counted.
   claim if reply is :answered(call, _) { Dispatcher.finish(_, call) called }
-  claim if reply is :failed(call, _) { Dispatcher.retry_later(_, call, _, _) called }
-  claim before Dispatcher.retry_later(_, _, failed_at, _) {
-    last Clock.monotonic returned now and failed_at == now
+  claim if reply is :failed(call, setback) {
+    last Clock.monotonic returned at
+      and @uncounted == old @uncounted + [Failure { call, setback, at }]
+  } else {
+    @uncounted == old @uncounted
   }
 
   match reply {
@@ -256,19 +284,43 @@ fn Worker.receive(edit self, reply: Reply) {
       @dispatcher.finish(call)
       @unsaved.push(event)
     }
-    :failed(call, setback) => {
-      failures = @dispatcher.failures(call) + 1
-      usual_delay = backoff.delay_after(failures, first_retry_delay, longest_retry_delay)
-      delay = max(backoff.with_jitter(usual_delay, Random.below(1000)), setback.retry_after)
-      @dispatcher.retry_later(call, Clock.monotonic(), delay)
-      if failures == schedule.troubled_after {
-        @reporter.alert(
-          "{call.describe()} keeps failing, and is still being tried: {setback.reason}"
-        )
-      } else if failures == 1 {
-        reporter.inform("{call.describe()} failed, and will be tried again: {setback.reason}")
-      }
-    }
+    :failed(call, setback) => @uncounted.push(Failure { call, setback, at: Clock.monotonic() })
+  }
+}
+
+fn Worker.count_failures(edit self, needed: [Call]) {
+  claim every failure in old @uncounted { Worker.count_failure(_, failure, needed) called }
+
+  failures = replace(edit @uncounted, [])
+  for at, failure in failures {
+    invariant every earlier in failures[..at] { Worker.count_failure(_, earlier, needed) called }
+
+    @count_failure(failure, needed)
+  }
+}
+
+fn Worker.count_failure(edit self, failure: Failure, needed: [Call]) {
+  // The call gives up its place. It's set to be tried again, and reported, only if it's needed.
+  claim if needed.has(failure.call) {
+    Dispatcher.retry_later(_, failure.call, failure.at, _) called
+  } else {
+    Dispatcher.finish(_, failure.call) called
+      and Dispatcher.retry_later never called
+      and reporter.inform never called
+      and Reporter.alert never called
+  }
+
+  Failure { call, setback, at } = failure
+  if not needed.has(call) { return @dispatcher.finish(call) }
+
+  failures = @dispatcher.failures(call) + 1
+  usual_delay = backoff.delay_after(failures, first_retry_delay, longest_retry_delay)
+  delay = max(backoff.with_jitter(usual_delay, Random.below(1000)), setback.retry_after)
+  @dispatcher.retry_later(call, at, delay)
+  if failures == schedule.troubled_after {
+    @reporter.alert("{call.describe()} keeps failing, and is still being tried: {setback.reason}")
+  } else if failures == 1 {
+    reporter.inform("{call.describe()} failed, and will be tried again: {setback.reason}")
   }
 }
 
