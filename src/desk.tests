@@ -15,6 +15,8 @@ pub fn unapproved(name: Str, text: Str) -> Text {
   bare(name, text).trim_suffix("}") + `, "fallback": {"text": "standby"}}`
 }
 
+pub fn urgent(page: Str) -> Text { page.trim_suffix("}") + `, "urgent": true}` }
+
 // `cutoff` is the minutes and seconds after 09:00.
 pub fn edition_at(name: Str, cutoff: Str, pages: [Text]) -> Text {
   edition_due(name, "2027-03-01T09:{cutoff}Z", pages)

@@ -11,7 +11,7 @@ import server/scenarios {
 import tasks
 import ./desk {
   bare, called_at, covered, edition_at, edition_due, plan_of, shown_status, submit_plan, try_submit,
-  unapproved, with_last_call,
+  unapproved, urgent, with_last_call,
 }
 import ./fakes { Newsroom, refusing }
 
@@ -1515,6 +1515,68 @@ test "whatever its earlier drafts do, a new one isn't held up or blamed" (redraf
     }
 
     stop(process)
+  })
+}
+
+// ## Calls that give way
+
+// Returns the calls for stuck pages that have been made more than once.
+fn repeated_calls() -> List<Text> {
+  Set.of(Peers.stage_calls)
+    .keys()
+    .filter(call => call.contains(" x") and call_count(call) > 1)
+    .sorted()
+}
+
+test "tonight's page takes the places of next week's stuck ones, once they've had 5 s" {
+  (jobs, repeated) = each((8, "copy x4, picture x4"), (1, "copy x1"))
+  at_desk(() => {
+    stuck = numbered("x", 4)
+    next_week = edition_due("next-week", "2027-03-08T09:00:00Z", stuck)
+    pages = stuck.map(name => covered(name, name))
+    submit_plan([next_week], pages)
+    Peers.stuck_pages = stuck
+    process = start_command("run desk --jobs {jobs}")
+    wait(2s)
+    submit_plan(
+      [next_week, edition_at("tonight", "00:17", ["front"])],
+      pages + [bare("front", "storm")],
+    )
+    wait(2900ms)
+    expect Peers.stage_calls.size == jobs
+    wait(1400ms)
+    expect is_complete("front")
+    wait(12s)
+    stop(process)
+    expect Peers.print_runs["tonight"] == ["STORM"] and repeated_calls().join(", ") == repeated
+    expect messages(process.stdout()) == [
+      "page front is complete, and goes in edition tonight",
+      "edition tonight is frozen, with no fallbacks",
+      "edition tonight is printed",
+    ]
+  })
+}
+
+test "a call gives way to a page with no fallback or an urgent one, but not to the plan's order" {
+  (front, gives_way) = each(
+    (bare("front", "storm"), true),
+    (urgent(covered("front", "storm")), true),
+    (covered("front", "storm"), false),
+  )
+  at_desk(() => {
+    stuck = numbered("x", 4)
+    pages = stuck.map(name => covered(name, name))
+    submit_plan([edition_at("tonight", "00:17", stuck)], pages)
+    Peers.stuck_pages = stuck
+    process = start_command("run desk")
+    wait(2s)
+    submit_plan([edition_at("tonight", "00:17", ["front"] + stuck)], [front] + pages)
+    wait(6s)
+    expect is_complete("front") == gives_way
+    wait(11s)
+    stop(process)
+    expect Peers.print_runs["tonight"][0] == if gives_way { "STORM" } else { "standby" }
+    expect repeated_calls().is_empty() != gives_way
   })
 }
 
