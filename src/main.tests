@@ -1580,6 +1580,54 @@ test "a call gives way to a page with no fallback or an urgent one, but not to t
   })
 }
 
+type Due = tonight | next_week | unlisted
+
+// How pressing a page is. The lowest key goes first.
+data Pressure { due: Due, has_fallback: Bool, is_urgent: Bool }
+
+fn Pressure.key(self) -> (Int, Bool, Bool) { (Int(@due), @has_fallback, not @is_urgent) }
+
+fn submit_pressures(pages: [(Text, Pressure)]) {
+  var editions = List<Text>()
+  for (due, cutoff) in [(Due.tonight, "30:00"), (Due.next_week, "50:00")] {
+    listed = pages.filter(((_, pressure)) => pressure.due == due).map(((name, _)) => name)
+    if not listed.is_empty() { editions.push(edition_at(due.name, cutoff, listed)) }
+  }
+
+  submit_plan(editions, pages.map(((name, pressure)) => {
+    page = if pressure.has_fallback { covered(name, name) } else { bare(name, name) }
+    if pressure.is_urgent { urgent(page) } else { page }
+  }))
+}
+
+// Each stuck page has two calls, so those that go first fill the places.
+test "a healthy page waits about 6 s at most, unless no less pressing call has a place" (
+  stuck: [Pressure; 4],
+  healthy: Pressure,
+) {
+  (jobs, arrival) = (each(1, 4, 8), each(300ms, 7500ms))
+  at_desk(() => {
+    Peers.stuck_pages = numbered("x", 4)
+    pages = List.filled_by(4, i => (Peers.stuck_pages[i], stuck[i]))
+    submit_pressures(pages)
+    process = start_command("run desk --jobs {jobs}")
+    wait(arrival)
+    submit_pressures([(Text("front"), healthy)] + pages)
+    wait(max(5s - arrival, 0s) + 1300ms)
+
+    last_held = stuck.map(pressure => pressure.key()).sorted()[(jobs - 1) / 2]
+    expect is_complete("front") == (healthy.key() < last_held)
+    for (name, pressure) in pages {
+      if pressure.key() <= healthy.key() {
+        expect call_count("copy {name}") <= 1 and call_count("picture {name}") <= 1
+      }
+    }
+
+    stop(process)
+    expect not process.stdout().contains("fail")
+  })
+}
+
 // ## Which pages go first when calls stall
 
 // Returns names such as a1, a2 and a3. These tests also use a page's name as its text.
