@@ -27,8 +27,8 @@ None.
 18. `resend` changes no other edition, and no page. Last-call lines are the same with it as without.
 19. What `status` says a cutoff did, fallbacks included, is what it did.
 20. Only one worker works on a folder at a time.
-21. No needless call keeps another waiting beyond about a second. No delivery is ever hung up on
-    before its timeout.
+21. No needless or less pressing call keeps an untroubled one waiting beyond about 6 s.
+22. No delivery is hung up on before its timeout.
 
 ## Other rules
 - A blocked edition stays blocked. The desk submits a new edition, with a new name.
@@ -73,6 +73,9 @@ None.
   come due, like a new plan, is noticed within about a second.
 - A call's place, or its turn with `--jobs 1`, counts as troubled if the call was troubled when it
   started.
+- A call's 5 s before it can give way count from its latest start. Free places are given out first.
+  An answer that comes just as the worker hangs up is kept if the page still needs it. A call that
+  gives way doesn't get back a spare turn that it started on.
 - A failure is only reported and counted once the worker has read the plan and still needs the call.
   So while it can't use its folder, those lines wait.
 - A spare turn is spent even if it goes to the call that was first in the order anyway. A refusal

@@ -143,11 +143,20 @@ one.
 - Spare turns belong to no page, and are kept until they're spent or the worker restarts. Once calls
   stop failing, no more than `--jobs` further calls start on them.
 
-Once a plan makes a production call needless, the worker hangs up on it within about a second, and
-its place is free. If it fails first, that gives no line, alert or spare turn. A call that the plan
-still needs carries on.
+**A less pressing call gives way.** When no place is free, a ready untroubled call takes the place
+of a less pressing one that has been under way for 5 s or more, within about a second.
+- *Less pressing* means behind it by steps 1 to 3 of the order, and never by the plan's order alone.
+- Ready calls take such places in the order, and the last in the order gives way first. The worker
+  hangs up on it before the new call starts.
+- Giving way isn't a failure. It prints nothing, earns no spare turn, leaves the call's failures as
+  they were, and makes it ready again at once.
 
-Deliveries take no place and never wait for one, and there's no limit on how many run at once.
+**A needless call is dropped.** Once a plan makes a production call needless, the worker hangs up on
+it within about a second, and its place is free. If it fails first, that gives no line, alert or
+spare turn. A call that the plan still needs carries on.
+
+Deliveries take no place, never wait for one and never give way, and there's no limit on how many
+run at once.
 
 ## How we know it works
 ### Proved
@@ -205,6 +214,9 @@ come, and then starts calls. These are about one round.
 - Production calls never hold more places than there are, and no place is left empty while a call is
   ready. That `--jobs` sets the number of places is only tested.
 - The free places go out in the order above, with its two exceptions, which are always applied.
+- Calls give way as described above: only to more pressing, untroubled ones, only after 5 s, and in
+  that order. That changes no call's failures, no spare turn and no delivery. Afterwards no ready,
+  untroubled call is waiting behind a less pressing one that has had its 5 s.
 - Only a failure earns a spare turn, as described above, and each call that starts on one uses it
   up. There are never more spare turns than places.
 - A call that ends gives up its place. One that failed is ready again at its retry time, and its
@@ -215,6 +227,7 @@ come, and then starts calls. These are about one round.
 **The worker and the services** (src/worker, printer, production, service, store and main).
 - A round hands over just the calls that were chosen, once each, and chooses them from the paper as
   it was loaded or saved. Answers that are waiting to be saved are kept if the save fails.
+- Before that, it asks to hang up on just the calls that lost their places.
 - The loop that runs the rounds never writes to standard output, and adds to the log without
   waiting for its lock.
 - No alert is marked as reported while lines are waiting for alerts.log, and those lines are kept
@@ -276,8 +289,8 @@ A worker that dies before it has saved a refusal sends that edition again when i
 `status` goes by the clock for a cutoff that isn't saved yet. If the clock is set back to before it,
 and nothing has saved it meanwhile, that edition is open again.
 
-A healthy page's turn can still come after its cutoff, since each stuck call holds its place for the
-whole of `--timeout`.
+A healthy page's turn can still come after its cutoff. A stuck call that's as pressing holds its
+place for the whole of `--timeout`, and a troubled call takes no other's place.
 
 Enough stalled deliveries can hold up a cutoff. Each holds a file open, and only 64 are kept spare.
 If the printer stalls with more editions waiting than there are files left, the worker can't open

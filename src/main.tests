@@ -1580,6 +1580,22 @@ test "a call gives way to a page with no fallback or an urgent one, but not to t
   })
 }
 
+test "a slow page that gives way to stuck ones gets through once they're troubled" {
+  jobs = each(1, 8)
+  at_desk(() => {
+    Peers.stuck_pages = numbered("x", jobs)
+    slow = covered("travel", "slow")
+    submit_plan([], [slow])
+    process = start_command("run desk --jobs {jobs}")
+    wait(1s)
+    submit_plan([], Peers.stuck_pages.map(name => bare(name, name)) + [slow])
+    wait(5m)
+    stop(process)
+    expect call_count("copy travel") == 2 and is_complete("travel")
+    expect not process.stdout().contains(" of page travel ")
+  })
+}
+
 type Due = tonight | next_week | unlisted
 
 // How pressing a page is. The lowest key goes first.

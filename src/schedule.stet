@@ -6,6 +6,9 @@ import ./paper { Paper }
 // A call that has failed this many times in a row is troubled, and is reported.
 pub const troubled_after = 3
 
+// A call keeps its place for this long, even if a more pressing one is waiting.
+const gives_way_after = 5s
+
 pub type Call = stage(page: Text, Work) | delivery(edition: Text, resends: Int, List<Sheet>)
 
 pub fn Call.describe(self) -> Text {
@@ -44,6 +47,20 @@ spec fn page_goes_before(state: Paper, a: Text, b: Text) -> Bool {
   if can_block != (second.fallback?.approved_by is none) { return can_block }
   if first.is_urgent != second.is_urgent { return first.is_urgent }
   appears_before(state.slots.keys(), a, b)
+}
+
+// Stage `a` is ahead of stage `b` by cutoff, fallback or `urgent`.
+spec fn is_more_pressing(state: Paper, a: Call, b: Call) -> Bool {
+  :stage(first_name, _) = a else return false
+  :stage(second_name, _) = b else return false
+  if is_due_sooner(state, first_name, second_name) { return true }
+  if is_due_sooner(state, second_name, first_name) { return false }
+
+  first = state.slots.get(first_name) else return false
+  second = state.slots.get(second_name) else return false
+  can_block = first.fallback?.approved_by is none
+  if can_block != (second.fallback?.approved_by is none) { return can_block }
+  first.is_urgent and not second.is_urgent
 }
 
 spec fn is_in_order(state: Paper, calls: [Call]) -> Bool {
@@ -175,11 +192,15 @@ data Candidate { call: Call, is_troubled: Bool, failed_at: MonotonicTime? }
 // How a stage got its place. One that's on a spare turn is troubled too.
 type Turn = untroubled | troubled | spare
 
+data Place { turn: Turn, since: MonotonicTime }
+
+fn Place.may_give_way(self, now: MonotonicTime) -> Bool { now - @since >= gives_way_after }
+
 // The calls that are under way or waiting for a retry. It isn't saved, as any call can be repeated.
 pub type Dispatcher {
   max_stages: Int,
-  // Each running stage, and how it started out.
-  places: Map<Call, Turn> = Map(),
+  // Each running stage, and how and when it started out.
+  places: Map<Call, Place> = Map(),
   was_last_stage_troubled: Bool = false,
   spare_turns: Size = 0,
   deliveries: Set<Call> = Set(),
@@ -188,7 +209,7 @@ pub type Dispatcher {
   claim @places.size <= @max_stages
   claim every call, _ in @places { call is :stage(_, _) }
   // However long an outage was, it leaves no more spare turns than there are places.
-  claim @spare_turns + @places.count((_, turn) => turn is :troubled) <= @max_stages
+  claim @spare_turns + @places.count((_, place) => place.turn is :troubled) <= @max_stages
   claim every method { @max_stages == old @max_stages }
 
 spec fn Dispatcher.is_under_way(self, call: Call) -> Bool {
@@ -251,7 +272,9 @@ pub fn Dispatcher.start(edit self, needed: [Call], now: MonotonicTime) -> List<C
   // The calls that are returned are just those that are now under way. Only a stage takes a place.
   claim every call: Call {
     if call is :stage(_, _) and result.has(call) {
-      @places.get(call) is some(turn) and (turn is not :untroubled) == (old self).is_troubled(call)
+      @places.get(call) is some(place)
+        and place.since == now
+        and (place.turn is not :untroubled) == (old self).is_troubled(call)
     } else {
       @places.get(call) == (old @places).get(call)
     }
@@ -284,7 +307,7 @@ pub fn Dispatcher.start(edit self, needed: [Call], now: MonotonicTime) -> List<C
   stages = needed.filter(call => call is :stage(_, _) and @is_ready(call, now))
   prove stages == ready
   @deliveries.extend(deliveries)
-  started = @fill_places(stages)
+  started = @fill_places(stages, now)
   prove spends_spare_turns(old self, ready, started, self)
   prove (deliveries + started).filter(call => call is :stage(_, _)) == started
   deliveries + started
@@ -293,7 +316,7 @@ pub fn Dispatcher.start(edit self, needed: [Call], now: MonotonicTime) -> List<C
 // Who gets the free places, of the `ready` stages, which have the most pressing first.
 spec fn takes_turns(was: Dispatcher, ready: [Call], started: [Call], now: Dispatcher) -> Bool {
   // Troubled stages are due half of the places, or every other turn if there's only one.
-  held = now.places.count((_, turn) => turn is not :untroubled)
+  held = now.places.count((_, place) => place.turn is not :untroubled)
   is_single = was.max_stages == 1
   has_share = if is_single { was.was_last_stage_troubled } else { 2 * (held + 1) > was.max_stages }
   is_over_share = if is_single { was.was_last_stage_troubled } else { 2 * held > was.max_stages }
@@ -303,7 +326,7 @@ spec fn takes_turns(was: Dispatcher, ready: [Call], started: [Call], now: Dispat
   keeps_order = every later in 0..ready.size {
     every earlier in 0..later {
       if started.has(ready[later]) and not started.has(ready[earlier]) {
-        now.places.get(ready[later]) is some(:spare)
+        now.places.get(ready[later])?.turn is some(:spare)
           or (now.is_troubled(ready[earlier]) and not now.is_troubled(ready[later]) and has_share)
       }
     }
@@ -331,16 +354,16 @@ spec fn spends_spare_turns(
   now: Dispatcher,
 ) -> Bool {
   // Each troubled stage that starts spends one, for as long as there are any.
-  is_counted = now.spare_turns + now.places.count((_, turn) => turn is :spare)
-    == was.spare_turns + was.places.count((_, turn) => turn is :spare)
+  is_counted = now.spare_turns + now.places.count((_, place) => place.turn is :spare)
+    == was.spare_turns + was.places.count((_, place) => place.turn is :spare)
   is_spent_first = now.spare_turns == 0
-    or every call in started { now.places.get(call) is not some(:troubled) }
+    or every call in started { now.places.get(call)?.turn is not some(:troubled) }
 
   // They go to the oldest failures of all the troubled stages.
   is_oldest = every call in ready {
     every other in ready {
-      if now.places.get(call) is some(:spare) and now.is_troubled(other) {
-        now.places.get(other) is some(:spare) or failed_first(now, ready, call, other)
+      if now.places.get(call)?.turn is some(:spare) and now.is_troubled(other) {
+        now.places.get(other)?.turn is some(:spare) or failed_first(now, ready, call, other)
       }
     }
   }
@@ -348,7 +371,7 @@ spec fn spends_spare_turns(
   // None takes a place that was due to an untroubled stage: a troubled one was still ahead of that.
   takes_no_other_place = every call in ready {
     every left in ready {
-      if now.places.get(call) is some(:spare) and not started.has(left) {
+      if now.places.get(call)?.turn is some(:spare) and not started.has(left) {
         now.is_troubled(left) or any ahead in ready {
           now.is_troubled(ahead)
             and appears_before(ready, ahead, left)
@@ -370,14 +393,16 @@ spec fn failed_first(dispatcher: Dispatcher, ready: [Call], a: Call, b: Call) ->
 }
 
 // Gives out the free places to these ready stages, and returns the ones that got one.
-fn Dispatcher.fill_places(edit self, take ready: List<Call>) -> List<Call> {
+fn Dispatcher.fill_places(edit self, take ready: List<Call>, now: MonotonicTime) -> List<Call> {
   proved require ready.all_distinct(call => call),
     every call in ready { call is :stage(_, _) and not @places.has(call) }
   claim every call in result { (old ready).has(call) }
   claim result.all_distinct(call => call)
   claim every call: Call {
     if result.has(call) {
-      @places.get(call) is some(turn) and (turn is not :untroubled) == @is_troubled(call)
+      @places.get(call) is some(place)
+        and place.since == now
+        and (place.turn is not :untroubled) == @is_troubled(call)
     } else {
       @places.get(call) == (old @places).get(call)
     }
@@ -412,7 +437,9 @@ fn Dispatcher.fill_places(edit self, take ready: List<Call>) -> List<Call> {
 
     invariant every call: Call {
       if started.has(call) {
-        @places.get(call) is some(turn) and (turn is not :untroubled) == @is_troubled(call)
+        @places.get(call) is some(place)
+          and place.since == now
+          and (place.turn is not :untroubled) == @is_troubled(call)
       } else {
         @places.get(call) == (old @places).get(call)
       }
@@ -442,7 +469,7 @@ fn Dispatcher.fill_places(edit self, take ready: List<Call>) -> List<Call> {
     }
 
     next = waiting.remove(at)
-    @places[next.call] = turn
+    @places[next.call] = Place { turn, since: now }
     @was_last_stage_troubled = next.is_troubled
     spec earlier = started
     started.push(next.call)
@@ -482,7 +509,7 @@ fn Dispatcher.next_in_turn(self, waiting: [Candidate]) -> Size? {
 
 // With one more, troubled stages would still have no more than half of the places, or of the turns.
 spec fn has_room_for_troubled(dispatcher: Dispatcher) -> Bool {
-  held = dispatcher.places.count((_, turn) => turn is not :untroubled)
+  held = dispatcher.places.count((_, place) => place.turn is not :untroubled)
   2 * (held + 1) <= dispatcher.max_stages
     or (dispatcher.max_stages == 1 and not dispatcher.was_last_stage_troubled)
 }
@@ -490,7 +517,7 @@ spec fn has_room_for_troubled(dispatcher: Dispatcher) -> Bool {
 // Troubled stages are due half of the places, or every other turn if there's only one.
 fn Dispatcher.is_troubled_share_used(self) -> Bool {
   if @max_stages == 1 { return @was_last_stage_troubled }
-  @places.count((_, turn) => turn is not :untroubled) >= @max_stages / 2
+  @places.count((_, place) => place.turn is not :untroubled) >= @max_stages / 2
 }
 
 // Returns the position of the first troubled stage whose last failure is the oldest.
@@ -498,6 +525,179 @@ fn longest_since_failure(waiting: [Candidate]) -> Size {
   oldest = waiting.filter_map(other => if other.is_troubled { other.failed_at } else { none }).min()
   waiting.find_where(candidate => candidate.is_troubled and candidate.failed_at == oldest)
     else panic("a troubled stage is waiting")
+}
+
+// The stages that gave way, to be hung up on, and the ones that took their places.
+pub data Takeover { ended: List<Call> = [], started: List<Call> = [] }
+
+// Gives the places of less pressing stages to untroubled ones that found none free.
+pub fn Dispatcher.take_over(
+  edit self,
+  state: Paper,
+  needed: [Call],
+  now: MonotonicTime,
+) -> Takeover {
+  proved require needed.all_distinct(call => call),
+    is_in_order(state, needed),
+    every call in needed { is_needed(state, call) }
+
+  // The first untroubled stages that are ready take the places of the last that have had 5 s.
+  spec ready = needed.filter(call => (old self).may_take_over(call, now))
+  spec overdue = needed.filter(call => (old self).has_had_its_time(call, now)).reversed()
+  claim result.started.is_prefix_of(ready) and result.ended.is_prefix_of(overdue)
+  claim result.started.size == result.ended.size and result.started.all_distinct(call => call)
+  claim every at, call in result.started { is_more_pressing(state, call, result.ended[at]) }
+  claim hands_over(old self, result.ended, result.started, now, self)
+
+  // None is left waiting behind a less pressing stage that has had 5 s.
+  claim every call in needed {
+    every other in needed {
+      if @may_take_over(call, now) and @has_had_its_time(other, now) {
+        not is_more_pressing(state, call, other)
+      }
+    }
+  }
+
+  if not @places.any((_, place) => place.may_give_way(now)) { return Takeover {} }
+
+  var waiting = needed.filter(
+    call => call is :stage(_, _) and @is_ready(call, now) and @failures(call) < troubled_after
+  )
+  var yielding = needed.filter(call => @places.get(call) is some(place) and place.may_give_way(now))
+  yielding.reverse()
+  prove waiting == ready and yielding == overdue
+  count = count_more_pressing(state, waiting, yielding)
+  proof none_is_left_behind(state, waiting, yielding, count)
+  waiting.truncate(count)
+  yielding.truncate(count)
+  @hand_over(yielding, waiting, now)
+  prove every call in needed {
+    if @may_take_over(call, now) and call is :stage(_, _) {
+      ready[count..].has(call) or overdue[..count].has(call)
+    }
+  }
+
+  prove every call in needed {
+    if @has_had_its_time(call, now) { overdue[count..].has(call) }
+  }
+
+  Takeover { ended: yielding, started: waiting }
+}
+
+fn Dispatcher.hand_over(edit self, from: [Call], to: [Call], now: MonotonicTime) {
+  proved require from.size == to.size,
+    from.all_distinct(call => call),
+    to.all_distinct(call => call),
+    every call in from { @places.has(call) },
+    every call in to { call is :stage(_, _) and not @places.has(call) }
+  claim hands_over(old self, from, to, now, self)
+
+  for at, call in to {
+    invariant hands_over(old self, from[..at], to[..at], now, self)
+    invariant @spare_turns + @places.count((_, place) => place.turn is :troubled) <= @max_stages
+
+    _ = @places.swap_remove(from[at])
+    @places[call] = Place { turn: :untroubled, since: now }
+    @was_last_stage_troubled = false
+  }
+}
+
+// Just these places change hands. No failure is counted, and no spare turn or delivery is touched.
+spec fn hands_over(
+  was: Dispatcher,
+  from: [Call],
+  to: [Call],
+  since: MonotonicTime,
+  now: Dispatcher,
+) -> Bool {
+  moves = every call: Call {
+    now.places.get(call)
+      == if to.has(call) {
+        some(Place { turn: :untroubled, since })
+      } else if from.has(call) {
+        none
+      } else {
+        was.places.get(call)
+      }
+  }
+
+  moves
+    and now.places.size == was.places.size
+    and now.was_last_stage_troubled == (was.was_last_stage_troubled and to.is_empty())
+    and now.spare_turns == was.spare_turns
+    and now.max_stages == was.max_stages
+    and identical(now.retries, was.retries)
+    and identical(now.deliveries, was.deliveries)
+}
+
+// Once one pair doesn't swap, no later one would, and nor would a stage that has just given way.
+proof fn none_is_left_behind(state: Paper, waiting: [Call], yielding: [Call], count: Int) {
+  require every call in waiting + yielding { call is :stage(_, _) and is_needed(state, call) }
+  require 0 <= count <= waiting.size and count <= yielding.size
+  require every later in 0..waiting.size {
+    every earlier in 0..later {
+      not is_more_pressing(state, waiting[later], waiting[earlier])
+    }
+  }
+
+  require every later in 0..yielding.size {
+    every earlier in 0..later {
+      not is_more_pressing(state, yielding[earlier], yielding[later])
+    }
+  }
+
+  require if count < waiting.size and count < yielding.size {
+    not is_more_pressing(state, waiting[count], yielding[count])
+  }
+
+  claim every other in yielding[count..] {
+    (every call in waiting[count..] { not is_more_pressing(state, call, other) })
+      and every call in yielding[..count] { not is_more_pressing(state, call, other) }
+  }
+
+  prove every i in count..waiting.size {
+    every j in count..yielding.size { not is_more_pressing(state, waiting[i], yielding[j]) }
+  } by {
+    no_more_pressing_chains(state, waiting[i], waiting[count], yielding[count])
+    no_more_pressing_chains(state, waiting[i], yielding[count], yielding[j])
+  }
+}
+
+proof fn no_more_pressing_chains(state: Paper, a: Call, b: Call, c: Call) {
+  require b is :stage(_, _) and is_needed(state, b)
+  claim if is_more_pressing(state, a, c) {
+    is_more_pressing(state, a, b) or is_more_pressing(state, b, c)
+  }
+
+  _ = nearest_cutoffs(state)
+}
+
+spec fn Dispatcher.may_take_over(self, call: Call, now: MonotonicTime) -> Bool {
+  call is :stage(_, _) and @can_start(call, now) and not @is_troubled(call)
+}
+
+spec fn Dispatcher.has_had_its_time(self, call: Call, now: MonotonicTime) -> Bool {
+  @places.get(call) is some(place) and now - place.since >= 5s
+}
+
+// Returns how many of the first `waiting` stages are each more pressing than the one of `yielding`
+// at the same position.
+fn count_more_pressing(state: Paper, waiting: [Call], yielding: [Call]) -> Size {
+  claim result <= waiting.size and result <= yielding.size
+  claim every at in 0..result { is_more_pressing(state, waiting[at], yielding[at]) }
+  claim if result < waiting.size and result < yielding.size {
+    not is_more_pressing(state, waiting[result], yielding[result])
+  }
+
+  cutoffs = nearest_cutoffs(state)
+  var count = 0
+  while waiting.get(count) is some(:stage(a, _))
+      and yielding.get(count) is some(:stage(b, _))
+      and priority(state.slots[a], cutoffs.get(a)) < priority(state.slots[b], cutoffs.get(b)) {
+    count += 1
+  }
+
+  count
 }
 
 pub fn Dispatcher.finish(edit self, call: Call) {
@@ -519,9 +719,9 @@ pub fn Dispatcher.retry_later(edit self, call: Call, now: MonotonicTime, delay: 
 
   // Only a stage that started out troubled earns a spare turn, and not if it was on one.
   claim @spare_turns
-    == old @spare_turns + if (old @places).get(call) is some(:troubled) { 1 } else { 0 }
+    == old @spare_turns + if (old @places).get(call)?.turn is some(:troubled) { 1 } else { 0 }
 
-  turn = @places.get(call)
+  turn = @places.get(call)?.turn
   @release(call)
   if turn is some(:troubled) { @spare_turns += 1 }
   @retries[call] = Retry { failures: @failures(call) + 1, failed_at: now, at: now + delay }

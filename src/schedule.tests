@@ -93,7 +93,7 @@ test "once calls stop failing, only --jobs of them start on spare turns, and the
   }
 }
 
-// ## Who gets a free place
+// ## Who gets a place
 
 // What an onlooker knows of one production call.
 data Watched {
@@ -102,10 +102,11 @@ data Watched {
   failures: Int = 0,
   rounds_since_failure: Int = 0,
   rounds_to_retry: Int = 0,
-  place: Place = :not_held,
+  place: Hold = :not_held,
+  rounds_held: Int = 0,
 }
 
-type Place = not_held | held_untroubled | held_troubled | held_on_spare_turn
+type Hold = not_held | held_untroubled | held_troubled | held_on_spare_turn
 
 fn ready_positions(calls: [Watched]) -> List<Int> {
   List.filled_by(calls.size, at => at).filter(at => {
@@ -134,6 +135,33 @@ fn oldest_failure(calls: [Watched]) -> Int {
   troubled.sorted_by(at => (-calls[at].rounds_since_failure, at))[0]
 }
 
+// The calls are in threes, which differ only by the plan's order. Each is more pressing than the
+// next.
+fn paper_of(calls: [Watched]) -> Paper {
+  var pages = Map<Text, PlannedPage>(), state = Paper.new()
+  for position, watched in calls {
+    :stage(name, _) = watched.call else panic("only stages are watched")
+    planned = if position < 6 { bare("text") } else { covered("text") }
+    pages[name] = PlannedPage { ..planned, is_urgent: position % 6 < 3 }
+  }
+
+  state.apply(:submitted(Plan.new(Map(), pages), false), minute(0))
+  state
+}
+
+// The next call that takes another's place, and that other, in README.md's words.
+fn next_takeover(calls: [Watched]) -> (Int, Int)? {
+  for taker in ready_positions(calls) {
+    if calls[taker].failures >= 3 { continue }
+    for giver in reverse 0..calls.size {
+      is_overdue = calls[giver].place is not :not_held and calls[giver].rounds_held >= 5
+      if is_overdue and giver / 3 > taker / 3 { return (taker, giver) }
+    }
+  }
+
+  none
+}
+
 // A second passes, in which the call may end, and the desk may drop or restore its page. Most calls
 // fail, so that troubled and untroubled ones often compete.
 fn Watched.move_on(
@@ -142,10 +170,12 @@ fn Watched.move_on(
   edit spare_turns: Int,
   edit rng: random.Rng,
   now: MonotonicTime,
+  is_stalling: Bool,
 ) {
   @rounds_since_failure += 1
+  @rounds_held += 1
   if @rounds_to_retry > 0 { @rounds_to_retry -= 1 }
-  if @place is not :not_held and rng.below(3) > 0 {
+  if @place is not :not_held and rng.below(3) > 0 and (not is_stalling or rng.below(3) == 0) {
     if rng.below(6) == 0 {
       @failures = 0
       dispatcher.finish(@call)
@@ -163,8 +193,8 @@ fn Watched.move_on(
   @is_needed = rng.below(if @is_needed { 25 } else { 2 }) > 0
 }
 
-test "whatever has failed, each free place goes to the call whose turn it is" (seed: u64) {
-  jobs = each(1, 2, 3, 4, 5, 8)
+test "whatever has failed, each place goes to the call whose turn it is" (seed: u64) {
+  (jobs, is_stalling) = (each(1, 2, 3, 4, 5, 8), each(false, true))
   var rng = random.new(seed), now = Clock.monotonic(), dispatcher = Dispatcher.new(jobs)
   var calls = List.filled_by(12, i => Watched { call: copy_of("p{i}") }), was_last_troubled = false
   var spare_turns = 0
@@ -179,16 +209,25 @@ test "whatever has failed, each free place goes to the call whose turn it is" (s
     while next_to_start(calls, jobs, was_last_troubled) is some(due) {
       was_last_troubled = calls[due].failures >= 3
       (at, place) = if not was_last_troubled {
-        (due, Place.held_untroubled)
+        (due, Hold.held_untroubled)
       } else if spare_turns == 0 {
-        (due, Place.held_troubled)
+        (due, Hold.held_troubled)
       } else {
         spare_turns -= 1
-        (oldest_failure(calls), Place.held_on_spare_turn)
+        (oldest_failure(calls), Hold.held_on_spare_turn)
       }
 
-      calls[at].place = place
+      (calls[at].place, calls[at].rounds_held) = (place, 0)
       expected.push(calls[at].call)
+    }
+
+    var takeover = Takeover {}
+    while next_takeover(calls) is some((taker, giver)) {
+      (calls[taker].place, calls[taker].rounds_held) = (:held_untroubled, 0)
+      calls[giver].place = :not_held
+      was_last_troubled = false
+      takeover.started.push(calls[taker].call)
+      takeover.ended.push(calls[giver].call)
     }
 
     // A delivery starts at once, however often it has failed, and is no part of the turns.
@@ -197,11 +236,12 @@ test "whatever has failed, each free place goes to the call whose turn it is" (s
     expect Set.of(dispatcher.drop_needless([delivery] + stages)) == needless
     started = dispatcher.start([delivery] + stages, now)
     expect started.has(delivery) and started.filter(call => call != delivery) == expected
+    expect dispatcher.take_over(paper_of(calls), [delivery] + stages, now) == takeover
     dispatcher.retry_later(delivery, now, 0s)
 
     now += 1s
     for edit watched in calls {
-      watched.move_on(edit dispatcher, edit spare_turns, edit rng, now)
+      watched.move_on(edit dispatcher, edit spare_turns, edit rng, now, is_stalling)
     }
 
     if rng.below(10) == 0 { rng.shuffle(edit calls) }

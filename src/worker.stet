@@ -167,29 +167,52 @@ fn Worker.run_round(edit self) {
     last schedule.needed_calls returned listed and listed == needed
   }
 
+  claim before Dispatcher.take_over(_, state, needed, _) {
+    (last Worker.catch_up returned saved and identical(saved, state))
+      and (last schedule.needed_calls returned listed and listed == needed)
+  }
+
+  claim before send_off(call) { not send_off(call) called }
   claim before send_off(call) {
-    last Dispatcher.start returned chosen and chosen.has(call) and not send_off(call) called
+    last Dispatcher.start returned chosen
+      and last Dispatcher.take_over returned takeover
+      and (chosen + takeover.started).has(call)
   }
 
   // The worker hangs up on just the calls that lost their places, before any other starts.
   claim before switchboard.hang_up(ended) {
-    last Dispatcher.drop_needless returned needless and ended == needless
+    last Dispatcher.drop_needless returned needless
+      and last Dispatcher.take_over returned takeover
+      and ended == needless + takeover.ended
   }
 
   claim before send_off(_) { switchboard.hang_up returned _ }
 
   // Once the paper is saved, each of those calls starts, whatever becomes of the alerts.
   claim Worker.catch_up called
-  claim after Worker.catch_up(_) returned _ { Dispatcher.start called }
+  claim after Worker.catch_up(_) returned _ {
+    Dispatcher.start called and Dispatcher.take_over called
+  }
+
   claim after Dispatcher.start(_, _, _) returned chosen {
     every call in chosen { send_off(call) called }
+  }
+
+  claim after Dispatcher.take_over(_, _, _, _) returned takeover {
+    every call in takeover.started { send_off(call) called }
   }
 
   state = @catch_up()
   needed = schedule.needed_calls(state)
   @count_failures(needed)
-  switchboard.hang_up(@dispatcher.drop_needless(needed))
-  started = @dispatcher.start(needed, Clock.monotonic())
+  now = Clock.monotonic()
+  needless = @dispatcher.drop_needless(needed)
+  placed = @dispatcher.start(needed, now)
+  takeover = @dispatcher.take_over(state, needed, now)
+  switchboard.hang_up(needless + takeover.ended)
+
+  started = placed + takeover.started
+  prove started.all_distinct(call => call)
   for at, call in started {
     invariant every earlier in started[..at] { send_off(earlier) called }
 

@@ -84,6 +84,16 @@ try:
     wait_until(lambda: is_complete("c"))
     assert held("") == ["editions/city", "picture b"] and len(stalled) == 5
 
+    # Two more stuck pages fill the places, and the one that isn't urgent gives way to a page that is.
+    urgent = {**stuck, "urgent": True}
+    pages = {"b": {**urgent, "text": "Storm"}, "d": urgent, "e": {**stuck, "pictures": []}}
+    submit({}, pages)
+    filled = ["copy d", "copy e", "editions/city", "picture b", "picture d"]
+    wait_until(lambda: held("") == filled)
+    submit({}, {**pages, "f": {**urgent, "text": "Gale", "pictures": []}})
+    wait_until(lambda: is_complete("f") and held("") == filled)
+    assert [name for name, _ in stalled[8:]] == ["copy e"]
+
     assert not over_jobs
     assert "fail" not in pathlib.Path("output").read_text()
 finally:
