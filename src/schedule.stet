@@ -306,6 +306,12 @@ pub fn Dispatcher.start(edit self, needed: [Call], now: MonotonicTime) -> List<C
   deliveries = needed.filter(call => call is :delivery(_, _, _) and @is_ready(call, now))
   stages = needed.filter(call => call is :stage(_, _) and @is_ready(call, now))
   prove stages == ready
+
+  // This only makes the proof steadier.
+  prove every call in needed {
+    if (old self).can_start(call, now) { deliveries.has(call) or stages.has(call) }
+  }
+
   @deliveries.extend(deliveries)
   started = @fill_places(stages, now)
   prove spends_spare_turns(old self, ready, started, self)
@@ -659,6 +665,8 @@ proof fn none_is_left_behind(state: Paper, waiting: [Call], yielding: [Call], co
     every j in count..yielding.size { not is_more_pressing(state, waiting[i], yielding[j]) }
   } by {
     no_more_pressing_chains(state, waiting[i], waiting[count], yielding[count])
+
+    // That takes it as far as the pair that didn't swap, and this takes it the rest of the way.
     no_more_pressing_chains(state, waiting[i], yielding[count], yielding[j])
   }
 }

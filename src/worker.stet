@@ -315,11 +315,7 @@ fn Worker.count_failures(edit self, needed: [Call]) {
   claim every failure in old @uncounted { Worker.count_failure(_, failure, needed) called }
 
   failures = replace(edit @uncounted, [])
-  for at, failure in failures {
-    invariant every earlier in failures[..at] { Worker.count_failure(_, earlier, needed) called }
-
-    @count_failure(failure, needed)
-  }
+  for failure in failures { @count_failure(failure, needed) }
 }
 
 fn Worker.count_failure(edit self, failure: Failure, needed: [Call]) {
