@@ -221,8 +221,8 @@ come, and then starts calls. These are about one round.
   up. There are never more spare turns than places.
 - A call that ends gives up its place. One that failed is ready again at its retry time, and its
   failures are counted for as long as it's needed.
-- Before any call starts, just the needless ones lose their places. If one has failed, it isn't
-  retried or reported, and earns no spare turn.
+- Before any call starts, every needless one loses its place. If one has failed, it isn't retried or
+  reported, and earns no spare turn.
 
 **The worker and the services** (src/worker, printer, production, service, store and main).
 - A round hands over just the calls that were chosen, once each, and chooses them from the paper as
@@ -284,10 +284,12 @@ as a changed letter in a fallback's text, isn't noticed.
 name once. It's tested that every repeat has the same name and the same bytes.
 
 A worker that dies before it has saved a refusal sends that edition again when it's back, without a
-`resend`, as it would if the answer had been lost.
+`resend`, as it would if the answer had been lost. So does a second worker that's started on a copy
+of the folder while that delivery is under way.
 
 `status` goes by the clock for a cutoff that isn't saved yet. If the clock is set back to before it,
-and nothing has saved it meanwhile, that edition is open again.
+and nothing has saved it meanwhile, that edition is open again. And `status` can't wait for an
+older program's save.
 
 A healthy page's turn can still come after its cutoff. A stuck call that's as pressing holds its
 place for the whole of `--timeout`, and a troubled call takes no other's place.

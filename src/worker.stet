@@ -167,6 +167,10 @@ fn Worker.run_round(edit self) {
     last schedule.needed_calls returned listed and listed == needed
   }
 
+  claim before Dispatcher.drop_needless(_, needed) {
+    last schedule.needed_calls returned listed and listed == needed
+  }
+
   claim before Dispatcher.take_over(_, state, needed, _) {
     (last Worker.catch_up returned saved and identical(saved, state))
       and (last schedule.needed_calls returned listed and listed == needed)
@@ -178,6 +182,13 @@ fn Worker.run_round(edit self) {
       and last Dispatcher.take_over returned takeover
       and (chosen + takeover.started).has(call)
   }
+
+  // Failures are judged by that same paper, while the calls still have their places.
+  claim before Worker.count_failures(_, needed) {
+    last schedule.needed_calls returned listed and listed == needed
+  }
+
+  claim before Dispatcher.drop_needless(_, _) { Worker.count_failures returned _ }
 
   // The worker hangs up on just the calls that lost their places, before any other starts.
   claim before switchboard.hang_up(ended) {
