@@ -1283,6 +1283,32 @@ test "status gives up after 10 s, as submit does, if a plan is being saved acros
   })
 }
 
+test "before any cutoff, status shows each plan as it comes, or says why it can't" {
+  at_desk(() => {
+    expect run_command("status desk") == refusal("no plan has been submitted to that folder")
+    next_week = edition_due("next-week", "2099-01-13T23:00:00Z", ["travel"])
+    (travel, front) = (covered("travel", "Islands"), urgent(bare("front", "Storm")))
+    next_week_line = "edition next-week would print, with the fallback for travel"
+    expect try_submit(plan_of([next_week], [travel])) == printed_lines([next_week_line])
+    shown: List<Text> = [
+      "edition next-week: open until 2099-01-13T23:00:00.000Z, 0 of 1 complete",
+      "edition tonight: open until 2099-01-06T23:00:00.000Z, 0 of 1 complete",
+      "page travel: copy waiting, picture waiting, proof waiting, fallback approved",
+      "page front: copy waiting, picture waiting, proof waiting, NO APPROVED FALLBACK",
+    ]
+    expect run_command("status desk") == printed_lines([shown[0], shown[2]])
+
+    tonight = edition_due("tonight", "2099-01-06T23:00:00Z", ["front"])
+    closing = with_last_call("2020-01-01T00:00:00Z", tonight)
+    expect try_submit(plan_of([next_week, closing], [travel, front]))
+      == printed_lines([would_block("tonight", "front"), next_week_line])
+    expect run_command("status desk") == printed_lines(shown)
+
+    write_file("desk/state", `"junk"`)
+    expect run_command("status desk") == refusal("the folder's saved state can't be read")
+  })
+}
+
 test "status changes nothing at a cutoff that isn't saved yet" {
   at_desk(() => {
     submit_city([])
