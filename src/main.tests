@@ -891,6 +891,39 @@ test "a correction after last call is refused, and the first text is printed" {
   })
 }
 
+test "a tie keeps the plan's order in any time zone, and dropping a last call lifts the guard" {
+  town = edition_due("town", "2099-01-07T00:30:00+01:30", ["sport"])
+  city = edition_due("city", "2099-01-06T23:00:00Z", ["front", "sport"])
+  closing = [town, with_last_call("2020-01-06T22:30:00Z", city)]
+  front = `"front": {"text": "Storm hits the coast", "fallback": {"text": "Weather"}}`
+  sport = covered("sport", "Rovers win")
+  outlooks = printed_lines([
+    "edition town would print, with the fallback for sport",
+    would_block("city", "front"),
+  ])
+  at_desk(() => {
+    expect try_submit(plan_of(closing, [front, sport]), "--dry-run") == outlooks
+    expect run_command("outlook desk") == refusal("no plan has been submitted to that folder")
+    expect try_submit(plan_of(closing, [front, sport])) == outlooks
+
+    blank_editor = front.replace(`"Weather"`, `"Weather", "approved_by": " "`)
+    expect try_submit(plan_of(closing, [blank_editor, sport]))
+      == refusal(`"pages.front.fallback.approved_by": must name an editor`)
+    expect run_command("status desk") == printed_lines([
+      "edition town: open until 2099-01-06T23:00:00.000Z, 0 of 1 complete",
+      "edition city: open until 2099-01-06T23:00:00.000Z, 0 of 2 complete",
+      "page front: copy waiting, picture waiting, proof waiting, NO APPROVED FALLBACK",
+      "page sport: copy waiting, picture waiting, proof waiting, fallback approved",
+    ])
+
+    expect try_submit(plan_of([town, city], [front, sport])) == outlooks
+    expect try_submit(plan_of([], []))
+      == printed_lines(["edition town is canceled", "edition city is canceled"])
+    no_time = run_command("run desk --timeout 0s")
+    expect no_time.exit_code == 2 and no_time.stdout == "" and no_time.stderr.contains("timeout")
+  })
+}
+
 // ## Sending a refused edition again
 
 const no_plates_alert = `ALERT the printer refused edition city: "no plates"`
