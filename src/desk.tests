@@ -1,44 +1,33 @@
-// The desk's side of the tests that run the real main. Each begins on 2027-03-01 at 09:00 UTC.
-import json
-import server/scenarios { CommandResult, run_command, write_file }
+// The desk's side of the tests that run the real main: the helpers that several subjects share.
+import io
+import server/scenarios {
+  CommandResult, HostProcess, Peers, main_host, read_file, read_file_bytes, run_command,
+  start_command, wait, write_file,
+}
+import ./fakes { Newsroom }
+import ./plan_text { plan_of }
 
-pub fn bare(name: Str, text: Str) -> Text {
-  json.quote(name) + `: {"text": ` + json.quote(text) + `, "pictures": ["pier"]}`
+with Peers = Newsroom {}
+
+// ## What the commands say
+
+pub fn printed_lines(lines: [Text]) -> CommandResult {
+  CommandResult { stdout: lines.map(line => "{line}\n").join("") }
 }
 
-pub fn covered(name: Str, text: Str) -> Text {
-  fallback = `, "fallback": {"text": "standby", "approved_by": "Ann"}}`
-  bare(name, text).trim_suffix("}") + fallback
+pub fn refusal(message: Str) -> CommandResult {
+  CommandResult { exit_code: 1, stderr: "page-runner: {message}\n" }
 }
 
-pub fn unapproved(name: Str, text: Str) -> Text {
-  bare(name, text).trim_suffix("}") + `, "fallback": {"text": "standby"}}`
+pub fn guard_refusal(name: Str, harm: Str) -> CommandResult {
+  refusal("edition {name} is closing, and this plan would {harm} (use --force)")
 }
 
-pub fn urgent(page: Str) -> Text { page.trim_suffix("}") + `, "urgent": true}` }
-
-// `cutoff` is the minutes and seconds after 09:00.
-pub fn edition_at(name: Str, cutoff: Str, pages: [Text]) -> Text {
-  edition_due(name, "2027-03-01T09:{cutoff}Z", pages)
+pub fn would_block(name: Str, pages: Str) -> Text {
+  "edition {name} would be blocked: no complete page or approved fallback for {pages}"
 }
 
-pub fn edition_due(name: Str, cutoff: Str, pages: [Text]) -> Text {
-  listed = pages.map(page => json.quote(page)).join(", ")
-  "\"{name}\": \{\"cutoff\": \"{cutoff}\", \"pages\": [{listed}]\}"
-}
-
-// `last_call` is the minutes and seconds after 09:00.
-pub fn called_at(last_call: Str, edition: Str) -> Text {
-  with_last_call("2027-03-01T09:{last_call}Z", edition)
-}
-
-pub fn with_last_call(last_call: Str, edition: Str) -> Text {
-  edition.trim_suffix("}") + ", \"last_call\": \"{last_call}\"\}"
-}
-
-pub fn plan_of(editions: [Text], pages: [Text]) -> Text {
-  "\{\"editions\": \{{editions.join(", ")}\}, \"pages\": \{{pages.join(", ")}\}\}"
-}
+// ## Submitting a plan
 
 pub fn try_submit(plan: Str, options: Str = "") -> CommandResult {
   write_file("plan.json", plan)
@@ -53,4 +42,64 @@ pub fn submit_plan(editions: [Text], pages: [Text]) {
   )
 }
 
+// Submits the plan after a dry run, which has to say the same. Only an accepted plan may change the
+// folder, so no worker can be running.
+pub fn rehearse_and_submit(plan: Str, options: Str = "") -> CommandResult {
+  before = desk_files()
+  rehearsed = try_submit(plan, "--dry-run {options}")
+  expect desk_files() == before
+  expect try_submit(plan, options) == rehearsed
+  expect rehearsed.exit_code == 0 or desk_files() == before
+  rehearsed
+}
+
+// ## Reading the status
+
 pub fn shown_status() -> Text { run_command("status desk").stdout }
+
+pub fn city_status() -> Text? {
+  shown_status().lines().first_where(line => line.starts_with("edition city:"))
+}
+
+pub fn is_complete(page: Str) -> Bool { shown_status().lines().has("page {page}: complete") }
+
+// ## Running the worker
+
+pub fn stop(process: HostProcess) {
+  process.signal(:term)
+  expect process.wait_for_exit(30s) == 0
+}
+
+// Runs the worker for this long, and stops it cleanly. Returns what it said.
+pub fn work_for(time: Duration, command: Str = "run desk") -> List<Text> {
+  process = start_command(command)
+  wait(time)
+  stop(process)
+  messages(process.stdout())
+}
+
+pub fn call_count(stage_and_page: Str) -> Int {
+  Peers.stage_calls.count(call => call == stage_and_page)
+}
+
+// ## What the worker says
+
+pub const unusable_folder = "ALERT can't use the desk's folder, and will keep trying"
+pub const typo_alert = `ALERT page front was rejected at proof: "a typo"`
+pub const no_plates_alert = `ALERT the printer refused edition city: "no plates"`
+
+// Returns the lines without their times.
+pub fn messages(output: Str) -> List<Text> {
+  output.lines().map(line => "{line.cut(' ').1 else ""}")
+}
+
+pub fn alerts() -> List<Text> { messages(read_file("desk/alerts.log") else "") }
+
+// ## The desk's folder
+
+// Returns the name and the bytes of each file in the desk's folder, or none if there's no folder.
+pub fn desk_files() -> List<(Text, List<u8>?)>? {
+  if not main_host().run_function(() => io.exists("desk")) { return none }
+  names = main_host().run_function(() => io.list_names("desk"))
+  names.map(name => (name, read_file_bytes("desk/{name}")))
+}

@@ -28,6 +28,10 @@ pub fn refusing(reason: Str) -> FakeResponse {
   FakeResponse { status: 422, body: json.object().put("reason", reason).finish() }
 }
 
+pub fn slowly_refusing(reason: Str) -> FakeResponse {
+  FakeResponse { ..refusing(reason), delay_ms: 500 }
+}
+
 pub Newsroom is Peers {
   fn respond(edit self, request: PeerRequest) -> FakeResponse {
     if request.header("authorization") != "Bearer {request.peer}-token" {

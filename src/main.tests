@@ -2,18 +2,23 @@
 import codec
 import io
 import sim
+import tasks
 import server/scenarios {
   Behavior, CommandResult, FakeResponse, HostProcess, OutgoingCall, Peers, check_all_or_nothing,
   check_concurrent, checkpoint, main_host, move_clock, peer_address, power_loss, read_file,
   read_file_bytes, run_command, set_disk_fault, set_peer, set_peer_behavior, start_command, wait,
   write_file,
 }
-import tasks
 import ./desk {
-  bare, called_at, covered, edition_at, edition_due, plan_of, shown_status, submit_plan, try_submit,
+  alerts, call_count, city_status, desk_files, guard_refusal, is_complete, messages,
+  no_plates_alert, printed_lines, refusal, rehearse_and_submit, shown_status, stop, submit_plan,
+  try_submit, typo_alert, unusable_folder, work_for, would_block,
+}
+import ./fakes { Newsroom, refusing, slowly_refusing }
+import ./plan_text {
+  bare, called_at, covered, edition_at, edition_due, first_and_second, numbered, plan_of,
   unapproved, urgent, with_last_call,
 }
-import ./fakes { Newsroom, refusing }
 
 with scenarios
 
@@ -30,10 +35,6 @@ fn at_desk(scene: fn()) {
 }
 
 // ## The desk's commands
-
-fn refusal(message: Str) -> CommandResult {
-  CommandResult { exit_code: 1, stderr: "page-runner: {message}\n" }
-}
 
 test "status shows a submitted plan, and its cutoffs pass even with no worker" {
   at_desk(() => {
@@ -187,19 +188,6 @@ test "two commands at once act as if one ran after the other" {
 
 // ## The worker
 
-fn stop(process: HostProcess) {
-  process.signal(:term)
-  expect process.wait_for_exit(30s) == 0
-}
-
-// Returns the lines without their times.
-fn messages(output: Str) -> List<Text> { output.lines().map(line => "{line.cut(' ').1 else ""}") }
-
-fn alerts() -> List<Text> { messages(read_file("desk/alerts.log") else "") }
-
-const unusable_folder = "ALERT can't use the desk's folder, and will keep trying"
-const typo_alert = `ALERT page front was rejected at proof: "a typo"`
-
 test "pages go through the stages, and their edition is printed once, at its cutoff" {
   at_desk(() => {
     submit_plan(
@@ -224,18 +212,6 @@ test "pages go through the stages, and their edition is printed once, at its cut
     ]
     expect alerts().is_empty() and process.stderr() == ""
   })
-}
-
-// Runs the worker for this long, and stops it cleanly. Returns what it said.
-fn work_for(time: Duration, command: Str = "run desk") -> List<Text> {
-  process = start_command(command)
-  wait(time)
-  stop(process)
-  messages(process.stdout())
-}
-
-fn first_and_second(pages: [Text]) -> List<Text> {
-  [edition_at("first", "01:00", pages), edition_at("second", "02:00", pages)]
 }
 
 test "a replacement that finishes late gives way to the fallback, and goes in the next edition" {
@@ -444,14 +420,6 @@ test "a worker needs a plan, and the folder to itself" {
 
 // ## The outlook
 
-fn printed_lines(lines: [Text]) -> CommandResult {
-  CommandResult { stdout: lines.map(line => "{line}\n").join("") }
-}
-
-fn would_block(name: Str, pages: Str) -> Text {
-  "edition {name} would be blocked: no complete page or approved fallback for {pages}"
-}
-
 test "outlook says what each cutoff will do, nearest first, and changes nothing" {
   at_desk(() => {
     submit_plan(
@@ -524,24 +492,6 @@ test "a submit whose output is lost says that its plan was accepted" {
     expect process.stderr().starts_with("page-runner: the plan was accepted, but the output was")
     expect run_command("outlook desk") == printed_lines([would_block("city", "front")])
   })
-}
-
-// Returns the name and the bytes of each file in the desk's folder, or none if there's no folder.
-fn desk_files() -> List<(Text, List<u8>?)>? {
-  if not main_host().run_function(() => io.exists("desk")) { return none }
-  names = main_host().run_function(() => io.list_names("desk"))
-  names.map(name => (name, read_file_bytes("desk/{name}")))
-}
-
-// Submits the plan after a dry run, which has to say the same. Only an accepted plan may change the
-// folder, so no worker can be running.
-fn rehearse_and_submit(plan: Str, options: Str = "") -> CommandResult {
-  before = desk_files()
-  rehearsed = try_submit(plan, "--dry-run {options}")
-  expect desk_files() == before
-  expect try_submit(plan, options) == rehearsed
-  expect rehearsed.exit_code == 0 or desk_files() == before
-  rehearsed
 }
 
 test "a dry run says what submit would, and neither it nor a refusal changes or creates anything" {
@@ -788,10 +738,6 @@ test "a folder from before there were last calls goes on working" {
 
 // ## The guard
 
-fn guard_refusal(name: Str, harm: Str) -> CommandResult {
-  refusal("edition {name} is closing, and this plan would {harm} (use --force)")
-}
-
 test "a closing edition is only canceled or left without a page by force" {
   weekend = edition_due("weekend", "2099-01-09T23:00:00Z", ["arts", "news", "travel"])
   cutoff = "2099-01-06T23:00:00Z"
@@ -926,7 +872,6 @@ test "a tie keeps the plan's order in any time zone, and dropping a last call li
 
 // ## Sending a refused edition again
 
-const no_plates_alert = `ALERT the printer refused edition city: "no plates"`
 const city_is_waiting = "edition city: waiting for the printer, with the fallback for sport"
 const city_is_printed = "edition city: printed, with the fallback for sport"
 
@@ -944,10 +889,6 @@ fn resend_city() {
 
 fn city_is_not_refused(state: Str) -> CommandResult {
   refusal("only a refused edition can be sent again, and edition city is {state}")
-}
-
-fn city_status() -> Text? {
-  shown_status().lines().first_where(line => line.starts_with("edition city:"))
 }
 
 test "a refused edition waits for the desk, and then a running worker sends it within a second" {
@@ -1194,10 +1135,6 @@ fn fail_after_saving_refusal() {
   set_disk_fault(:error_after(1))
   while city_status() == city_is_waiting { wait(100ms) }
   set_disk_fault(:ok)
-}
-
-fn slowly_refusing(reason: Str) -> FakeResponse {
-  FakeResponse { ..refusing(reason), delay_ms: 500 }
 }
 
 test "a refusal that's saved twice doesn't undo a resend that came in between" {
@@ -1503,12 +1440,6 @@ test "whenever its folder is replaced by another worker's, a worker leaves that 
 
 // ## Calls that a plan makes needless
 
-fn is_complete(page: Str) -> Bool { shown_status().lines().has("page {page}: complete") }
-
-fn call_count(stage_and_page: Str) -> Int {
-  Peers.stage_calls.count(call => call == stage_and_page)
-}
-
 test "new text takes the places of the stalled calls that it replaces, and the others carry on" {
   replaced = each(8, 1)
   at_desk(() => {
@@ -1547,6 +1478,7 @@ test "a call that fails after a plan has dropped its page gives no line, and isn
 }
 
 type Draft = dropped | healthy | stall | crash
+
 type DrawnPage = a | b | c
 
 type Redrafts = List<(DrawnPage, Draft)> where it.size <= 12
@@ -1704,9 +1636,6 @@ test "a healthy page waits about 6 s at most, unless no less pressing call has a
 }
 
 // ## Which pages go first when calls stall
-
-// Returns names such as a1, a2 and a3. These tests also use a page's name as its text.
-fn numbered(prefix: Str, count: Int) -> List<Text> { List.filled_by(count, i => "{prefix}{i + 1}") }
 
 // Pages a1 to a4 have no fallback, and b1 to b80 do. The worker runs until just after 09:02:30.
 fn work_through_hang(editions: [Text], hang: Duration) {
