@@ -1,4 +1,5 @@
 // The desk's side of the tests that run the real main: the helpers that several subjects share.
+import codec
 import io
 import server/scenarios {
   CommandResult, HostProcess, Peers, main_host, read_file, read_file_bytes, run_command,
@@ -18,6 +19,9 @@ pub fn printed_lines(lines: [Text]) -> CommandResult {
 pub fn refusal(message: Str) -> CommandResult {
   CommandResult { exit_code: 1, stderr: "page-runner: {message}\n" }
 }
+
+pub const no_plan_refusal = refusal("no plan has been submitted to that folder")
+pub const damage_refusal = refusal("the folder's saved state can't be read")
 
 pub fn guard_refusal(name: Str, harm: Str) -> CommandResult {
   refusal("edition {name} is closing, and this plan would {harm} (use --force)")
@@ -78,6 +82,16 @@ pub fn work_for(time: Duration, command: Str = "run desk") -> List<Text> {
   messages(process.stdout())
 }
 
+// Runs the worker for this long, in a simulation that tries each fault in turn. It may end any way.
+pub fn work_through_faults(time: Duration) {
+  simulate(() => {
+    process = start_command("run desk")
+    wait(time)
+    process.signal(:term)
+    _ = process.wait_for_exit(1m)
+  })
+}
+
 pub fn call_count(stage_and_page: Str) -> Int {
   Peers.stage_calls.count(call => call == stage_and_page)
 }
@@ -85,6 +99,7 @@ pub fn call_count(stage_and_page: Str) -> Int {
 // ## What the worker says
 
 pub const unusable_folder = "ALERT can't use the desk's folder, and will keep trying"
+pub const damage_alert = "{unusable_folder}: the folder's saved state can't be read"
 pub const typo_alert = `ALERT page front was rejected at proof: "a typo"`
 pub const no_plates_alert = `ALERT the printer refused edition city: "no plates"`
 
@@ -102,4 +117,13 @@ pub fn desk_files() -> List<(Text, List<u8>?)>? {
   if not main_host().run_function(() => io.exists("desk")) { return none }
   names = main_host().run_function(() => io.list_names("desk"))
   names.map(name => (name, read_file_bytes("desk/{name}")))
+}
+
+// Keeps the worker out of alerts.log until the lock is dropped.
+pub fn lock_log() -> io.Lock { main_host().run_function(() => io.lock("desk/alerts.log")) }
+
+// Puts a state that an older program saved in the desk's folder.
+pub fn restore_state(base64: Str) {
+  saved = codec.from_base64(base64.replace("\n", "")) else panic("it's base64")
+  write_file("desk/state", saved)
 }

@@ -1,5 +1,4 @@
 // These tests run the real main on a simulated machine.
-import codec
 import io
 import sim
 import tasks
@@ -10,9 +9,10 @@ import server/scenarios {
   write_file,
 }
 import ./desk {
-  alerts, call_count, city_status, desk_files, guard_refusal, is_complete, messages,
-  no_plates_alert, printed_lines, refusal, rehearse_and_submit, shown_status, stop, submit_plan,
-  try_submit, typo_alert, unusable_folder, work_for, would_block,
+  alerts, call_count, city_status, damage_alert, damage_refusal, desk_files, guard_refusal,
+  is_complete, lock_log, messages, no_plan_refusal, no_plates_alert, printed_lines, refusal,
+  rehearse_and_submit, restore_state, shown_status, stop, submit_plan, try_submit, typo_alert,
+  unusable_folder, work_for, work_through_faults, would_block,
 }
 import ./fakes { Newsroom, refusing, slowly_refusing }
 import ./plan_text {
@@ -142,9 +142,9 @@ test "a plan with a past cutoff and a run with no jobs leave the submitted plan 
 
 test "a missing or damaged state is reported, and never replaced" {
   at_desk(() => {
-    expect run_command("status desk") == refusal("no plan has been submitted to that folder")
+    expect run_command("status desk") == no_plan_refusal
     write_file("desk/state", "junk")
-    expect try_submit(plan_of([], [])) == refusal("the folder's saved state can't be read")
+    expect try_submit(plan_of([], [])) == damage_refusal
     expect read_file("desk/state") == "junk"
   })
 }
@@ -165,7 +165,7 @@ test "a saved paper whose proof is of other text is refused as damaged" {
     saved = read_file_bytes("desk/state") else panic("the worker has saved it")
     at = saved.find_bytes("STORM") else panic("the edited text is saved")
     write_file("desk/state", concat([saved[..at], "FLOOD", saved[at + 5..]]))
-    expect run_command("status desk") == refusal("the folder's saved state can't be read")
+    expect run_command("status desk") == damage_refusal
 
     // With the proof's copy changed too, it's read, so the rule is what refused it.
     write_file("desk/state", saved.replace("STORM", "FLOOD"))
@@ -243,7 +243,7 @@ test "a proof that's under way when the text changes doesn't count for the new t
     stop(process)
 
     expect Peers.print_runs["first"] == ["standby"]
-    expect alerts() == [`ALERT page front was rejected at proof: "a typo"`]
+    expect alerts() == [typo_alert]
     expect shown_status().contains(`proof REJECTED "a typo"`)
   })
 }
@@ -408,7 +408,7 @@ test "an edition that the printer refuses is an alert, and isn't sent again" {
 
 test "a worker needs a plan, and the folder to itself" {
   at_desk(() => {
-    expect run_command("run desk") == refusal("no plan has been submitted to that folder")
+    expect run_command("run desk") == no_plan_refusal
     submit_plan([], [])
     expect run_command("run desk --jobs 0").exit_code == 2
     process = start_command("run desk")
@@ -462,9 +462,9 @@ test "outlook says what each cutoff will do, nearest first, and changes nothing"
 test "outlook fails as status does" {
   at_desk(() => {
     expect run_command("outlook").exit_code == 2
-    expect run_command("outlook desk") == refusal("no plan has been submitted to that folder")
+    expect run_command("outlook desk") == no_plan_refusal
     write_file("desk/state", "junk")
-    expect run_command("outlook desk") == refusal("the folder's saved state can't be read")
+    expect run_command("outlook desk") == damage_refusal
   })
 }
 
@@ -508,7 +508,7 @@ test "a dry run says what submit would, and neither it nor a refusal changes or 
     expect rehearse_and_submit(plan_of([], [])) == printed_lines(["edition city is canceled"])
 
     write_file("desk/state", "junk")
-    expect rehearse_and_submit(plan_of([], [])) == refusal("the folder's saved state can't be read")
+    expect rehearse_and_submit(plan_of([], [])) == damage_refusal
   })
 }
 
@@ -696,13 +696,7 @@ test "whatever fails, a last call's alert isn't lost" {
     city = called_at("00:01", edition_due("city", "2099-01-06T23:00:00Z", ["front"]))
     submit_plan([city], [bare("front", "storm")])
     Peers.stuck_pages = ["front"]
-    simulate(() => {
-      process = start_command("run desk")
-      wait(3s)
-      process.signal(:term)
-      _ = process.wait_for_exit(1m)
-    })
-
+    work_through_faults(3s)
     _ = work_for(2s)
     expect alerts().has(front_alert)
   })
@@ -718,8 +712,7 @@ const old_state = """
 
 test "a folder from before there were last calls goes on working" {
   at_desk(() => {
-    saved = codec.from_base64(old_state.replace("\n", "")) else panic("it's base64")
-    write_file("desk/state", saved)
+    restore_state(old_state)
     Peers.proofed.push(("front", "STORM", ["pier-cmyk"]))
     expect run_command("outlook desk")
       == printed_lines(["edition city would print, with no fallbacks"])
@@ -849,7 +842,7 @@ test "a tie keeps the plan's order in any time zone, and dropping a last call li
   ])
   at_desk(() => {
     expect try_submit(plan_of(closing, [front, sport]), "--dry-run") == outlooks
-    expect run_command("outlook desk") == refusal("no plan has been submitted to that folder")
+    expect run_command("outlook desk") == no_plan_refusal
     expect try_submit(plan_of(closing, [front, sport])) == outlooks
 
     blank_editor = front.replace(`"Weather"`, `"Weather", "approved_by": " "`)
@@ -918,10 +911,7 @@ test "each further refusal is an alert, and status has the latest reason" {
   at_desk(() => {
     submit_city([refusing("no plates"), refusing("no plates"), refusing("no paper")])
     var lock: io.Lock? = none
-    if is_log_locked {
-      lock = main_host().run_function(() => io.lock("desk/alerts.log"))
-    }
-
+    if is_log_locked { lock = lock_log() }
     process = start_command("run desk")
     wait(5s)
     resend_city()
@@ -999,10 +989,9 @@ test "a blocked edition can't be resent" {
 
 test "a resend that can't be done says why, and changes and creates nothing" {
   at_desk(() => {
-    no_plan = refusal("no plan has been submitted to that folder")
-    expect refused_resend("city") == no_plan
+    expect refused_resend("city") == no_plan_refusal
     main_host().run_function(() => io.make_folders("desk"))
-    expect refused_resend("city") == no_plan
+    expect refused_resend("city") == no_plan_refusal
 
     (city, pages) = (edition_at("city", "02:00", ["front"]), [covered("front", "storm")])
     submit_plan([edition_at("town", "01:00", ["front"]), city], pages)
@@ -1022,7 +1011,7 @@ test "a resend that can't be done says why, and changes and creates nothing" {
     wait(2m)  // A cutoff counts even if no worker has saved it.
     expect refused_resend("city") == city_is_not_refused("waiting for the printer")
     write_file("desk/state", "junk")
-    expect refused_resend("city") == refusal("the folder's saved state can't be read")
+    expect refused_resend("city") == damage_refusal
   })
 }
 
@@ -1116,13 +1105,7 @@ test "whatever fails, a resent edition is printed" {
   with_refused_city(() => {
     submit_plan([], [])
     resend_city()
-    simulate(() => {
-      process = start_command("run desk")
-      wait(2s)
-      process.signal(:term)
-      _ = process.wait_for_exit(1m)
-    })
-
+    work_through_faults(2s)
     _ = work_for(2s)
     expect city_status() == city_is_printed and Peers.print_runs["city"] == ["STORM", "standby"]
   })
@@ -1155,7 +1138,7 @@ test "a refusal that's saved twice doesn't undo a resend that came in between" {
 test "a refusal that's saved twice is still an alert, straight after the same alert" {
   at_desk(() => {
     submit_city([refusing("no plates"), slowly_refusing("no plates")])
-    lock = main_host().run_function(() => io.lock("desk/alerts.log"))
+    lock = lock_log()
     process = start_command("run desk")
     wait(5500ms)
     resend_city()
@@ -1180,8 +1163,7 @@ const state_before_resend = """
 
 test "in a folder from before resend, only an edition that's refused afterwards can be resent" {
   at_desk(() => {
-    saved = codec.from_base64(state_before_resend.replace("\n", "")) else panic("it's base64")
-    write_file("desk/state", saved)
+    restore_state(state_before_resend)
     expect refused_resend("town")
       == refusal("edition town can't be sent again, since an older program didn't keep its pages")
 
@@ -1255,7 +1237,7 @@ test "status gives up after 10 s, as submit does, if a plan is being saved acros
 
 test "before any cutoff, status shows each plan as it comes, or says why it can't" {
   at_desk(() => {
-    expect run_command("status desk") == refusal("no plan has been submitted to that folder")
+    expect run_command("status desk") == no_plan_refusal
     next_week = edition_due("next-week", "2099-01-13T23:00:00Z", ["travel"])
     (travel, front) = (covered("travel", "Islands"), urgent(bare("front", "Storm")))
     next_week_line = "edition next-week would print, with the fallback for travel"
@@ -1275,7 +1257,7 @@ test "before any cutoff, status shows each plan as it comes, or says why it can'
     expect run_command("status desk") == printed_lines(shown)
 
     write_file("desk/state", `"junk"`)
-    expect run_command("status desk") == refusal("the folder's saved state can't be read")
+    expect run_command("status desk") == damage_refusal
   })
 }
 
@@ -1798,7 +1780,7 @@ test "nothing is printed until it's saved, and the worker outlasts a full disk" 
     set_disk_fault(:full)
     wait(30s)
     expect Peers.print_runs.is_empty()
-    expect process.stdout().count("ALERT can't use the desk's folder") == 1
+    expect process.stdout().count(unusable_folder) == 1
 
     set_disk_fault(:ok)
     wait(5s)
@@ -1818,7 +1800,7 @@ test "an answer that comes while the disk is full is kept, and each spell of tha
       expect Peers.stage_calls.size == calls_made
       set_disk_fault(:ok)
       wait(2s)
-      expect alerts().count(line => line.starts_with("ALERT can't use the desk's folder")) == spell
+      expect alerts().count(line => line.starts_with(unusable_folder)) == spell
     }
 
     stop(process)
@@ -1833,7 +1815,7 @@ test "a log that's locked holds up no edition, and gets each alert once when it'
       [edition_at("first", "00:05", ["sport"]), edition_at("second", "00:10", ["front"])],
       [covered("front", "storm"), bare("sport", "slow")],
     )
-    lock = main_host().run_function(() => io.lock("desk/alerts.log"))
+    lock = lock_log()
     var process = start_command("run desk")
     wait(13s)
     alert = "ALERT edition first is blocked: no complete page or approved fallback for sport"
@@ -1860,7 +1842,7 @@ test "a log that's locked doesn't slow the pages" {
       [edition_at("first", "00:01", ["sport"]), edition_at("second", "00:05", names)],
       [bare("sport", "typo")] + names.map(name => bare(name, name)),
     )
-    _lock = main_host().run_function(() => io.lock("desk/alerts.log"))
+    _lock = lock_log()
     process = start_command("run desk --jobs 1")
     wait(7s)
     expect process.stdout().contains("ALERT page sport was rejected")
@@ -1876,7 +1858,7 @@ test "a page that's rejected again for the same reason is a new alert" {
     submit_plan([], [covered("front", "another typo")])
     wait(5s)
     stop(process)
-    expect alerts() == List.filled(2, Text(`ALERT page front was rejected at proof: "a typo"`))
+    expect alerts() == List.filled(2, Text(typo_alert))
   })
 }
 
@@ -1888,14 +1870,14 @@ test "a worker that can't read its state says so in the log, before the cutoff" 
     write_file("desk/state", "junk")
     wait(5s)
     expect process.stdout().count(unusable_folder) == 1
-    expect alerts() == ["{unusable_folder}: the folder's saved state can't be read"]
+    expect alerts() == [damage_alert]
   })
 }
 
 test "a stop logs the alerts that were waiting, even if it can't save" {
   at_desk(() => {
     submit_plan([], [])
-    lock = main_host().run_function(() => io.lock("desk/alerts.log"))
+    lock = lock_log()
     process = start_command("run desk")
     wait(1s)
     write_file("desk/state", "junk")
@@ -1904,7 +1886,7 @@ test "a stop logs the alerts that were waiting, even if it can't save" {
     wait(500ms)
     _ = take lock
     expect process.wait_for_exit(30s) == 1
-    expect alerts() == ["{unusable_folder}: the folder's saved state can't be read"]
+    expect alerts() == [damage_alert]
   })
 }
 
@@ -1913,7 +1895,7 @@ test "each spell of a log that can't be written is one alert in the output" {
     submit_plan([], [])
     process = start_command("run desk")
     for spell in 1..=2 {
-      lock = main_host().run_function(() => io.lock("desk/alerts.log"))
+      lock = lock_log()
       submit_plan([], [covered("front", "typo {spell}")])
       wait(5s)
       _ = take lock
@@ -1928,7 +1910,7 @@ test "each spell of a log that can't be written is one alert in the output" {
 test "a locked log doesn't hide that the worker can't read its state" {
   at_desk(() => {
     submit_plan([], [covered("front", "typo")])
-    _lock = main_host().run_function(() => io.lock("desk/alerts.log"))
+    _lock = lock_log()
     process = start_command("run desk")
     wait(5s)
     write_file("desk/state", "junk")
@@ -1940,7 +1922,7 @@ test "a locked log doesn't hide that the worker can't read its state" {
 test "a page that's rejected again while the log is locked is a new alert" {
   at_desk(() => {
     submit_plan([], [covered("front", "typo")])
-    lock = main_host().run_function(() => io.lock("desk/alerts.log"))
+    lock = lock_log()
     process = start_command("run desk")
     wait(5s)
     submit_plan([], [covered("front", "another typo")])
@@ -2032,13 +2014,7 @@ test "whatever fails, the edition is printed with one set of pages, and no alert
       [edition_at("first", "00:03", ["front"]), edition_at("second", "00:04", ["sport"])],
       [covered("front", "storm"), bare("sport", "typo")],
     )
-    simulate(() => {
-      process = start_command("run desk")
-      wait(6s)
-      process.signal(:term)
-      _ = process.wait_for_exit(1m)
-    })
-
+    work_through_faults(6s)
     _ = work_for(5s)
     expect Peers.print_runs.keys() == ["first"]
     expect shown_status().contains("edition first: printed")
@@ -2137,14 +2113,12 @@ test "each alert is printed at once, and is in the log whenever that's free" (tr
           submit_plan([], [covered("front", "typo {i}")])
           expected.push(typo_alert)
         }
-        :log_locked => if lock is none {
-          lock = main_host().run_function(() => io.lock("desk/alerts.log"))
-        }
+        :log_locked => if lock is none { lock = lock_log() }
         :log_freed => lock = none
         :state_damaged => if good_state is none {
           good_state = read_file_bytes("desk/state")
           write_file("desk/state", "junk")
-          expected.push("{unusable_folder}: the folder's saved state can't be read")
+          expected.push(damage_alert)
         }
         :state_repaired => if good_state.take() is some(saved) { write_file("desk/state", saved) }
       }
