@@ -16,8 +16,8 @@ import ./desk {
 }
 import ./fakes { Newsroom, refusing, slowly_refusing }
 import ./plan_text {
-  bare, called_at, covered, edition_at, edition_due, first_and_second, numbered, plan_of,
-  unapproved, urgent, with_last_call,
+  bare, covered, edition_due, first_and_second, from_start, numbered, plan_of, unapproved, urgent,
+  with_last_call,
 }
 
 with scenarios
@@ -40,9 +40,9 @@ test "status shows a submitted plan, and its cutoffs pass even with no worker" {
   at_desk(() => {
     submit_plan(
       [
-        edition_at("first", "01:00", ["front"]),
-        edition_at("second", "02:00", ["front", "sport"]),
-        edition_at("third", "30:00", ["front", "sport"]),
+        edition_due("first", from_start(1m), ["front"]),
+        edition_due("second", from_start(2m), ["front", "sport"]),
+        edition_due("third", from_start(30m), ["front", "sport"]),
       ],
       [covered("front", "storm"), bare("sport", "draw")],
     )
@@ -60,21 +60,21 @@ test "status shows a submitted plan, and its cutoffs pass even with no worker" {
 
 test "a plan that's refused changes nothing" {
   at_desk(() => {
-    submit_plan([edition_at("first", "01:00", ["front"])], [covered("front", "storm")])
+    submit_plan([edition_due("first", from_start(1m), ["front"])], [covered("front", "storm")])
     wait(2m)
     before = shown_status()
     pages = [bare("front", "flood")]
-    expect try_submit(plan_of([edition_at("first", "30:00", ["front"])], pages))
+    expect try_submit(plan_of([edition_due("first", from_start(30m), ["front"])], pages))
       == refusal("edition first is past its cutoff, so it can't be changed")
-    expect try_submit(plan_of([edition_at("second", "01:30", ["front"])], pages))
+    expect try_submit(plan_of([edition_due("second", from_start(90s), ["front"])], pages))
       == refusal("the cutoff of edition second is in the past")
-    expect try_submit(plan_of([edition_at("second", "30:00", ["back"])], pages))
+    expect try_submit(plan_of([edition_due("second", from_start(30m), ["back"])], pages))
       == refusal("edition second lists page back, which isn't in the plan")
-    expect try_submit(plan_of([edition_at("second", "30:00", [])], pages))
+    expect try_submit(plan_of([edition_due("second", from_start(30m), [])], pages))
       == refusal("edition second has no pages")
-    expect try_submit(plan_of([edition_at("second", "30:00", ["front", "front"])], pages))
+    expect try_submit(plan_of([edition_due("second", from_start(30m), ["front", "front"])], pages))
       == refusal("edition second lists page front twice")
-    expect try_submit(plan_of([edition_at("the.second", "30:00", ["front"])], pages))
+    expect try_submit(plan_of([edition_due("the.second", from_start(30m), ["front"])], pages))
       == refusal("the name the.second must be one or more letters, digits, - and _")
     expect try_submit(`{"editions": `).exit_code == 1
     expect shown_status() == before
@@ -151,8 +151,11 @@ test "a missing or damaged state is reported, and never replaced" {
 
 fn with_two_plans(scene: fn()) {
   at_desk(() => {
-    submit_plan([edition_at("city", "50:00", ["front"])], [covered("front", "storm")])
-    write_file("a.json", plan_of([edition_at("town", "50:00", ["arts"])], [bare("arts", "opera")]))
+    submit_plan([edition_due("city", from_start(50m), ["front"])], [covered("front", "storm")])
+    write_file(
+      "a.json",
+      plan_of([edition_due("town", from_start(50m), ["arts"])], [bare("arts", "opera")]),
+    )
     write_file("b.json", plan_of([], [bare("sport", "draw")]))
     scene()
   })
@@ -191,7 +194,7 @@ test "two commands at once act as if one ran after the other" {
 test "pages go through the stages, and their edition is printed once, at its cutoff" {
   at_desk(() => {
     submit_plan(
-      [edition_at("first", "01:00", ["sport", "front"])],
+      [edition_due("first", from_start(1m), ["sport", "front"])],
       [bare("front", "storm"), covered("sport", "draw")],
     )
     process = start_command("run desk --jobs 1")
@@ -233,7 +236,7 @@ test "a replacement that finishes late gives way to the fallback, and goes in th
 
 test "a proof that's under way when the text changes doesn't count for the new text" {
   at_desk(() => {
-    editions = [edition_at("first", "01:00", ["front"])]
+    editions = [edition_due("first", from_start(1m), ["front"])]
     submit_plan(editions, [covered("front", "slow storm")])
     process = start_command("run desk")
     wait(20s)
@@ -280,7 +283,10 @@ test "a production service that fails or stalls is tried again, and doesn't hold
 test "a delivery doesn't wait for production calls that have stalled in every place" {
   at_desk(() => {
     names = numbered("x", 4)
-    submit_plan([edition_at("first", "00:10", names)], names.map(name => covered(name, name)))
+    submit_plan(
+      [edition_due("first", from_start(10s), names)],
+      names.map(name => covered(name, name)),
+    )
     Peers.stuck_pages = names
     process = start_command("run desk --jobs 2 --timeout 1h")
     wait(9900ms)
@@ -293,7 +299,10 @@ test "a delivery doesn't wait for production calls that have stalled in every pl
 
 test "a delivery that has stalled holds up neither the pages nor the next edition" {
   at_desk(() => {
-    editions = [edition_at("first", "00:01", ["front"]), edition_at("second", "00:41", ["front"])]
+    editions = [
+      edition_due("first", from_start(1s), ["front"]),
+      edition_due("second", from_start(41s), ["front"]),
+    ]
     submit_plan(editions, [covered("front", "slow")])
     set_peer("printer", :stall)
     process = start_command("run desk --jobs 1 --timeout 1m")
@@ -375,7 +384,7 @@ test "many pages move at once, up to --jobs" {
 
 test "a call that a new plan makes needless gives up its place within a second" {
   at_desk(() => {
-    editions = [edition_at("first", "00:30", ["front"])]
+    editions = [edition_due("first", from_start(30s), ["front"])]
     submit_plan(editions, [covered("front", "storm"), bare("arts", "slow opera")])
     process = start_command("run desk --jobs 1")
     wait(2s)
@@ -392,7 +401,7 @@ test "a call that a new plan makes needless gives up its place within a second" 
 
 test "an edition that the printer refuses is an alert, and isn't sent again" {
   at_desk(() => {
-    submit_plan([edition_at("first", "00:10", ["front"])], [covered("front", "storm")])
+    submit_plan([edition_due("first", from_start(10s), ["front"])], [covered("front", "storm")])
     set_peer_behavior("printer", Behavior {
       response: :status(422),
       body: `{"reason": "too wide"}`,
@@ -424,9 +433,9 @@ test "outlook says what each cutoff will do, nearest first, and changes nothing"
   at_desk(() => {
     submit_plan(
       [
-        edition_at("weekend", "02:00", ["travel", "sport", "arts"]),
-        edition_at("town", "01:00", ["front"]),
-        edition_at("city", "01:00", ["sport", "front", "news"]),
+        edition_due("weekend", from_start(2m), ["travel", "sport", "arts"]),
+        edition_due("town", from_start(1m), ["front"]),
+        edition_due("city", from_start(1m), ["sport", "front", "news"]),
       ],
       [
         bare("front", "storm"),
@@ -471,21 +480,28 @@ test "outlook fails as status does" {
 test "submit names the open editions that it cancels, nearest first, and then the outlooks" {
   at_desk(() => {
     pages = [covered("front", "storm")]
-    cutoffs = [("weekend", "30:00"), ("town", "02:00"), ("city", "02:00"), ("early", "01:00")]
-    submit_plan(cutoffs.map(((name, cutoff)) => edition_at(name, cutoff, ["front"])), pages)
+    cutoffs = [("weekend", 30m), ("town", 2m), ("city", 2m), ("early", 1m)]
+    submit_plan(
+      cutoffs.map(((name, cutoff)) => edition_due(name, from_start(cutoff), ["front"])),
+      pages,
+    )
     wait(1m)
-    expect try_submit(plan_of([edition_at("extra", "01:30", ["front"])], pages)) == printed_lines([
-      "edition town is canceled",
-      "edition city is canceled",
-      "edition weekend is canceled",
-      "edition extra would print, with the fallback for front",
-    ])
+    expect try_submit(plan_of([edition_due("extra", from_start(90s), ["front"])], pages))
+      == printed_lines([
+        "edition town is canceled",
+        "edition city is canceled",
+        "edition weekend is canceled",
+        "edition extra would print, with the fallback for front",
+      ])
   })
 }
 
 test "a submit whose output is lost says that its plan was accepted" {
   at_desk(() => {
-    write_file("plan.json", plan_of([edition_at("city", "01:00", ["front"])], [bare("front", "a")]))
+    write_file(
+      "plan.json",
+      plan_of([edition_due("city", from_start(1m), ["front"])], [bare("front", "a")]),
+    )
     process = start_command("submit desk plan.json")
     process.close_output()
     expect process.wait_for_exit(1s) == 1
@@ -502,7 +518,7 @@ test "a dry run says what submit would, and neither it nor a refusal changes or 
     expect rehearse_and_submit(`{"editions": `).exit_code == 1
     expect desk_files() is none
 
-    expect rehearse_and_submit(plan_of([edition_at("city", "01:00", ["front"])], pages))
+    expect rehearse_and_submit(plan_of([edition_due("city", from_start(1m), ["front"])], pages))
       == printed_lines([would_block("city", "front")])
     expect rehearse_and_submit(late) == refusal("the cutoff of edition city is in the past")
     expect rehearse_and_submit(plan_of([], [])) == printed_lines(["edition city is canceled"])
@@ -516,15 +532,15 @@ test "a dry run says what submit would, and neither it nor a refusal changes or 
 
 test "a last call has to be before its cutoff, and a closed edition's can change or go" {
   at_desk(() => {
-    (city, pages) = (edition_at("city", "01:00", ["front"]), [covered("front", "storm")])
-    late = plan_of([called_at(each("01:00", "01:01"), city)], pages)
+    (city, pages) = (edition_due("city", from_start(1m), ["front"]), [covered("front", "storm")])
+    late = plan_of([with_last_call(from_start(each(1m, 61s)), city)], pages)
     refused = refusal("the last call of edition city must be before its cutoff")
     expect rehearse_and_submit(late) == refused
-    submit_plan([called_at("00:59.999", city)], pages)
+    submit_plan([with_last_call(from_start(59_999ms), city)], pages)
 
     wait(1m)
     before = shown_status()
-    submit_plan([called_at("00:10", city)], pages)
+    submit_plan([with_last_call(from_start(10s), city)], pages)
     submit_plan([city], pages)
     expect rehearse_and_submit(late) == refused
     expect shown_status() == before
@@ -536,7 +552,9 @@ const front_alert = "ALERT last call: {would_block("city", "front")}"
 // Submits a plan in which only sport has a fallback, and returns its editions. No production call
 // is ever answered.
 fn submit_stalled_city() -> List<Text> {
-  editions = [called_at("00:04", edition_at("city", "00:18", ["front", "sport"]))]
+  editions = [
+    with_last_call(from_start(4s), edition_due("city", from_start(18s), ["front", "sport"])),
+  ]
   submit_plan(editions, [bare("front", "storm"), covered("sport", "draw")])
   Peers.stuck_pages = ["front", "sport"]
   editions
@@ -544,7 +562,7 @@ fn submit_stalled_city() -> List<Text> {
 
 test "a forced correction after last call is one alert, and the new text is printed" {
   at_desk(() => {
-    editions = [called_at("00:08", edition_at("city", "00:22", ["front"]))]
+    editions = [with_last_call(from_start(8s), edition_due("city", from_start(22s), ["front"]))]
     submit_plan(editions, [bare("front", "storm")])
     Peers.answer_delay = 1s
     process = start_command("run desk")
@@ -631,7 +649,8 @@ test "a last call counts afresh if a plan or the clock puts it in the future" {
     process = start_command("run desk")
     wait(6s)
     if each(true, false) {
-      moved = called_at("00:10", edition_at("city", "00:18", ["front", "sport"]))
+      moved =
+        with_last_call(from_start(10s), edition_due("city", from_start(18s), ["front", "sport"]))
       submit_plan([moved], [bare("front", "storm"), covered("sport", "draw")])
     } else {
       move_clock(-6s)
@@ -652,7 +671,7 @@ test "each plan that adds an incomplete page is an alert, however soon after the
     process = start_command("run desk")
     for count in 0..10 {
       added = numbered("p", count)
-      city = called_at("00:00", edition_at("city", "01:00", added + ["front"]))
+      city = with_last_call(from_start(0s), edition_due("city", from_start(1m), added + ["front"]))
       submit_plan([city], added.map(name => covered(name, name)) + [bare("front", "storm")])
       wait(400ms)
     }
@@ -693,7 +712,7 @@ test "a last call that the worker and the desk's commands reach at once is one a
 test "whatever fails, a last call's alert isn't lost" {
   set_time_limit(120s)
   at_desk(() => {
-    city = called_at("00:01", edition_due("city", "2099-01-06T23:00:00Z", ["front"]))
+    city = with_last_call(from_start(1s), edition_due("city", "2099-01-06T23:00:00Z", ["front"]))
     submit_plan([city], [bare("front", "storm")])
     Peers.stuck_pages = ["front"]
     work_through_faults(3s)
@@ -721,7 +740,7 @@ test "a folder from before there were last calls goes on working" {
 
     editions = [
       edition_due("early", "2027-01-06T14:44:16Z", ["front"]),
-      called_at("00:00", edition_at("city", "00:10", ["front"])),
+      with_last_call(from_start(0s), edition_due("city", from_start(10s), ["front"])),
     ]
     submit_plan(editions, [bare("front", "storm")])
     expect work_for(10s) == ["edition city is frozen, with no fallbacks", "edition city is printed"]
@@ -776,18 +795,18 @@ test "the other refusals come before the guard's, and --force lifts none of them
   options = each("", "--force")
   at_desk(() => {
     pages = [covered("front", "storm")]
-    city = called_at("00:00", edition_at("city", "30:00", ["front"]))
-    submit_plan([city, edition_at("early", "01:00", ["front"])], pages)
+    city = with_last_call(from_start(0s), edition_due("city", from_start(30m), ["front"]))
+    submit_plan([city, edition_due("early", from_start(1m), ["front"])], pages)
     wait(2m)
     for (edition, message) in [
       (
-        edition_at("early", "05:00", ["front"]),
+        edition_due("early", from_start(5m), ["front"]),
         "edition early is past its cutoff, so it can't be changed",
       ),
-      (edition_at("town", "01:00", ["front"]), "the cutoff of edition town is in the past"),
-      (edition_at("town", "05:00", []), "edition town has no pages"),
+      (edition_due("town", from_start(1m), ["front"]), "the cutoff of edition town is in the past"),
+      (edition_due("town", from_start(5m), []), "edition town has no pages"),
       (
-        called_at("05:00", edition_at("town", "05:00", ["front"])),
+        with_last_call(from_start(5m), edition_due("town", from_start(5m), ["front"])),
         "the last call of edition town must be before its cutoff",
       ),
     ] {
@@ -801,14 +820,15 @@ test "the guard names the edition that was nearest, and all its newly missing pa
     names = numbered("page-", 1000)
     submit_plan(
       [
-        called_at("00:00", edition_at("town", "02:00", ["front"])),
-        called_at("00:00", edition_at("city", "01:00", names + ["front"])),
+        with_last_call(from_start(0s), edition_due("town", from_start(2m), ["front"])),
+        with_last_call(from_start(0s), edition_due("city", from_start(1m), names + ["front"])),
       ],
       names.map(name => covered(name, name)) + [bare("front", "storm"), bare("arts", "opera")],
     )
 
     listed = (names + ["front", "arts"]).reversed()
-    stripped = plan_of([edition_at("city", "30:00", listed)], listed.map(name => bare(name, name)))
+    stripped =
+      plan_of([edition_due("city", from_start(30m), listed)], listed.map(name => bare(name, name)))
     expect rehearse_and_submit(stripped)
       == guard_refusal("city", "leave it without arts, {names.reversed().join(", ")}")
   })
@@ -816,7 +836,7 @@ test "the guard names the edition that was nearest, and all its newly missing pa
 
 test "a correction after last call is refused, and the first text is printed" {
   at_desk(() => {
-    editions = [called_at("00:08", edition_at("city", "00:16", ["front"]))]
+    editions = [with_last_call(from_start(8s), edition_due("city", from_start(16s), ["front"]))]
     submit_plan(editions, [bare("front", "storm")])
     Peers.answer_delay = 1s
     process = start_command("run desk")
@@ -871,7 +891,10 @@ const city_is_printed = "edition city: printed, with the fallback for sport"
 // Submits an edition that's due in 3 s. The calls for its page sport are never answered.
 fn submit_city(printer_failures: [FakeResponse], has_fallback: Bool = true) {
   sport = if has_fallback { covered("sport", "draw") } else { bare("sport", "draw") }
-  submit_plan([edition_at("city", "00:03", ["front", "sport"])], [bare("front", "storm"), sport])
+  submit_plan(
+    [edition_due("city", from_start(3s), ["front", "sport"])],
+    [bare("front", "storm"), sport],
+  )
   Peers.stuck_pages = ["sport"]
   Peers.printer_failures = copy printer_failures
 }
@@ -953,8 +976,8 @@ test "a resend while the worker is down causes no last call for another edition"
   town_alert = "ALERT last call: edition town would print, with the fallback for a"
   (start_after_resend, alert_count) = each((3s, 0), (500ms, 1))
   at_desk(() => {
-    town = called_at("00:04", edition_at("town", "00:07", ["a"]))
-    submit_plan([edition_at("city", "00:01.5", ["a"]), town], [covered("a", "storm")])
+    town = with_last_call(from_start(4s), edition_due("town", from_start(7s), ["a"]))
+    submit_plan([edition_due("city", from_start(1500ms), ["a"]), town], [covered("a", "storm")])
     Peers.stuck_pages = ["a"]
     Peers.printer_failures = [refusing("no plates")]
     _ = work_for(3s)
@@ -993,8 +1016,8 @@ test "a resend that can't be done says why, and changes and creates nothing" {
     main_host().run_function(() => io.make_folders("desk"))
     expect refused_resend("city") == no_plan_refusal
 
-    (city, pages) = (edition_at("city", "02:00", ["front"]), [covered("front", "storm")])
-    submit_plan([edition_at("town", "01:00", ["front"]), city], pages)
+    (city, pages) = (edition_due("city", from_start(2m), ["front"]), [covered("front", "storm")])
+    submit_plan([edition_due("town", from_start(1m), ["front"]), city], pages)
     expect refused_resend("city") == city_is_not_refused("open")
     expect refused_resend("front") == refusal("there is no edition named front")
     expect refused_resend("-- -late_city-2") == refusal("there is no edition named -late_city-2")
@@ -1018,7 +1041,7 @@ test "a resend that can't be done says why, and changes and creates nothing" {
 test "resend prints a long name as it is" {
   at_desk(() => {
     name = "late-city_2".repeat(20)
-    submit_plan([edition_at(name, "00:01", ["front"])], [bare("front", "storm")])
+    submit_plan([edition_due(name, from_start(1s), ["front"])], [bare("front", "storm")])
     Peers.printer_failures = [refusing("no plates")]
     _ = work_for(3s)
     expect run_command("resend desk {name}") == printed_lines(["edition {name} will be sent again"])
@@ -1187,7 +1210,7 @@ test "status waits for a proof that's being saved across the cutoff" {
   at_desk(() => {
     stuck = numbered("p", 119)
     submit_plan(
-      [edition_at("city", "00:05", ["front"] + stuck)],
+      [edition_due("city", from_start(5s), ["front"] + stuck)],
       [bare("front", "storm")] + stuck.map(name => covered(name, name)),
     )
     Peers.stuck_pages = stuck
@@ -1210,7 +1233,7 @@ test "status waits for a proof that's being saved across the cutoff" {
 
 test "status gives up after 10 s, as submit does, if a plan is being saved across the cutoff" {
   at_desk(() => {
-    editions = [edition_at("city", "00:06", ["front"])]
+    editions = [edition_due("city", from_start(6s), ["front"])]
     submit_plan(editions, [bare("front", "storm")])
     _ = work_for(3s)
     write_file("plan.json", plan_of(editions, [bare("front", "flood")]))
@@ -1282,13 +1305,13 @@ test "wherever a writer is suspended across a cutoff, what status says the cutof
   last_operation = if writer is :worker { 200 } else { 60 }
   operation = each(1..=last_operation)
   at_desk(() => {
-    (city, pages) = (edition_at("city", "00:02", ["front"]), [bare("front", "storm")])
+    (city, pages) = (edition_due("city", from_start(2s), ["front"]), [bare("front", "storm")])
     submit_plan([city], pages)
     set_peer("printer", :down, optional: true)
     write_file("plan.json", match writer {
       :worker | :plan_with_fallback => plan_of([city], [covered("front", "storm")])
       :plan_that_cancels => plan_of([], pages)
-      :plan_that_postpones => plan_of([edition_at("city", "30:00", ["front"])], pages)
+      :plan_that_postpones => plan_of([edition_due("city", from_start(30m), ["front"])], pages)
     })
 
     command = if writer is :worker { "run desk" } else { "submit desk plan.json" }
@@ -1328,7 +1351,7 @@ fn replace_folder_under_worker() -> HostProcess {
   first = start_command("run desk")
   wait(2s)
   move_desk_away()
-  submit_plan([edition_at("city", "00:05", ["front"])], [bare("front", "storm")])
+  submit_plan([edition_due("city", from_start(5s), ["front"])], [bare("front", "storm")])
   Peers.printer_failures = List.filled(2, FakeResponse { ..refusing("no plates"), delay_ms: 1500 })
   first
 }
@@ -1372,7 +1395,7 @@ test "a worker whose lock file is removed still has the folder to itself" {
 
 test "a worker that loses its folder waits for the printer, and then saves and logs nothing" {
   at_desk(() => {
-    submit_plan([edition_at("city", "00:01", ["front"])], [bare("front", "storm")])
+    submit_plan([edition_due("city", from_start(1s), ["front"])], [bare("front", "storm")])
     Peers.printer_failures = [FakeResponse { ..refusing("no plates"), delay_ms: 8000 }]
     first = start_command("run desk")
     wait(2500ms)
@@ -1394,7 +1417,7 @@ test "whenever its folder is replaced by another worker's, a worker leaves that 
   set_time_limit(120s)
   (operation, is_stopped) = (each(1..=200), each(false, true))
   at_desk(() => {
-    submit_plan([edition_at("city", "00:01", ["front"])], [bare("front", "storm")])
+    submit_plan([edition_due("city", from_start(1s), ["front"])], [bare("front", "storm")])
     process = start_command("run desk")
     (_, replaced) = sim.pause_at_file_operation(
       operation,
@@ -1426,7 +1449,7 @@ test "new text takes the places of the stalled calls that it replaces, and the o
   replaced = each(8, 1)
   at_desk(() => {
     names = numbered("p", 8)
-    editions = [edition_at("city", "00:15", names)]
+    editions = [edition_due("city", from_start(15s), names)]
     submit_plan(editions, names.map(name => covered(name, "stall")))
     process = start_command("run desk")
     wait(3s)
@@ -1505,14 +1528,14 @@ test "tonight's page takes the places of next week's stuck ones, once they've ha
   (jobs, repeated) = each((8, "copy x4, picture x4"), (1, "copy x1"))
   at_desk(() => {
     stuck = numbered("x", 4)
-    next_week = edition_due("next-week", "2027-03-08T09:00:00Z", stuck)
+    next_week = edition_due("next-week", from_start(24h * 7), stuck)
     pages = stuck.map(name => covered(name, name))
     submit_plan([next_week], pages)
     Peers.stuck_pages = stuck
     process = start_command("run desk --jobs {jobs}")
     wait(2s)
     submit_plan(
-      [next_week, edition_at("tonight", "00:17", ["front"])],
+      [next_week, edition_due("tonight", from_start(17s), ["front"])],
       pages + [bare("front", "storm")],
     )
     wait(2900ms)
@@ -1539,11 +1562,11 @@ test "a call gives way to a page with no fallback or an urgent one, but not to t
   at_desk(() => {
     stuck = numbered("x", 4)
     pages = stuck.map(name => covered(name, name))
-    submit_plan([edition_at("tonight", "00:17", stuck)], pages)
+    submit_plan([edition_due("tonight", from_start(17s), stuck)], pages)
     Peers.stuck_pages = stuck
     process = start_command("run desk")
     wait(2s)
-    submit_plan([edition_at("tonight", "00:17", ["front"] + stuck)], [front] + pages)
+    submit_plan([edition_due("tonight", from_start(17s), ["front"] + stuck)], [front] + pages)
     wait(6s)
     expect is_complete("front") == gives_way
     wait(11s)
@@ -1578,9 +1601,11 @@ fn Pressure.key(self) -> (Int, Bool, Bool) { (Int(@due), @has_fallback, not @is_
 
 fn submit_pressures(pages: [(Text, Pressure)]) {
   var editions = List<Text>()
-  for (due, cutoff) in [(Due.tonight, "30:00"), (Due.next_week, "50:00")] {
+  for (due, cutoff) in [(Due.tonight, 30m), (Due.next_week, 50m)] {
     listed = pages.filter(((_, pressure)) => pressure.due == due).map(((name, _)) => name)
-    if not listed.is_empty() { editions.push(edition_at(due.name, cutoff, listed)) }
+    if not listed.is_empty() {
+      editions.push(edition_due(due.name, from_start(cutoff), listed))
+    }
   }
 
   submit_plan(editions, pages.map(((name, pressure)) => {
@@ -1619,7 +1644,7 @@ test "a healthy page waits about 6 s at most, unless no less pressing call has a
 
 // ## Which pages go first when calls stall
 
-// Pages a1 to a4 have no fallback, and b1 to b80 do. The worker runs until just after 09:02:30.
+// Pages a1 to a4 have no fallback, and b1 to b80 do. The worker runs for just over 150 s.
 fn work_through_hang(editions: [Text], hang: Duration) {
   pages = numbered("a", 4).map(name => bare(name, name))
     + numbered("b", 80).map(name => covered(name, name))
@@ -1632,8 +1657,8 @@ fn work_through_hang(editions: [Text], hang: Duration) {
 test "after a hang, tonight's pages still go before next week's" {
   at_desk(() => {
     editions = [
-      edition_at("tonight", "02:30", numbered("a", 4)),
-      edition_due("next-week", "2027-03-08T09:00:00Z", numbered("b", 80)),
+      edition_due("tonight", from_start(150s), numbered("a", 4)),
+      edition_due("next-week", from_start(24h * 7), numbered("b", 80)),
     ]
     work_through_hang(editions, 90s)
     expect Peers.print_runs.keys() == ["tonight"]
@@ -1644,7 +1669,7 @@ test "after a hang, tonight's pages still go before next week's" {
 test "after a hang, pages with no fallback still go before those that have one" {
   (hang, last_page) = each((70s, "B80"), (90s, "standby"))
   at_desk(() => {
-    editions = [edition_at("tonight", "02:30", numbered("a", 4) + numbered("b", 80))]
+    editions = [edition_due("tonight", from_start(150s), numbered("a", 4) + numbered("b", 80))]
     work_through_hang(editions, hang)
     expect Peers.print_runs.keys() == ["tonight"]
     printed = Peers.print_runs["tonight"]
@@ -1661,7 +1686,10 @@ test "pages that always stall don't shut out the healthy ones behind them" {
   at_desk(() => {
     Peers.stuck_pages = numbered("x", stuck_count)
     names = numbered("x", stuck_count) + numbered("g", 10)
-    submit_plan([edition_at("tonight", "03:00", names)], names.map(name => covered(name, name)))
+    submit_plan(
+      [edition_due("tonight", from_start(3m), names)],
+      names.map(name => covered(name, name)),
+    )
     _ = work_for(185s, "run desk --timeout 2s --jobs {jobs}")
     expect Peers.print_runs["tonight"]
       == List.filled(stuck_count, Text("standby")) + numbered("G", 10)
@@ -1669,16 +1697,19 @@ test "pages that always stall don't shut out the healthy ones behind them" {
 }
 
 // Submits an edition of stuck pages, with the healthy page g behind them.
-fn submit_behind_stuck(stuck_count: Int, cutoff: Str) {
+fn submit_behind_stuck(stuck_count: Int, cutoff: Duration) {
   Peers.stuck_pages = numbered("x", stuck_count)
   names = numbered("x", stuck_count) + ["g"]
-  submit_plan([edition_at("tonight", cutoff, names)], names.map(name => covered(name, name)))
+  submit_plan(
+    [edition_due("tonight", from_start(cutoff), names)],
+    names.map(name => covered(name, name)),
+  )
 }
 
 test "after an outage, stuck pages don't shut out the healthy one behind them" {
   (command, stuck_count) = each(("run desk", 10), ("run desk --jobs 1", 1))
   at_desk(() => {
-    submit_behind_stuck(stuck_count, "03:20")
+    submit_behind_stuck(stuck_count, 200s)
     Peers.unavailable_until = Clock.now() + 15s
     _ = work_for(205s, command)
     expect Peers.print_runs["tonight"] == List.filled(stuck_count, Text("standby")) + ["G"]
@@ -1687,7 +1718,7 @@ test "after an outage, stuck pages don't shut out the healthy one behind them" {
 
 test "after a hang, stuck pages don't shut out the healthy one behind them" {
   at_desk(() => {
-    submit_behind_stuck(8, "08:00")
+    submit_behind_stuck(8, 8m)
     Peers.hangs_until = Clock.now() + 300s
     _ = work_for(485s)
     expect Peers.print_runs["tonight"] == List.filled(8, Text("standby")) + ["G"]
@@ -1698,8 +1729,8 @@ test "after a plain outage, tonight's pages don't share their places with next w
   at_desk(() => {
     (tonight, next_week) = (numbered("a", 40), numbered("b", 80))
     editions = [
-      edition_at("tonight", "01:45", tonight),
-      edition_due("next-week", "2027-03-08T09:00:00Z", next_week),
+      edition_due("tonight", from_start(105s), tonight),
+      edition_due("next-week", from_start(24h * 7), next_week),
     ]
     submit_plan(editions, (tonight + next_week).map(name => covered(name, name)))
     Peers.unavailable_until = Clock.now() + 60s
@@ -1713,7 +1744,7 @@ test "after a plain outage, tonight's pages don't share their places with next w
 
 test "a clean stop waits for the printer's answer, so the next run doesn't send the edition" {
   at_desk(() => {
-    submit_plan([edition_at("first", "00:10", ["front"])], [covered("front", "storm")])
+    submit_plan([edition_due("first", from_start(10s), ["front"])], [covered("front", "storm")])
     set_peer("printer", :slow(15s))
     expect work_for(12s).has("edition first is printed")
     expect work_for(1m).is_empty()
@@ -1723,7 +1754,7 @@ test "a clean stop waits for the printer's answer, so the next run doesn't send 
 
 test "each of the three signals is a clean stop, which gives the printer all of --timeout" {
   at_desk(() => {
-    submit_plan([edition_at("first", "00:10", ["front"])], [covered("front", "storm")])
+    submit_plan([edition_due("first", from_start(10s), ["front"])], [covered("front", "storm")])
     set_peer("printer", :slow(50s))
     process = start_command("run desk --timeout 1m")
     wait(12s)
@@ -1735,7 +1766,7 @@ test "each of the three signals is a clean stop, which gives the printer all of 
 
 test "a stop that can't save the printer's answer exits with 1" {
   at_desk(() => {
-    submit_plan([edition_at("first", "00:10", ["front"])], [covered("front", "storm")])
+    submit_plan([edition_due("first", from_start(10s), ["front"])], [covered("front", "storm")])
     set_peer("printer", :slow(15s))
     process = start_command("run desk")
     wait(15s)
@@ -1748,7 +1779,7 @@ test "a stop that can't save the printer's answer exits with 1" {
 
 test "a restart carries on from the stages that were done" {
   at_desk(() => {
-    submit_plan([edition_at("first", "01:00", ["front"])], [covered("front", "slow")])
+    submit_plan([edition_due("first", from_start(1m), ["front"])], [covered("front", "slow")])
     _ = work_for(20s)
     _ = work_for(50s)
     expect Peers.stage_calls.sorted()
@@ -1759,7 +1790,7 @@ test "a restart carries on from the stages that were done" {
 
 test "an edition whose answers are lost is sent unchanged, across a restart and a replacement" {
   at_desk(() => {
-    editions = [edition_at("first", "00:10", ["front"])]
+    editions = [edition_due("first", from_start(10s), ["front"])]
     submit_plan(editions, [covered("front", "storm")])
     set_peer("printer", each(:slow(25s), :late(1s)))
     _ = work_for(90s)
@@ -1774,7 +1805,7 @@ test "an edition whose answers are lost is sent unchanged, across a restart and 
 
 test "nothing is printed until it's saved, and the worker outlasts a full disk" {
   at_desk(() => {
-    submit_plan([edition_at("first", "00:10", ["front"])], [covered("front", "storm")])
+    submit_plan([edition_due("first", from_start(10s), ["front"])], [covered("front", "storm")])
     process = start_command("run desk")
     wait(5s)
     set_disk_fault(:full)
@@ -1812,7 +1843,10 @@ test "a log that's locked holds up no edition, and gets each alert once when it'
   is_restarted = each(false, true)
   at_desk(() => {
     submit_plan(
-      [edition_at("first", "00:05", ["sport"]), edition_at("second", "00:10", ["front"])],
+      [
+        edition_due("first", from_start(5s), ["sport"]),
+        edition_due("second", from_start(10s), ["front"]),
+      ],
       [covered("front", "storm"), bare("sport", "slow")],
     )
     lock = lock_log()
@@ -1839,7 +1873,10 @@ test "a log that's locked doesn't slow the pages" {
   at_desk(() => {
     names = numbered("p", 10)
     submit_plan(
-      [edition_at("first", "00:01", ["sport"]), edition_at("second", "00:05", names)],
+      [
+        edition_due("first", from_start(1s), ["sport"]),
+        edition_due("second", from_start(5s), names),
+      ],
       [bare("sport", "typo")] + names.map(name => bare(name, name)),
     )
     _lock = lock_log()
@@ -1864,7 +1901,7 @@ test "a page that's rejected again for the same reason is a new alert" {
 
 test "a worker that can't read its state says so in the log, before the cutoff" {
   at_desk(() => {
-    submit_plan([edition_at("first", "01:00", ["front"])], [covered("front", "storm")])
+    submit_plan([edition_due("first", from_start(1m), ["front"])], [covered("front", "storm")])
     process = start_command("run desk")
     wait(5s)
     write_file("desk/state", "junk")
@@ -1935,7 +1972,7 @@ test "a page that's rejected again while the log is locked is a new alert" {
 
 test "a worker whose output is closed still prints editions and logs alerts" {
   at_desk(() => {
-    submit_plan([edition_at("first", "00:10", ["front"])], [covered("front", "typo")])
+    submit_plan([edition_due("first", from_start(10s), ["front"])], [covered("front", "typo")])
     process = start_command("run desk")
     process.close_output()
     wait(12s)
@@ -1946,7 +1983,7 @@ test "a worker whose output is closed still prints editions and logs alerts" {
 
 test "a cutoff follows the clock when it's set, and setting it back prints nothing again" {
   at_desk(() => {
-    editions = [edition_at("first", "30:00", ["front"])]
+    editions = [edition_due("first", from_start(30m), ["front"])]
     submit_plan(editions, [covered("front", "storm")])
     process = start_command("run desk")
     wait(5s)
@@ -1968,7 +2005,7 @@ test "a cutoff follows the clock when it's set, and setting it back prints nothi
 test "a submission counts from when it gets its turn, and gives up after 10 s" {
   (sync_time, gets_turn) = each((3s, true), (1m, false))
   at_desk(() => {
-    editions = [edition_at("first", "00:17", ["front"])]
+    editions = [edition_due("first", from_start(17s), ["front"])]
     submit_plan(editions, [bare("front", "slow")])
     process = start_command("run desk")
 
@@ -1995,7 +2032,7 @@ test "a submission counts from when it gets its turn, and gives up after 10 s" {
 
 test "no submission is lost while the worker is saving beside it" {
   at_desk(() => {
-    editions = [edition_at("first", "00:40", ["front"])]
+    editions = [edition_due("first", from_start(40s), ["front"])]
     submit_plan(editions, [covered("front", "storm")])
     simulate(only: [], () => {
       _ = tasks.all(() => work_for(1s), () => submit_plan(editions, [covered("front", "flood")]))
@@ -2011,7 +2048,10 @@ test "whatever fails, the edition is printed with one set of pages, and no alert
   set_time_limit(120s)
   at_desk(() => {
     submit_plan(
-      [edition_at("first", "00:03", ["front"]), edition_at("second", "00:04", ["sport"])],
+      [
+        edition_due("first", from_start(3s), ["front"]),
+        edition_due("second", from_start(4s), ["sport"]),
+      ],
       [covered("front", "storm"), bare("sport", "typo")],
     )
     work_through_faults(6s)
@@ -2141,7 +2181,7 @@ type Moves = List<Move> where it.size <= 10
 // The printer refuses the first three deliveries that reach it.
 test "the printer gets one more delivery for each resend that's accepted" (moves: Moves) {
   at_desk(() => {
-    submit_plan([edition_at("city", "00:03", ["front"])], [bare("front", "storm")])
+    submit_plan([edition_due("city", from_start(3s), ["front"])], [bare("front", "storm")])
     Peers.printer_failures = List.filled(3, refusing("no plates"))
     var process = start_command("run desk")
     var answers = 1, is_waiting = false, is_printer_up = true

@@ -1,5 +1,4 @@
 // Writes plans as JSON, for the tests that run the real main.
-// Each of those begins on 2027-03-01 at 09:00 UTC.
 import json
 
 // Returns names such as a1, a2 and a3. Many tests also use a page's name as its text.
@@ -22,19 +21,14 @@ pub fn unapproved(name: Str, text: Str) -> Text {
 
 pub fn urgent(page: Str) -> Text { page.trim_suffix("}") + `, "urgent": true}` }
 
-// `cutoff` is the minutes and seconds after 09:00.
-pub fn edition_at(name: Str, cutoff: Str, pages: [Text]) -> Text {
-  edition_due(name, "2027-03-01T09:{cutoff}Z", pages)
-}
+// Returns the time that's this long after 2027-03-01T09:00:00Z, which is when each test starts.
+pub fn from_start(time: Duration) -> Text { "{Moment.from_seconds(1_803_891_600) + time}" }
+
+expect from_start(90s) == "2027-03-01T09:01:30.000Z"
 
 pub fn edition_due(name: Str, cutoff: Str, pages: [Text]) -> Text {
   listed = pages.map(page => json.quote(page)).join(", ")
   "\"{name}\": \{\"cutoff\": \"{cutoff}\", \"pages\": [{listed}]\}"
-}
-
-// `last_call` is the minutes and seconds after 09:00.
-pub fn called_at(last_call: Str, edition: Str) -> Text {
-  with_last_call("2027-03-01T09:{last_call}Z", edition)
 }
 
 pub fn with_last_call(last_call: Str, edition: Str) -> Text {
@@ -46,5 +40,5 @@ pub fn plan_of(editions: [Text], pages: [Text]) -> Text {
 }
 
 pub fn first_and_second(pages: [Text]) -> List<Text> {
-  [edition_at("first", "01:00", pages), edition_at("second", "02:00", pages)]
+  [edition_due("first", from_start(1m), pages), edition_due("second", from_start(2m), pages)]
 }
