@@ -16,7 +16,7 @@ import ./desk {
 }
 import ./fakes { Newsroom, refusing, slowly_refusing }
 import ./plan_text {
-  bare, covered, edition_due, first_and_second, from_start, numbered, plan_of, unapproved, urgent,
+  bare, covered, edition_due, first_and_second, from_start, numbered, plan_of, urgent,
   with_last_call,
 }
 
@@ -24,7 +24,7 @@ with scenarios
 
 with Peers = Newsroom {}
 
-fn at_desk(scene: fn()) {
+pub fn at_desk(scene: fn()) {
   variables: [Str] = [
     "PRODUCTION_URL={peer_address("production")}",
     "PRODUCTION_TOKEN=production-token",
@@ -58,106 +58,12 @@ test "status shows a submitted plan, and its cutoffs pass even with no worker" {
   })
 }
 
-test "a plan that's refused changes nothing" {
-  at_desk(() => {
-    submit_plan([edition_due("first", from_start(1m), ["front"])], [covered("front", "storm")])
-    wait(2m)
-    before = shown_status()
-    pages = [bare("front", "flood")]
-    expect try_submit(plan_of([edition_due("first", from_start(30m), ["front"])], pages))
-      == refusal("edition first is past its cutoff, so it can't be changed")
-    expect try_submit(plan_of([edition_due("second", from_start(90s), ["front"])], pages))
-      == refusal("the cutoff of edition second is in the past")
-    expect try_submit(plan_of([edition_due("second", from_start(30m), ["back"])], pages))
-      == refusal("edition second lists page back, which isn't in the plan")
-    expect try_submit(plan_of([edition_due("second", from_start(30m), [])], pages))
-      == refusal("edition second has no pages")
-    expect try_submit(plan_of([edition_due("second", from_start(30m), ["front", "front"])], pages))
-      == refusal("edition second lists page front twice")
-    expect try_submit(plan_of([edition_due("the.second", from_start(30m), ["front"])], pages))
-      == refusal("the name the.second must be one or more letters, digits, - and _")
-    expect try_submit(`{"editions": `).exit_code == 1
-    expect shown_status() == before
-  })
-}
-
-test "a plan that's refused names the page or the edition that's wrong" {
-  at_desk(() => {
-    cutoff = "2099-01-06T23:00:00Z"
-    city = edition_due("city", cutoff, ["front", "sport"])
-    front = `"front": {"text": "Storm hits the coast"}`
-    sport = `"sport": {"text": "Rovers win"}`
-    expect try_submit(plan_of([city], [front, `"sport": {"pictures": ["team"]}`]))
-      == refusal(`"pages.sport.text": is needed`)
-    expect try_submit(plan_of([city, edition_due("county", "23:00", ["front"])], [front, sport]))
-      == refusal(`"editions.county.cutoff": must be a date and time, such as 2026-01-02T03:04:05Z`)
-    expect try_submit(plan_of([city], [front, sport, `"sport": {"text": "Rovers lose"}`]))
-      == refusal(`"pages.sport": appears twice`)
-
-    repeating = edition_due("city", cutoff, ["front", "sport", "sport", "front"])
-    expect try_submit(plan_of([repeating], [front, sport]))
-      == refusal("edition city lists page sport twice")
-  })
-}
-
-test "a refusal keeps its line and its hint, and its * for a name that breaks the rule" {
-  (page, message) = each(
-    (`"sport": {}`, `"pages.sport.text, line 2": is needed`),
-    (`"sport": {"txet": ""}`, `"pages.sport": line 2: txet isn't allowed here. Did you mean text?`),
-    (`"sport": {"text": "\ud83c"}`, `"pages.sport.text": has half of a surrogate pair`),
-    (`"front.fallback": {}`, `"pages.*.text, line 2": is needed`),
-  )
-  at_desk(
-    () => expect try_submit(plan_of([], [bare("front", "storm"), "\n{page}"])) == refusal(message)
-  )
-}
-
-test "a plan with a past cutoff and a run with no jobs leave the submitted plan as it was" {
-  at_desk(() => {
-    next_week = edition_due("next-week", "2099-01-13T23:00:00Z", ["travel"])
-    pages: [Text] = [
-      `"front": {"text": "Storm hits the coast"}`,
-      `"travel": {"text": "By rail", "fallback": {"text": "By sea", "approved_by": "Ann"}}`,
-    ]
-    tonight = edition_due("tonight", "2099-01-06T23:00:00Z", ["front"])
-    expect try_submit(plan_of([tonight, next_week], pages)) == printed_lines([
-      would_block("tonight", "front"),
-      "edition next-week would print, with the fallback for travel",
-    ])
-
-    late = edition_due("tonight", "2020-01-06T23:00:00Z", ["front"])
-    expect try_submit(plan_of([late, next_week], pages))
-      == refusal("the cutoff of edition tonight is in the past")
-    no_jobs = run_command("run desk --jobs 0")
-    expect no_jobs.exit_code == 2 and no_jobs.stdout == "" and no_jobs.stderr.contains("jobs")
-    expect shown_status() == """
-      edition tonight: open until 2099-01-06T23:00:00.000Z, 0 of 1 complete
-      edition next-week: open until 2099-01-13T23:00:00.000Z, 0 of 1 complete
-      page front: copy waiting, picture waiting, proof waiting, NO APPROVED FALLBACK
-      page travel: copy waiting, picture waiting, proof waiting, fallback approved
-
-      """
-  })
-}
-
 test "a missing or damaged state is reported, and never replaced" {
   at_desk(() => {
     expect run_command("status desk") == no_plan_refusal
     write_file("desk/state", "junk")
     expect try_submit(plan_of([], [])) == damage_refusal
     expect read_file("desk/state") == "junk"
-  })
-}
-
-fn with_two_plans(scene: fn()) {
-  at_desk(() => {
-    submit_plan([edition_due("city", from_start(50m), ["front"])], [covered("front", "storm")])
-    write_file(
-      "a.json",
-      plan_of([edition_due("town", from_start(50m), ["arts"])], [bare("arts", "opera")]),
-    )
-    write_file("b.json", plan_of([], [bare("sport", "draw")]))
-    scene()
   })
 }
 
@@ -173,19 +79,6 @@ test "a saved paper whose proof is of other text is refused as damaged" {
     // With the proof's copy changed too, it's read, so the rule is what refused it.
     write_file("desk/state", saved.replace("STORM", "FLOOD"))
     expect shown_status() == "page front: complete\n"
-  })
-}
-
-test "whatever fails, the plan is the old one or the new one" {
-  with_two_plans(() => check_all_or_nothing("submit desk a.json", reads: ["status desk"]))
-}
-
-test "two commands at once act as if one ran after the other" {
-  other = each("submit desk b.json", "status desk", "outlook desk")
-
-  // A command gives up, and says so, if the other is suspended in the middle of its change.
-  with_two_plans(() => {
-    check_concurrent("submit desk a.json", other, reads: ["status desk"], busy: ["it's busy"])
   })
 }
 
@@ -477,75 +370,7 @@ test "outlook fails as status does" {
   })
 }
 
-test "submit names the open editions that it cancels, nearest first, and then the outlooks" {
-  at_desk(() => {
-    pages = [covered("front", "storm")]
-    cutoffs = [("weekend", 30m), ("town", 2m), ("city", 2m), ("early", 1m)]
-    submit_plan(
-      cutoffs.map(((name, cutoff)) => edition_due(name, from_start(cutoff), ["front"])),
-      pages,
-    )
-    wait(1m)
-    expect try_submit(plan_of([edition_due("extra", from_start(90s), ["front"])], pages))
-      == printed_lines([
-        "edition town is canceled",
-        "edition city is canceled",
-        "edition weekend is canceled",
-        "edition extra would print, with the fallback for front",
-      ])
-  })
-}
-
-test "a submit whose output is lost says that its plan was accepted" {
-  at_desk(() => {
-    write_file(
-      "plan.json",
-      plan_of([edition_due("city", from_start(1m), ["front"])], [bare("front", "a")]),
-    )
-    process = start_command("submit desk plan.json")
-    process.close_output()
-    expect process.wait_for_exit(1s) == 1
-    expect process.stderr().starts_with("page-runner: the plan was accepted, but the output was")
-    expect run_command("outlook desk") == printed_lines([would_block("city", "front")])
-  })
-}
-
-test "a dry run says what submit would, and neither it nor a refusal changes or creates anything" {
-  at_desk(() => {
-    pages = [bare("front", "storm")]
-    late = plan_of([edition_due("city", "2020-01-06T23:00:00Z", ["front"])], pages)
-    expect rehearse_and_submit(late) == refusal("the cutoff of edition city is in the past")
-    expect rehearse_and_submit(`{"editions": `).exit_code == 1
-    expect desk_files() is none
-
-    expect rehearse_and_submit(plan_of([edition_due("city", from_start(1m), ["front"])], pages))
-      == printed_lines([would_block("city", "front")])
-    expect rehearse_and_submit(late) == refusal("the cutoff of edition city is in the past")
-    expect rehearse_and_submit(plan_of([], [])) == printed_lines(["edition city is canceled"])
-
-    write_file("desk/state", "junk")
-    expect rehearse_and_submit(plan_of([], [])) == damage_refusal
-  })
-}
-
 // ## Last call
-
-test "a last call has to be before its cutoff, and a closed edition's can change or go" {
-  at_desk(() => {
-    (city, pages) = (edition_due("city", from_start(1m), ["front"]), [covered("front", "storm")])
-    late = plan_of([with_last_call(from_start(each(1m, 61s)), city)], pages)
-    refused = refusal("the last call of edition city must be before its cutoff")
-    expect rehearse_and_submit(late) == refused
-    submit_plan([with_last_call(from_start(59_999ms), city)], pages)
-
-    wait(1m)
-    before = shown_status()
-    submit_plan([with_last_call(from_start(10s), city)], pages)
-    submit_plan([city], pages)
-    expect rehearse_and_submit(late) == refused
-    expect shown_status() == before
-  })
-}
 
 const front_alert = "ALERT last call: {would_block("city", "front")}"
 
@@ -745,141 +570,6 @@ test "a folder from before there were last calls goes on working" {
     submit_plan(editions, [bare("front", "storm")])
     expect work_for(10s) == ["edition city is frozen, with no fallbacks", "edition city is printed"]
     expect Peers.print_runs.keys() == ["city"] and Peers.stage_calls.is_empty()
-  })
-}
-
-// ## The guard
-
-test "a closing edition is only canceled or left without a page by force" {
-  weekend = edition_due("weekend", "2099-01-09T23:00:00Z", ["arts", "news", "travel"])
-  cutoff = "2099-01-06T23:00:00Z"
-  town = with_last_call("2099-01-06T22:30:00Z", edition_due("town", cutoff, ["news"]))
-  plain_city = edition_due("city", cutoff, ["sport", "news"])
-  city = with_last_call("2020-01-06T22:30:00Z", plain_city)
-
-  others: List<Text> = [
-    covered("news", "Storm hits the coast"),
-    bare("travel", "By rail"),
-    unapproved("arts", "First night"),
-  ]
-  pages = others + [covered("sport", "Rovers win")]
-  uncovered = others + [unapproved("sport", "Rovers win")]
-  rewritten = others + [unapproved("sport", "Rovers win again")]
-
-  town_line = "edition town would print, with the fallback for news"
-  city_line = "edition city would print, with the fallback for sport, news"
-  weekend_line = would_block("weekend", "arts, travel")
-  at_desk(() => {
-    expect rehearse_and_submit(plan_of([weekend, town, city], pages))
-      == printed_lines([town_line, city_line, weekend_line])
-    expect rehearse_and_submit(plan_of([weekend, town], pages))
-      == guard_refusal("city", "cancel it")
-    expect rehearse_and_submit(plan_of([weekend, town, plain_city], uncovered))
-      == guard_refusal("city", "leave it without sport")
-    expect try_submit(plan_of([town], pages), "--dry-run --force")
-      == printed_lines(["edition city is canceled", "edition weekend is canceled", town_line])
-    expect run_command("outlook desk") == printed_lines([town_line, city_line, weekend_line])
-
-    expect rehearse_and_submit(plan_of([weekend, town, city], uncovered), "--force")
-      == printed_lines([town_line, would_block("city", "sport"), weekend_line])
-    expect rehearse_and_submit(plan_of([weekend, city], rewritten))
-      == printed_lines(["edition town is canceled", would_block("city", "sport"), weekend_line])
-
-    too_late = plan_of([weekend, town, with_last_call(cutoff, plain_city)], pages)
-    expect rehearse_and_submit(too_late, "--force")
-      == refusal("the last call of edition city must be before its cutoff")
-  })
-}
-
-test "the other refusals come before the guard's, and --force lifts none of them" {
-  options = each("", "--force")
-  at_desk(() => {
-    pages = [covered("front", "storm")]
-    city = with_last_call(from_start(0s), edition_due("city", from_start(30m), ["front"]))
-    submit_plan([city, edition_due("early", from_start(1m), ["front"])], pages)
-    wait(2m)
-    for (edition, message) in [
-      (
-        edition_due("early", from_start(5m), ["front"]),
-        "edition early is past its cutoff, so it can't be changed",
-      ),
-      (edition_due("town", from_start(1m), ["front"]), "the cutoff of edition town is in the past"),
-      (edition_due("town", from_start(5m), []), "edition town has no pages"),
-      (
-        with_last_call(from_start(5m), edition_due("town", from_start(5m), ["front"])),
-        "the last call of edition town must be before its cutoff",
-      ),
-    ] {
-      expect rehearse_and_submit(plan_of([edition], pages), options) == refusal(message)
-    }
-  })
-}
-
-test "the guard names the edition that was nearest, and all its newly missing pages in order" {
-  at_desk(() => {
-    names = numbered("page-", 1000)
-    submit_plan(
-      [
-        with_last_call(from_start(0s), edition_due("town", from_start(2m), ["front"])),
-        with_last_call(from_start(0s), edition_due("city", from_start(1m), names + ["front"])),
-      ],
-      names.map(name => covered(name, name)) + [bare("front", "storm"), bare("arts", "opera")],
-    )
-
-    listed = (names + ["front", "arts"]).reversed()
-    stripped =
-      plan_of([edition_due("city", from_start(30m), listed)], listed.map(name => bare(name, name)))
-    expect rehearse_and_submit(stripped)
-      == guard_refusal("city", "leave it without arts, {names.reversed().join(", ")}")
-  })
-}
-
-test "a correction after last call is refused, and the first text is printed" {
-  at_desk(() => {
-    editions = [with_last_call(from_start(8s), edition_due("city", from_start(16s), ["front"]))]
-    submit_plan(editions, [bare("front", "storm")])
-    Peers.answer_delay = 1s
-    process = start_command("run desk")
-    wait(12s)
-    expect try_submit(plan_of(editions, [bare("front", "flood")]))
-      == guard_refusal("city", "leave it without front")
-    wait(6s)
-    stop(process)
-    expect Peers.print_runs["city"] == ["STORM"]
-    expect alerts().is_empty() and not process.stdout().contains("last call")
-  })
-}
-
-test "a tie keeps the plan's order in any time zone, and dropping a last call lifts the guard" {
-  town = edition_due("town", "2099-01-07T00:30:00+01:30", ["sport"])
-  city = edition_due("city", "2099-01-06T23:00:00Z", ["front", "sport"])
-  closing = [town, with_last_call("2020-01-06T22:30:00Z", city)]
-  front = `"front": {"text": "Storm hits the coast", "fallback": {"text": "Weather"}}`
-  sport = covered("sport", "Rovers win")
-  outlooks = printed_lines([
-    "edition town would print, with the fallback for sport",
-    would_block("city", "front"),
-  ])
-  at_desk(() => {
-    expect try_submit(plan_of(closing, [front, sport]), "--dry-run") == outlooks
-    expect run_command("outlook desk") == no_plan_refusal
-    expect try_submit(plan_of(closing, [front, sport])) == outlooks
-
-    blank_editor = front.replace(`"Weather"`, `"Weather", "approved_by": " "`)
-    expect try_submit(plan_of(closing, [blank_editor, sport]))
-      == refusal(`"pages.front.fallback.approved_by": must name an editor`)
-    expect run_command("status desk") == printed_lines([
-      "edition town: open until 2099-01-06T23:00:00.000Z, 0 of 1 complete",
-      "edition city: open until 2099-01-06T23:00:00.000Z, 0 of 2 complete",
-      "page front: copy waiting, picture waiting, proof waiting, NO APPROVED FALLBACK",
-      "page sport: copy waiting, picture waiting, proof waiting, fallback approved",
-    ])
-
-    expect try_submit(plan_of([town, city], [front, sport])) == outlooks
-    expect try_submit(plan_of([], []))
-      == printed_lines(["edition town is canceled", "edition city is canceled"])
-    no_time = run_command("run desk --timeout 0s")
-    expect no_time.exit_code == 2 and no_time.stdout == "" and no_time.stderr.contains("timeout")
   })
 }
 
@@ -1999,47 +1689,6 @@ test "a cutoff follows the clock when it's set, and setting it back prints nothi
     wait(5s)
     stop(process)
     expect Peers.delivery_count == 1
-  })
-}
-
-test "a submission counts from when it gets its turn, and gives up after 10 s" {
-  (sync_time, gets_turn) = each((3s, true), (1m, false))
-  at_desk(() => {
-    editions = [edition_due("first", from_start(17s), ["front"])]
-    submit_plan(editions, [bare("front", "slow")])
-    process = start_command("run desk")
-
-    // The copy comes back at 15 s, and the worker is still saving it at the cutoff.
-    wait(14s)
-    set_disk_fault(:slow(sync_time))
-    wait(2s)
-    set_disk_fault(:ok)
-
-    began = Clock.now()
-    submitted = try_submit(plan_of(editions, [covered("front", "slow")]))
-    if gets_turn {
-      expect submitted == CommandResult {}
-    } else {
-      expect submitted.exit_code == 1 and submitted.stderr.contains("it's busy")
-      expect 10s <= Clock.now() - began <= 11s
-    }
-
-    wait(1m)
-    stop(process)
-    expect shown_status().starts_with("edition first: BLOCKED")
-  })
-}
-
-test "no submission is lost while the worker is saving beside it" {
-  at_desk(() => {
-    editions = [edition_due("first", from_start(40s), ["front"])]
-    submit_plan(editions, [covered("front", "storm")])
-    simulate(only: [], () => {
-      _ = tasks.all(() => work_for(1s), () => submit_plan(editions, [covered("front", "flood")]))
-    })
-
-    _ = work_for(45s)
-    expect Peers.print_runs["first"] == ["FLOOD"]
   })
 }
 
