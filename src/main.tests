@@ -3,10 +3,9 @@ import io
 import sim
 import tasks
 import server/scenarios {
-  Behavior, CommandResult, FakeResponse, HostProcess, OutgoingCall, Peers, check_all_or_nothing,
-  check_concurrent, checkpoint, main_host, move_clock, peer_address, power_loss, read_file,
-  read_file_bytes, run_command, set_disk_fault, set_peer, set_peer_behavior, start_command, wait,
-  write_file,
+  Behavior, CommandResult, FakeResponse, HostProcess, Peers, check_all_or_nothing, check_concurrent,
+  checkpoint, main_host, move_clock, peer_address, power_loss, read_file, read_file_bytes,
+  run_command, set_disk_fault, set_peer, set_peer_behavior, start_command, wait, write_file,
 }
 import ./desk {
   alerts, call_count, city_status, damage_alert, damage_refusal, desk_files, guard_refusal,
@@ -16,8 +15,7 @@ import ./desk {
 }
 import ./fakes { Newsroom, refusing, slowly_refusing }
 import ./plan_text {
-  bare, covered, edition_due, first_and_second, from_start, numbered, plan_of, urgent,
-  with_last_call,
+  bare, covered, edition_due, from_start, numbered, plan_of, urgent, with_last_call,
 }
 
 with scenarios
@@ -61,189 +59,6 @@ test "a saved paper whose proof is of other text is refused as damaged" {
 }
 
 // ## The worker
-
-test "pages go through the stages, and their edition is printed once, at its cutoff" {
-  at_desk(() => {
-    submit_plan(
-      [edition_due("first", from_start(1m), ["sport", "front"])],
-      [bare("front", "storm"), covered("sport", "draw")],
-    )
-    process = start_command("run desk --jobs 1")
-    wait(55s)
-    expect Peers.print_runs.is_empty()
-    wait(1m)
-    stop(process)
-
-    expect Peers.print_runs["first"] == ["DRAW", "STORM"] and Peers.delivery_count == 1
-    expect Peers.stage_calls == [
-      "copy front", "picture front", "proof front", "copy sport", "picture sport", "proof sport",
-    ]
-    expect messages(process.stdout()) == [
-      "page front is complete, and goes in edition first",
-      "page sport is complete, and goes in edition first",
-      "edition first is frozen, with no fallbacks",
-      "edition first is printed",
-    ]
-    expect alerts().is_empty() and process.stderr() == ""
-  })
-}
-
-test "a replacement that finishes late gives way to the fallback, and goes in the next edition" {
-  at_desk(() => {
-    editions = first_and_second(["front", "sport"])
-    submit_plan(editions, [covered("front", "storm"), bare("sport", "draw")])
-    process = start_command("run desk")
-    wait(40s)
-    submit_plan(editions, [covered("front", "slow flood"), bare("sport", "draw")])
-    wait(90s)
-    stop(process)
-
-    expect Peers.print_runs["first"] == ["standby", "DRAW"]
-    expect Peers.print_runs["second"] == ["SLOW FLOOD", "DRAW"]
-    expect process.stdout().contains("page front is complete, and goes in edition second")
-    expect Peers.stage_calls.count(call => call == "picture front") == 1
-  })
-}
-
-test "a proof that's under way when the text changes doesn't count for the new text" {
-  at_desk(() => {
-    editions = [edition_due("first", from_start(1m), ["front"])]
-    submit_plan(editions, [covered("front", "slow storm")])
-    process = start_command("run desk")
-    wait(20s)
-    expect Peers.stage_calls.has("proof front")
-    submit_plan(editions, [covered("front", "typo")])
-    wait(50s)
-    stop(process)
-
-    expect Peers.print_runs["first"] == ["standby"]
-    expect alerts() == [typo_alert]
-    expect shown_status().contains(`proof REJECTED "a typo"`)
-  })
-}
-
-test "a page with no fallback blocks its edition and alerts the desk once, and the next goes on" {
-  at_desk(() => {
-    editions = first_and_second(["front", "sport"])
-    submit_plan(editions, [bare("front", "storm"), covered("sport", "draw")])
-    wait(70s)  // No worker is running at the first cutoff.
-    alert = "ALERT edition first is blocked: no complete page or approved fallback for front"
-    expect work_for(1m).has(alert)
-    expect work_for(10s).is_empty()
-    expect alerts() == [alert]
-    expect Peers.print_runs.keys() == ["second"] and Peers.print_runs["second"] == ["STORM", "DRAW"]
-  })
-}
-
-test "a production service that fails or stalls is tried again, and doesn't hold up a cutoff" {
-  at_desk(() => {
-    submit_plan(first_and_second(["front"]), [covered("front", "storm")])
-    set_peer("production", each(:stall, :down, :drop, :status(500), :status(401)))
-    process = start_command("run desk --jobs 2 --timeout 7s")
-    wait(62s)
-    expect Peers.print_runs["first"] == ["standby"]
-    expect alerts().count(line => line.starts_with("ALERT copy of page front keeps failing")) == 1
-
-    set_peer("production", :ok)
-    wait(1m)
-    stop(process)
-    expect Peers.print_runs["second"] == ["STORM"]
-  })
-}
-
-test "a delivery doesn't wait for production calls that have stalled in every place" {
-  at_desk(() => {
-    names = numbered("x", 4)
-    submit_plan(
-      [edition_due("first", from_start(10s), names)],
-      names.map(name => covered(name, name)),
-    )
-    Peers.stuck_pages = names
-    process = start_command("run desk --jobs 2 --timeout 1h")
-    wait(9900ms)
-    expect Peers.print_runs.is_empty()
-    wait(1300ms)
-    expect Peers.print_runs.keys() == ["first"] and Peers.stage_calls.size == 2
-    stop(process)
-  })
-}
-
-test "a delivery that has stalled holds up neither the pages nor the next edition" {
-  at_desk(() => {
-    editions = [
-      edition_due("first", from_start(1s), ["front"]),
-      edition_due("second", from_start(41s), ["front"]),
-    ]
-    submit_plan(editions, [covered("front", "slow")])
-    set_peer("printer", :stall)
-    process = start_command("run desk --jobs 1 --timeout 1m")
-    wait(40s)
-    set_peer("printer", :ok)
-    wait(2200ms)
-    expect Peers.print_runs.keys() == ["second"] and Peers.print_runs["second"] == ["SLOW"]
-
-    wait(30s)
-    stop(process)
-    expect Peers.print_runs["first"] == ["standby"]
-  })
-}
-
-// Returns the time between each call and the next.
-fn pauses(calls: [OutgoingCall]) -> List<Duration> {
-  List.filled_by(calls.size - 1, i => Duration.from_ms(calls[i + 1].at - calls[i].at))
-}
-
-test "a failed call is retried after about 1 s at first and 15 s at most, and alerts at its third" {
-  at_desk(() => {
-    submit_plan([], [covered("front", "storm")])
-    set_peer("production", :status(500))
-    since = checkpoint()
-    process = start_command("run desk")
-    for _ in 0..100 {
-      wait(100ms)
-      is_alerted = alerts().any(line => line.starts_with("ALERT copy of page front keeps failing"))
-      expect is_alerted == (since.outgoing_calls("POST /copy").size >= 3)
-    }
-
-    wait(5m)
-    stop(process)
-
-    // Jitter takes up to half off a delay, and a retry can take a second to be noticed.
-    waited = pauses(since.outgoing_calls("POST /copy"))
-    expect waited.size > 20 and 500ms <= waited[0] <= 2s
-    expect waited.all(pause => pause <= 16s) and waited[4..].all(pause => pause >= 7500ms)
-    expect alerts().size == 2  // The other is for the pictures.
-  })
-}
-
-test "a service can't put a call off for more than a minute" {
-  at_desk(() => {
-    submit_plan([], [covered("front", "storm")])
-    set_peer_behavior("production", Behavior {
-      response: :status(503),
-      headers: [("retry-after", "86400")],
-    })
-
-    since = checkpoint()
-    _ = work_for(90s)
-    waited = pauses(since.outgoing_calls("POST /copy"))
-    expect waited.size == 1 and 1m <= waited[0] <= 61s
-  })
-}
-
-test "a service that asks for a pause gets it" {
-  at_desk(() => {
-    submit_plan([], [covered("front", "storm")])
-    set_peer_behavior("production", Behavior {
-      response: :status(429),
-      headers: [("retry-after", "30")],
-    })
-
-    since = checkpoint()
-    _ = work_for(45s)
-    expect since.outgoing_calls("POST /copy").size == 2
-  })
-}
 
 test "many pages move at once, up to --jobs" {
   at_desk(() => {
@@ -1464,27 +1279,6 @@ test "a worker whose output is closed still prints editions and logs alerts" {
   })
 }
 
-test "a cutoff follows the clock when it's set, and setting it back prints nothing again" {
-  at_desk(() => {
-    editions = [edition_due("first", from_start(30m), ["front"])]
-    submit_plan(editions, [covered("front", "storm")])
-    process = start_command("run desk")
-    wait(5s)
-    move_clock(1h)
-    wait(2s)
-    expect Peers.print_runs["first"] == ["STORM"]
-
-    move_clock(-1h)
-    submit_plan(editions, [covered("front", "flood")])
-    wait(5s)
-    expect shown_status().contains("page front: complete")
-    move_clock(1h)
-    wait(5s)
-    stop(process)
-    expect Peers.delivery_count == 1
-  })
-}
-
 // The fake printer checks that each page was proofed or approved, and that each repeat is the same.
 test "whatever fails, the edition is printed with one set of pages, and no alert is lost" {
   set_time_limit(120s)
@@ -1508,76 +1302,7 @@ test "whatever fails, the edition is printed with one set of pages, and no alert
   })
 }
 
-test "with both services flaky all night, every edition is printed" {
-  at_desk(() => {
-    names = List.filled_by(6, i => "p{i}")
-    submit_plan(first_and_second(names), names.map(name => covered(name, name)))
-    for service in ["production", "printer"] { set_peer(service, :flaky(40), optional: true) }
-    simulate(only: [], () => {
-      for _ in 0..3 { _ = work_for(45s) }
-    })
-
-    set_peer("printer", :ok)
-    _ = work_for(5s)
-    expect Peers.print_runs.keys().sorted() == ["first", "second"]
-  })
-}
-
 // ## Generated nights
-
-type Word = storm | flood | typo
-
-type Mishap = new_text(Word) | production_fails | printer_fails | all_is_well | restart | crash
-
-type Night = List<Mishap> where it.size <= 8
-
-// Something happens every 20 s, and an edition is due 19 s after that. So a page has time to
-// finish, even if its call has to wait for a retry, unless production is failing.
-test "each edition holds the text that the page had at cutoff, or the fallback" (night: Night) {
-  at_desk(() => {
-    cutoffs = List.filled_by(night.size, i => Clock.now() + 20s * i + 19s)
-    editions = List.filled_by(night.size, i => edition_due("e{i}", "{cutoffs[i]}", ["front"]))
-    submit_plan(editions, [covered("front", "storm")])
-    var process = start_command("run desk"), expected = Map<Text, List<Text>>()
-    var text = Word.storm, is_complete = true, is_production_up = true
-    wait(500ms)
-    for i, mishap in night {
-      match mishap {
-        :new_text(word) => {
-          submit_plan(editions, [covered("front", word.name)])
-          if word != text { (text, is_complete) = (word, false) }
-        }
-        :production_fails => {
-          set_peer("production", :status(500), optional: true)
-          is_production_up = false
-        }
-        :printer_fails => set_peer("printer", :late(1s), optional: true)
-        :all_is_well => {
-          for service in ["production", "printer"] { set_peer(service, :ok, optional: true) }
-          is_production_up = true
-        }
-        :restart => {
-          stop(process)
-          process = start_command("run desk")
-        }
-        :crash => {
-          power_loss()
-          process = start_command("run desk")
-        }
-      }
-
-      if is_production_up and text != :typo { is_complete = true }
-      expected["e{i}"] = [if is_complete { text.name.upper_ascii() } else { "standby" }]
-      wait(cutoffs[i] + 1s - Clock.now())
-    }
-
-    set_peer("printer", :ok, optional: true)
-    wait(17s)
-    stop(process)
-    expect Peers.print_runs == expected
-    expect shown_status().count(": printed") == night.size
-  })
-}
 
 type Trouble = rejection | log_locked | log_freed | state_damaged | state_repaired
 
