@@ -5,11 +5,12 @@ import io
 import queue
 import system
 import tasks
+import ./dispatcher { Dispatcher, troubled_after }
 import ./paper { Event, Paper }
 import ./printer { Printer }
 import ./production { Production }
 import ./reporter { Reporter, Unprinted }
-import ./schedule { Call, Dispatcher }
+import ./schedule { Call }
 import ./service { Setback }
 import ./store
 import ./switchboard { Lines, Switchboard }
@@ -347,7 +348,7 @@ fn Worker.count_failure(edit self, failure: Failure, needed: [Call]) {
   usual_delay = backoff.delay_after(failures, first_retry_delay, longest_retry_delay)
   delay = max(backoff.with_jitter(usual_delay, Random.below(1000)), setback.retry_after)
   @dispatcher.retry_later(call, at, delay)
-  if failures == schedule.troubled_after {
+  if failures == troubled_after {
     @reporter.alert("{call.describe()} keeps failing, and is still being tried: {setback.reason}")
   } else if failures == 1 {
     reporter.inform("{call.describe()} failed, and will be tried again: {setback.reason}")
