@@ -25,7 +25,8 @@ fn Place.may_give_way(self, now: MonotonicTime) -> Bool { now - @since >= gives_
 
 // The calls that are under way or waiting for a retry. It isn't saved, as any call can be repeated.
 pub type Dispatcher {
-  max_stages: Int,
+  // How many places there are, from `--jobs`.
+  jobs: Int,
   // Each running stage, and how and when it started out.
   places: Map<Call, Place> = Map(),
   was_last_stage_troubled: Bool = false,
@@ -33,11 +34,11 @@ pub type Dispatcher {
   deliveries: Set<Call> = Set(),
   retries: Map<Call, Retry> = Map(),
 }
-  claim @places.size <= @max_stages
+  claim @places.size <= @jobs
   claim every call, _ in @places { call is :stage(_, _) }
   // However long an outage was, it leaves no more spare turns than there are places.
-  claim @spare_turns + @places.count((_, place) => place.turn is :troubled) <= @max_stages
-  claim every method { @max_stages == old @max_stages }
+  claim @spare_turns + @places.count((_, place) => place.turn is :troubled) <= @jobs
+  claim every method { @jobs == old @jobs }
 
 spec fn Dispatcher.is_under_way(self, call: Call) -> Bool {
   @places.has(call) or @deliveries.has(call)
@@ -56,14 +57,14 @@ spec fn Dispatcher.describes(self, candidate: Candidate) -> Bool {
     and candidate.failed_at == @retries.get(candidate.call)?.failed_at
 }
 
-pub fn Dispatcher.new(max_stages: Int) -> Dispatcher {
-  require max_stages >= 1
-  claim result.max_stages == max_stages and result.spare_turns == 0
+pub fn Dispatcher.new(jobs: Int) -> Dispatcher {
+  require jobs >= 1
+  claim result.jobs == jobs and result.spare_turns == 0
   claim every call: Call {
     not result.is_under_way(call) and not result.retries.has(call)
   }
 
-  Dispatcher { max_stages }
+  Dispatcher { jobs }
 }
 
 // Frees the places of the stages that are no longer needed, and returns those, to be hung up on.
@@ -115,7 +116,7 @@ pub fn Dispatcher.start(edit self, needed: [Call], now: MonotonicTime) -> List<C
   // A ready delivery always starts, and no place stays empty while a stage is ready.
   claim every call in needed {
     if (old self).can_start(call, now) and not result.has(call) {
-      call is :stage(_, _) and @places.size == @max_stages
+      call is :stage(_, _) and @places.size == @jobs
     }
   }
 
@@ -147,36 +148,36 @@ pub fn Dispatcher.start(edit self, needed: [Call], now: MonotonicTime) -> List<C
 }
 
 // Who gets the free places, of the `ready` stages, which have the most pressing first.
-spec fn takes_turns(was: Dispatcher, ready: [Call], started: [Call], now: Dispatcher) -> Bool {
+spec fn takes_turns(was: Dispatcher, ready: [Call], started: [Call], next: Dispatcher) -> Bool {
   // Troubled stages are due half of the places, or every other turn if there's only one.
-  held = now.places.count((_, place) => place.turn is not :untroubled)
-  is_single = was.max_stages == 1
-  has_share = if is_single { was.was_last_stage_troubled } else { 2 * (held + 1) > was.max_stages }
-  is_over_share = if is_single { was.was_last_stage_troubled } else { 2 * held > was.max_stages }
+  held = next.places.count((_, place) => place.turn is not :untroubled)
+  is_single = was.jobs == 1
+  has_share = if is_single { was.was_last_stage_troubled } else { 2 * (held + 1) > was.jobs }
+  is_over_share = if is_single { was.was_last_stage_troubled } else { 2 * held > was.jobs }
 
   // Apart from spare turns, a stage is only passed over if it's troubled, for an untroubled one,
   // once that share is used.
   keeps_order = every later in 0..ready.size {
     every earlier in 0..later {
       if started.has(ready[later]) and not started.has(ready[earlier]) {
-        now.places.get(ready[later])?.turn is some(:spare)
-          or (now.is_troubled(ready[earlier]) and not now.is_troubled(ready[later]) and has_share)
+        next.places.get(ready[later])?.turn is some(:spare)
+          or (next.is_troubled(ready[earlier]) and not next.is_troubled(ready[later]) and has_share)
       }
     }
   }
 
   // No troubled stage starts beyond the share while an untroubled one is left waiting.
   shuts_out = is_over_share
-    and (any call in ready { started.has(call) and now.is_troubled(call) })
-    and (any call in ready { not started.has(call) and not now.is_troubled(call) })
+    and (any call in ready { started.has(call) and next.is_troubled(call) })
+    and (any call in ready { not started.has(call) and not next.is_troubled(call) })
 
   last_turn = if started.last() is some(call) and call is :stage(_, _) {
-    now.is_troubled(call)
+    next.is_troubled(call)
   } else {
     was.was_last_stage_troubled
   }
 
-  keeps_order and not shuts_out and now.was_last_stage_troubled == last_turn
+  keeps_order and not shuts_out and next.was_last_stage_troubled == last_turn
 }
 
 // The second exception.
@@ -184,19 +185,19 @@ spec fn spends_spare_turns(
   was: Dispatcher,
   ready: [Call],
   started: [Call],
-  now: Dispatcher,
+  next: Dispatcher,
 ) -> Bool {
   // Each troubled stage that starts spends one, for as long as there are any.
-  is_counted = now.spare_turns + now.places.count((_, place) => place.turn is :spare)
+  is_counted = next.spare_turns + next.places.count((_, place) => place.turn is :spare)
     == was.spare_turns + was.places.count((_, place) => place.turn is :spare)
-  is_spent_first = now.spare_turns == 0
-    or every call in started { now.places.get(call)?.turn is not some(:troubled) }
+  is_spent_first = next.spare_turns == 0
+    or every call in started { next.places.get(call)?.turn is not some(:troubled) }
 
   // They go to the oldest failures of all the troubled stages.
   is_oldest = every call in ready {
     every other in ready {
-      if now.places.get(call)?.turn is some(:spare) and now.is_troubled(other) {
-        now.places.get(other)?.turn is some(:spare) or failed_first(now, ready, call, other)
+      if next.places.get(call)?.turn is some(:spare) and next.is_troubled(other) {
+        next.places.get(other)?.turn is some(:spare) or failed_first(next, ready, call, other)
       }
     }
   }
@@ -204,9 +205,9 @@ spec fn spends_spare_turns(
   // None takes a place that was due to an untroubled stage: a troubled one was still ahead of that.
   takes_no_other_place = every call in ready {
     every left in ready {
-      if now.places.get(call)?.turn is some(:spare) and not started.has(left) {
-        now.is_troubled(left) or any ahead in ready {
-          now.is_troubled(ahead)
+      if next.places.get(call)?.turn is some(:spare) and not started.has(left) {
+        next.is_troubled(left) or any ahead in ready {
+          next.is_troubled(ahead)
             and appears_before(ready, ahead, left)
             and not appears_before(started, ahead, call)
         }
@@ -241,7 +242,7 @@ fn Dispatcher.fill_places(edit self, take ready: List<Call>, now: MonotonicTime)
     }
   }
 
-  claim @places.size == @max_stages or every call in old ready { result.has(call) }
+  claim @places.size == @jobs or every call in old ready { result.has(call) }
   claim takes_turns(old self, old ready, result, self)
   claim spends_spare_turns(old self, old ready, result, self)
 
@@ -301,11 +302,11 @@ fn Dispatcher.fill_places(edit self, take ready: List<Call>, now: MonotonicTime)
       }
     }
 
-    next = waiting.remove(at)
-    @places[next.call] = Place { turn, since: now }
-    @was_last_stage_troubled = next.is_troubled
+    chosen = waiting.remove(at)
+    @places[chosen.call] = Place { turn, since: now }
+    @was_last_stage_troubled = chosen.is_troubled
     spec earlier = started
-    started.push(next.call)
+    started.push(chosen.call)
     prove not appears_before(started, ahead, started[earlier.size])
     prove every a in old ready {
       every b in earlier {
@@ -320,7 +321,7 @@ fn Dispatcher.fill_places(edit self, take ready: List<Call>, now: MonotonicTime)
 // Returns the position of the stage that the next place is due to, before any spare turn is spent,
 // or none if no stage can start.
 fn Dispatcher.next_in_turn(self, waiting: [Candidate]) -> Size? {
-  claim (result is not none) == (not waiting.is_empty() and @places.size < @max_stages)
+  claim (result is not none) == (not waiting.is_empty() and @places.size < @jobs)
 
   // Failures only cost a stage its turn while troubled stages have their share, and then only to an
   // untroubled one.
@@ -335,7 +336,7 @@ fn Dispatcher.next_in_turn(self, waiting: [Candidate]) -> Size? {
     has_room_for_troubled(self) or every candidate in waiting { candidate.is_troubled }
   }
 
-  if waiting.is_empty() or @places.size >= @max_stages { return none }
+  if waiting.is_empty() or @places.size >= @jobs { return none }
   if not @is_troubled_share_used() { return 0 }
   waiting.find_where(candidate => not candidate.is_troubled) else 0
 }
@@ -343,14 +344,14 @@ fn Dispatcher.next_in_turn(self, waiting: [Candidate]) -> Size? {
 // With one more, troubled stages would still have no more than half of the places, or of the turns.
 spec fn has_room_for_troubled(dispatcher: Dispatcher) -> Bool {
   held = dispatcher.places.count((_, place) => place.turn is not :untroubled)
-  2 * (held + 1) <= dispatcher.max_stages
-    or (dispatcher.max_stages == 1 and not dispatcher.was_last_stage_troubled)
+  2 * (held + 1) <= dispatcher.jobs
+    or (dispatcher.jobs == 1 and not dispatcher.was_last_stage_troubled)
 }
 
 // Troubled stages are due half of the places, or every other turn if there's only one.
 fn Dispatcher.is_troubled_share_used(self) -> Bool {
-  if @max_stages == 1 { return @was_last_stage_troubled }
-  @places.count((_, place) => place.turn is not :untroubled) >= @max_stages / 2
+  if @jobs == 1 { return @was_last_stage_troubled }
+  @places.count((_, place) => place.turn is not :untroubled) >= @jobs / 2
 }
 
 // Returns the position of the first troubled stage whose last failure is the oldest.
@@ -427,7 +428,7 @@ fn Dispatcher.hand_over(edit self, from: [Call], to: [Call], now: MonotonicTime)
 
   for at, call in to {
     invariant hands_over(old self, from[..at], to[..at], now, self)
-    invariant @spare_turns + @places.count((_, place) => place.turn is :troubled) <= @max_stages
+    invariant @spare_turns + @places.count((_, place) => place.turn is :troubled) <= @jobs
 
     _ = @places.swap_remove(from[at])
     @places[call] = Place { turn: :untroubled, since: now }
@@ -440,13 +441,13 @@ spec fn hands_over(
   was: Dispatcher,
   from: [Call],
   to: [Call],
-  since: MonotonicTime,
-  now: Dispatcher,
+  now: MonotonicTime,
+  next: Dispatcher,
 ) -> Bool {
   moves = every call: Call {
-    now.places.get(call)
+    next.places.get(call)
       == if to.has(call) {
-        some(Place { turn: :untroubled, since })
+        some(Place { turn: :untroubled, since: now })
       } else if from.has(call) {
         none
       } else {
@@ -455,12 +456,12 @@ spec fn hands_over(
   }
 
   moves
-    and now.places.size == was.places.size
-    and now.was_last_stage_troubled == (was.was_last_stage_troubled and to.is_empty())
-    and now.spare_turns == was.spare_turns
-    and now.max_stages == was.max_stages
-    and identical(now.retries, was.retries)
-    and identical(now.deliveries, was.deliveries)
+    and next.places.size == was.places.size
+    and next.was_last_stage_troubled == (was.was_last_stage_troubled and to.is_empty())
+    and next.spare_turns == was.spare_turns
+    and next.jobs == was.jobs
+    and identical(next.retries, was.retries)
+    and identical(next.deliveries, was.deliveries)
 }
 
 // Once one pair doesn't swap, no later one would, and nor would a stage that has just given way.
@@ -534,14 +535,14 @@ pub fn Dispatcher.retry_later(edit self, call: Call, now: MonotonicTime, delay: 
 }
 
 // The call is no longer under way, and nothing has changed for any other.
-spec fn releases(was: Dispatcher, call: Call, now: Dispatcher) -> Bool {
-  not now.is_under_way(call)
-    and now.was_last_stage_troubled == was.was_last_stage_troubled
+spec fn releases(was: Dispatcher, call: Call, next: Dispatcher) -> Bool {
+  not next.is_under_way(call)
+    and next.was_last_stage_troubled == was.was_last_stage_troubled
     and every other: Call {
       other == call
-        or (now.places.get(other) == was.places.get(other)
-          and now.deliveries.has(other) == was.deliveries.has(other)
-          and now.retries.get(other) == was.retries.get(other))
+        or (next.places.get(other) == was.places.get(other)
+          and next.deliveries.has(other) == was.deliveries.has(other)
+          and next.retries.get(other) == was.retries.get(other))
     }
 }
 

@@ -104,21 +104,21 @@ pub fn Page.needed_work(self) -> List<Work> {
 }
 
 // An answer that the page needed goes into its own stage, and nothing else changes.
-pub spec fn records(was: Page, outcome: Outcome, now: Page) -> Bool {
-  if not was.needs(outcome.work()) { return now == was }
+pub spec fn records(was: Page, outcome: Outcome, next: Page) -> Bool {
+  if not was.needs(outcome.work()) { return next == was }
 
-  now.draft == was.draft
-    and now.text == match outcome {
+  next.draft == was.draft
+    and next.text == match outcome {
       :edited(_, text) => :done(text)
       :rejected(:edit_copy(_), reason) => :rejected(reason)
       else => was.text
     }
-    and now.pictures == match outcome {
+    and next.pictures == match outcome {
       :prepared(_, pictures) => :done(pictures)
       :rejected(:prepare_pictures(_), reason) => :rejected(reason)
       else => was.pictures
     }
-    and now.proof == match outcome {
+    and next.proof == match outcome {
       :passed(checked) => :done(checked)
       :rejected(:proof(_), reason) => :rejected(reason)
       else => was.proof

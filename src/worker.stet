@@ -51,11 +51,11 @@ type Worker {
 
 // Works until it's canceled, and then saves the answers that have come. Fails if another
 // worker takes over the folder's name.
-pub fn run(folder: Path, take lock: WorkerLock, services: Services, max_stages: Int) {
+pub fn run(folder: Path, take lock: WorkerLock, services: Services, jobs: Int) {
   var worker = Worker {
     folder,
     lock,
-    dispatcher: Dispatcher.new(max_stages),
+    dispatcher: Dispatcher.new(jobs),
     reporter: Reporter.new(folder),
   }
 
