@@ -362,72 +362,73 @@ fn longest_since_failure(waiting: [Candidate]) -> Size {
 }
 
 // The stages that gave way, to be hung up on, and the ones that took their places.
-pub data Takeover { ended: List<Call> = [], started: List<Call> = [] }
+pub data GivingWay { ended: List<Call> = [], started: List<Call> = [] }
 
-// Gives the places of less pressing stages to untroubled ones that found none free.
-pub fn Dispatcher.take_over(
+// Has less pressing stages give way to untroubled ones that found no place free.
+pub fn Dispatcher.give_way(
   edit self,
   state: Paper,
   needed: [Call],
   now: MonotonicTime,
-) -> Takeover {
+) -> GivingWay {
   proved require needed.all_distinct(call => call),
     is_in_order(state, needed),
     every call in needed { is_needed(state, call) }
 
   // The first untroubled stages that are ready take the places of the last that have had 5 s.
-  spec ready = needed.filter(call => (old self).may_take_over(call, now))
-  spec overdue = needed.filter(call => (old self).has_had_its_time(call, now)).reversed()
-  claim result.started.is_prefix_of(ready) and result.ended.is_prefix_of(overdue)
+  spec ready = needed.filter(call => (old self).may_be_given_way(call, now))
+  spec could_give_way = needed.filter(call => (old self).may_give_way(call, now)).reversed()
+  claim result.started.is_prefix_of(ready) and result.ended.is_prefix_of(could_give_way)
   claim result.started.size == result.ended.size and result.started.all_distinct(call => call)
   claim every at, call in result.started { is_more_pressing(state, call, result.ended[at]) }
-  claim hands_over(old self, result.ended, result.started, now, self)
+  claim gives_way(old self, result.ended, result.started, now, self)
 
   // None is left waiting behind a less pressing stage that has had 5 s.
   claim every call in needed {
     every other in needed {
-      if @may_take_over(call, now) and @has_had_its_time(other, now) {
+      if @may_be_given_way(call, now) and @may_give_way(other, now) {
         not is_more_pressing(state, call, other)
       }
     }
   }
 
-  if not @places.any((_, place) => place.may_give_way(now)) { return Takeover {} }
+  if not @places.any((_, place) => place.may_give_way(now)) { return GivingWay {} }
 
   var waiting = needed.filter(
     call => call is :stage(_, _) and @is_ready(call, now) and @failures(call) < troubled_after
   )
-  var yielding = needed.filter(call => @places.get(call) is some(place) and place.may_give_way(now))
-  yielding.reverse()
-  prove waiting == ready and yielding == overdue
-  count = count_more_pressing(state, waiting, yielding)
-  proof none_is_left_behind(state, waiting, yielding, count)
+  var giving_way =
+    needed.filter(call => @places.get(call) is some(place) and place.may_give_way(now))
+  giving_way.reverse()
+  prove waiting == ready and giving_way == could_give_way
+  count = count_more_pressing(state, waiting, giving_way)
+  proof none_is_left_behind(state, waiting, giving_way, count)
   waiting.truncate(count)
-  yielding.truncate(count)
-  @hand_over(yielding, waiting, now)
+  giving_way.truncate(count)
+  @give_way_in_pairs(giving_way, waiting, now)
   prove every call in needed {
-    if @may_take_over(call, now) and call is :stage(_, _) {
-      ready[count..].has(call) or overdue[..count].has(call)
+    if @may_be_given_way(call, now) and call is :stage(_, _) {
+      ready[count..].has(call) or could_give_way[..count].has(call)
     }
   }
 
   prove every call in needed {
-    if @has_had_its_time(call, now) { overdue[count..].has(call) }
+    if @may_give_way(call, now) { could_give_way[count..].has(call) }
   }
 
-  Takeover { ended: yielding, started: waiting }
+  GivingWay { ended: giving_way, started: waiting }
 }
 
-fn Dispatcher.hand_over(edit self, from: [Call], to: [Call], now: MonotonicTime) {
+fn Dispatcher.give_way_in_pairs(edit self, from: [Call], to: [Call], now: MonotonicTime) {
   proved require from.size == to.size,
     from.all_distinct(call => call),
     to.all_distinct(call => call),
     every call in from { @places.has(call) },
     every call in to { call is :stage(_, _) and not @places.has(call) }
-  claim hands_over(old self, from, to, now, self)
+  claim gives_way(old self, from, to, now, self)
 
   for at, call in to {
-    invariant hands_over(old self, from[..at], to[..at], now, self)
+    invariant gives_way(old self, from[..at], to[..at], now, self)
     invariant @spare_turns + @places.count((_, place) => place.turn is :troubled) <= @jobs
 
     _ = @places.swap_remove(from[at])
@@ -437,7 +438,7 @@ fn Dispatcher.hand_over(edit self, from: [Call], to: [Call], now: MonotonicTime)
 }
 
 // Just these places change hands. No failure is counted, and no spare turn or delivery is touched.
-spec fn hands_over(
+spec fn gives_way(
   was: Dispatcher,
   from: [Call],
   to: [Call],
@@ -465,45 +466,45 @@ spec fn hands_over(
 }
 
 // Once one pair doesn't swap, no later one would, and nor would a stage that has just given way.
-proof fn none_is_left_behind(state: Paper, waiting: [Call], yielding: [Call], count: Int) {
-  require every call in waiting + yielding { call is :stage(_, _) and is_needed(state, call) }
-  require 0 <= count <= waiting.size and count <= yielding.size
+proof fn none_is_left_behind(state: Paper, waiting: [Call], giving_way: [Call], count: Int) {
+  require every call in waiting + giving_way { call is :stage(_, _) and is_needed(state, call) }
+  require 0 <= count <= waiting.size and count <= giving_way.size
   require every later in 0..waiting.size {
     every earlier in 0..later {
       not is_more_pressing(state, waiting[later], waiting[earlier])
     }
   }
 
-  require every later in 0..yielding.size {
+  require every later in 0..giving_way.size {
     every earlier in 0..later {
-      not is_more_pressing(state, yielding[earlier], yielding[later])
+      not is_more_pressing(state, giving_way[earlier], giving_way[later])
     }
   }
 
-  require if count < waiting.size and count < yielding.size {
-    not is_more_pressing(state, waiting[count], yielding[count])
+  require if count < waiting.size and count < giving_way.size {
+    not is_more_pressing(state, waiting[count], giving_way[count])
   }
 
-  claim every other in yielding[count..] {
+  claim every other in giving_way[count..] {
     (every call in waiting[count..] { not is_more_pressing(state, call, other) })
-      and every call in yielding[..count] { not is_more_pressing(state, call, other) }
+      and every call in giving_way[..count] { not is_more_pressing(state, call, other) }
   }
 
   prove every i in count..waiting.size {
-    every j in count..yielding.size { not is_more_pressing(state, waiting[i], yielding[j]) }
+    every j in count..giving_way.size { not is_more_pressing(state, waiting[i], giving_way[j]) }
   } by {
-    no_more_pressing_chains(state, waiting[i], waiting[count], yielding[count])
+    no_more_pressing_chains(state, waiting[i], waiting[count], giving_way[count])
 
     // That takes it as far as the pair that didn't swap, and this takes it the rest of the way.
-    no_more_pressing_chains(state, waiting[i], yielding[count], yielding[j])
+    no_more_pressing_chains(state, waiting[i], giving_way[count], giving_way[j])
   }
 }
 
-spec fn Dispatcher.may_take_over(self, call: Call, now: MonotonicTime) -> Bool {
+spec fn Dispatcher.may_be_given_way(self, call: Call, now: MonotonicTime) -> Bool {
   call is :stage(_, _) and @can_start(call, now) and not @is_troubled(call)
 }
 
-spec fn Dispatcher.has_had_its_time(self, call: Call, now: MonotonicTime) -> Bool {
+spec fn Dispatcher.may_give_way(self, call: Call, now: MonotonicTime) -> Bool {
   @places.get(call) is some(place) and now - place.since >= 5s
 }
 

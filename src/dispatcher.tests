@@ -129,12 +129,12 @@ fn paper_of(calls: [Watched]) -> Paper {
 }
 
 // The next call that takes another's place, and that other, in README.md's words.
-fn next_takeover(calls: [Watched]) -> (Int, Int)? {
+fn next_to_give_way(calls: [Watched]) -> (Int, Int)? {
   for taker in ready_positions(calls) {
     if calls[taker].failures >= 3 { continue }
     for giver in reverse 0..calls.size {
-      is_overdue = calls[giver].place is not :not_held and calls[giver].rounds_held >= 5
-      if is_overdue and giver / 3 > taker / 3 { return (taker, giver) }
+      may_give_way = calls[giver].place is not :not_held and calls[giver].rounds_held >= 5
+      if may_give_way and giver / 3 > taker / 3 { return (taker, giver) }
     }
   }
 
@@ -200,13 +200,13 @@ test "whatever has failed, each place goes to the call whose turn it is" (seed: 
       expected.push(calls[at].call)
     }
 
-    var takeover = Takeover {}
-    while next_takeover(calls) is some((taker, giver)) {
+    var giving_way = GivingWay {}
+    while next_to_give_way(calls) is some((taker, giver)) {
       (calls[taker].place, calls[taker].rounds_held) = (:held_untroubled, 0)
       calls[giver].place = :not_held
       was_last_troubled = false
-      takeover.started.push(calls[taker].call)
-      takeover.ended.push(calls[giver].call)
+      giving_way.started.push(calls[taker].call)
+      giving_way.ended.push(calls[giver].call)
     }
 
     // A delivery starts at once, however often it has failed, and is no part of the turns.
@@ -215,7 +215,7 @@ test "whatever has failed, each place goes to the call whose turn it is" (seed: 
     expect Set.of(dispatcher.drop_needless([delivery] + stages)) == needless
     started = dispatcher.start([delivery] + stages, now)
     expect started.has(delivery) and started.filter(call => call != delivery) == expected
-    expect dispatcher.take_over(paper_of(calls), [delivery] + stages, now) == takeover
+    expect dispatcher.give_way(paper_of(calls), [delivery] + stages, now) == giving_way
     dispatcher.retry_later(delivery, now, 0s)
 
     now += 1s

@@ -178,19 +178,19 @@ fn priority(slot: Slot, cutoff: Moment?) -> (Bool, Moment, Bool, Bool) {
   (cutoff is none, cutoff else Moment.epoch(), slot.has_approved_fallback(), not slot.is_urgent)
 }
 
-// Returns how many of the first `waiting` stages are each more pressing than the one of `yielding`
-// at the same position.
-pub fn count_more_pressing(state: Paper, waiting: [Call], yielding: [Call]) -> Size {
-  claim result <= waiting.size and result <= yielding.size
-  claim every at in 0..result { is_more_pressing(state, waiting[at], yielding[at]) }
-  claim if result < waiting.size and result < yielding.size {
-    not is_more_pressing(state, waiting[result], yielding[result])
+// Returns how many of the first `waiting` stages are each more pressing than the one of
+// `giving_way` at the same position.
+pub fn count_more_pressing(state: Paper, waiting: [Call], giving_way: [Call]) -> Size {
+  claim result <= waiting.size and result <= giving_way.size
+  claim every at in 0..result { is_more_pressing(state, waiting[at], giving_way[at]) }
+  claim if result < waiting.size and result < giving_way.size {
+    not is_more_pressing(state, waiting[result], giving_way[result])
   }
 
   cutoffs = nearest_cutoffs(state)
   var count = 0
   while waiting.get(count) is some(:stage(a, _))
-      and yielding.get(count) is some(:stage(b, _))
+      and giving_way.get(count) is some(:stage(b, _))
       and priority(state.slots[a], cutoffs.get(a)) < priority(state.slots[b], cutoffs.get(b)) {
     count += 1
   }

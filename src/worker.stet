@@ -172,7 +172,7 @@ fn Worker.run_round(edit self) {
     last schedule.needed_calls returned listed and listed == needed
   }
 
-  claim before Dispatcher.take_over(_, state, needed, _) {
+  claim before Dispatcher.give_way(_, state, needed, _) {
     (last Worker.catch_up returned saved and identical(saved, state))
       and (last schedule.needed_calls returned listed and listed == needed)
   }
@@ -180,8 +180,8 @@ fn Worker.run_round(edit self) {
   claim before send_off(call) { not send_off(call) called }
   claim before send_off(call) {
     last Dispatcher.start returned chosen
-      and last Dispatcher.take_over returned takeover
-      and (chosen + takeover.started).has(call)
+      and last Dispatcher.give_way returned giving_way
+      and (chosen + giving_way.started).has(call)
   }
 
   // Failures are judged by that same paper, while the calls still have their places.
@@ -194,8 +194,8 @@ fn Worker.run_round(edit self) {
   // The worker hangs up on just the calls that lost their places, before any other starts.
   claim before switchboard.hang_up(ended) {
     last Dispatcher.drop_needless returned needless
-      and last Dispatcher.take_over returned takeover
-      and ended == needless + takeover.ended
+      and last Dispatcher.give_way returned giving_way
+      and ended == needless + giving_way.ended
   }
 
   claim before send_off(_) { switchboard.hang_up returned _ }
@@ -203,15 +203,15 @@ fn Worker.run_round(edit self) {
   // Once the paper is saved, each of those calls starts, whatever becomes of the alerts.
   claim Worker.catch_up called
   claim after Worker.catch_up(_) returned _ {
-    Dispatcher.start called and Dispatcher.take_over called
+    Dispatcher.start called and Dispatcher.give_way called
   }
 
   claim after Dispatcher.start(_, _, _) returned chosen {
     every call in chosen { send_off(call) called }
   }
 
-  claim after Dispatcher.take_over(_, _, _, _) returned takeover {
-    every call in takeover.started { send_off(call) called }
+  claim after Dispatcher.give_way(_, _, _, _) returned giving_way {
+    every call in giving_way.started { send_off(call) called }
   }
 
   state = @catch_up()
@@ -220,10 +220,10 @@ fn Worker.run_round(edit self) {
   now = Clock.monotonic()
   needless = @dispatcher.drop_needless(needed)
   placed = @dispatcher.start(needed, now)
-  takeover = @dispatcher.take_over(state, needed, now)
-  switchboard.hang_up(needless + takeover.ended)
+  giving_way = @dispatcher.give_way(state, needed, now)
+  switchboard.hang_up(needless + giving_way.ended)
 
-  started = placed + takeover.started
+  started = placed + giving_way.started
   prove started.all_distinct(call => call)
   for at, call in started {
     invariant every earlier in started[..at] { send_off(earlier) called }
