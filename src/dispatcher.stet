@@ -147,7 +147,8 @@ pub fn Dispatcher.start(edit self, needed: [Call], now: MonotonicTime) -> List<C
   deliveries + started
 }
 
-// Who gets the free places, of the `ready` stages, which have the most pressing first.
+// Who gets the free places, of the `ready` stages, which have the most pressing first. They go by
+// that order, except that troubled stages leave room for the others.
 spec fn takes_turns(was: Dispatcher, ready: [Call], started: [Call], next: Dispatcher) -> Bool {
   // Troubled stages are due half of the places, or every other turn if there's only one.
   held = next.places.count((_, place) => place.turn is not :untroubled)
@@ -180,7 +181,10 @@ spec fn takes_turns(was: Dispatcher, ready: [Call], started: [Call], next: Dispa
   keeps_order and not shuts_out and next.was_last_stage_troubled == last_turn
 }
 
-// The second exception.
+// Troubled stages take turns while they keep failing. If there's a spare turn, a place that's due
+// to a troubled stage goes to the one whose last failure is the oldest. Otherwise the first few
+// stuck pages would keep those places, and a page behind them that has recovered would never get
+// one.
 spec fn spends_spare_turns(
   was: Dispatcher,
   ready: [Call],

@@ -30,8 +30,9 @@ spec fn is_due_sooner(state: Paper, a: Text, b: Text) -> Bool {
   }
 }
 
-// The four steps of the order in README.md.
-spec fn page_goes_before(state: Paper, a: Text, b: Text) -> Bool {
+// Page `a` is ahead of page `b` by cutoff, fallback or `urgent`, which are the first three steps of
+// the order in README.md.
+spec fn is_page_more_pressing(state: Paper, a: Text, b: Text) -> Bool {
   if is_due_sooner(state, a, b) { return true }
   if is_due_sooner(state, b, a) { return false }
 
@@ -39,22 +40,17 @@ spec fn page_goes_before(state: Paper, a: Text, b: Text) -> Bool {
   second = state.slots.get(b) else return false
   can_block = first.fallback?.approved_by is none
   if can_block != (second.fallback?.approved_by is none) { return can_block }
-  if first.is_urgent != second.is_urgent { return first.is_urgent }
-  appears_before(state.slots.keys(), a, b)
+  first.is_urgent and not second.is_urgent
 }
 
-// Stage `a` is ahead of stage `b` by cutoff, fallback or `urgent`.
-pub spec fn is_more_pressing(state: Paper, a: Call, b: Call) -> Bool {
-  :stage(first_name, _) = a else return false
-  :stage(second_name, _) = b else return false
-  if is_due_sooner(state, first_name, second_name) { return true }
-  if is_due_sooner(state, second_name, first_name) { return false }
+// Where those steps leave a tie, the fourth goes by the plan's order.
+spec fn page_goes_before(state: Paper, a: Text, b: Text) -> Bool {
+  is_page_more_pressing(state, a, b)
+    or (not is_page_more_pressing(state, b, a) and appears_before(state.slots.keys(), a, b))
+}
 
-  first = state.slots.get(first_name) else return false
-  second = state.slots.get(second_name) else return false
-  can_block = first.fallback?.approved_by is none
-  if can_block != (second.fallback?.approved_by is none) { return can_block }
-  first.is_urgent and not second.is_urgent
+pub spec fn is_more_pressing(state: Paper, a: Call, b: Call) -> Bool {
+  a is :stage(first, _) and b is :stage(second, _) and is_page_more_pressing(state, first, second)
 }
 
 pub spec fn is_in_order(state: Paper, calls: [Call]) -> Bool {
@@ -198,11 +194,14 @@ pub fn count_more_pressing(state: Paper, waiting: [Call], giving_way: [Call]) ->
   count
 }
 
+// If `a` is more pressing than `c`, then any other stage is behind `a` or ahead of `c`.
 pub proof fn no_more_pressing_chains(state: Paper, a: Call, b: Call, c: Call) {
   require b is :stage(_, _) and is_needed(state, b)
   claim if is_more_pressing(state, a, c) {
     is_more_pressing(state, a, b) or is_more_pressing(state, b, c)
   }
 
+  // This is called for its claims, which say that each listed page has a nearest cutoff. With
+  // those, the prover can compare three pages by one time each.
   _ = nearest_cutoffs(state)
 }
