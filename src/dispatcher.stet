@@ -67,6 +67,60 @@ pub fn Dispatcher.new(jobs: Int) -> Dispatcher {
   Dispatcher { jobs }
 }
 
+// Returns how many times in a row this call has failed.
+pub fn Dispatcher.failures(self, call: Call) -> Size { @retries.get(call)?.failures else 0 }
+
+fn Dispatcher.is_ready(self, call: Call, now: MonotonicTime) -> Bool {
+  if @retries.get(call) is some(retry) and now < retry.at { return false }
+  not @places.has(call) and not @deliveries.has(call)
+}
+
+// ## Calls that end
+
+pub fn Dispatcher.finish(edit self, call: Call) {
+  claim releases(old self, call, self)
+  claim not @retries.has(call) and @spare_turns == old @spare_turns
+
+  @release(call)
+  @retries.swap_remove(call)
+}
+
+// The call has failed, at `now`.
+pub fn Dispatcher.retry_later(edit self, call: Call, now: MonotonicTime, delay: Duration) {
+  claim releases(old self, call, self)
+  claim @retries[call].failures == ((old @retries).get(call)?.failures else 0) + 1
+  claim @retries[call].failed_at == now
+
+  // However often it has failed, it's ready again once the delay is over.
+  claim every later: MonotonicTime { @can_start(call, later) == (now + delay <= later) }
+
+  // Only a stage that started out troubled earns a spare turn, and not if it was on one.
+  claim @spare_turns
+    == old @spare_turns + if (old @places).get(call)?.turn is some(:troubled) { 1 } else { 0 }
+
+  turn = @places.get(call)?.turn
+  @release(call)
+  if turn is some(:troubled) { @spare_turns += 1 }
+  @retries[call] = Retry { failures: @failures(call) + 1, failed_at: now, at: now + delay }
+}
+
+// The call is no longer under way, and nothing has changed for any other.
+spec fn releases(was: Dispatcher, call: Call, next: Dispatcher) -> Bool {
+  not next.is_under_way(call)
+    and next.was_last_stage_troubled == was.was_last_stage_troubled
+    and every other: Call {
+      other == call
+        or (next.places.get(other) == was.places.get(other)
+          and next.deliveries.has(other) == was.deliveries.has(other)
+          and next.retries.get(other) == was.retries.get(other))
+    }
+}
+
+fn Dispatcher.release(edit self, call: Call) {
+  _ = @places.swap_remove(call)
+  @deliveries.swap_remove(call)
+}
+
 // Frees the places of the stages that are no longer needed, and returns those, to be hung up on.
 pub fn Dispatcher.drop_needless(edit self, needed: [Call]) -> List<Call> {
   claim every call: Call {
@@ -84,6 +138,8 @@ pub fn Dispatcher.drop_needless(edit self, needed: [Call]) -> List<Call> {
   @places.retain((call, _) => needed.has(call))
   needless
 }
+
+// ## Giving out the free places
 
 // Returns the calls to make now, from `needed`, which has the most pressing first. Deliveries
 // aren't limited, so they never wait behind the stages.
@@ -365,6 +421,16 @@ fn longest_since_failure(waiting: [Candidate]) -> Size {
     else panic("a troubled stage is waiting")
 }
 
+// ## Giving way
+
+spec fn Dispatcher.may_be_given_way(self, call: Call, now: MonotonicTime) -> Bool {
+  call is :stage(_, _) and @can_start(call, now) and not @is_troubled(call)
+}
+
+spec fn Dispatcher.may_give_way(self, call: Call, now: MonotonicTime) -> Bool {
+  @places.get(call) is some(place) and now - place.since >= 5s
+}
+
 // The stages that gave way, to be hung up on, and the ones that took their places.
 pub data GivingWay { ended: List<Call> = [], started: List<Call> = [] }
 
@@ -502,64 +568,4 @@ proof fn none_is_left_behind(state: Paper, waiting: [Call], giving_way: [Call], 
     // That takes it as far as the pair that didn't swap, and this takes it the rest of the way.
     no_more_pressing_chains(state, waiting[i], giving_way[count], giving_way[j])
   }
-}
-
-spec fn Dispatcher.may_be_given_way(self, call: Call, now: MonotonicTime) -> Bool {
-  call is :stage(_, _) and @can_start(call, now) and not @is_troubled(call)
-}
-
-spec fn Dispatcher.may_give_way(self, call: Call, now: MonotonicTime) -> Bool {
-  @places.get(call) is some(place) and now - place.since >= 5s
-}
-
-pub fn Dispatcher.finish(edit self, call: Call) {
-  claim releases(old self, call, self)
-  claim not @retries.has(call) and @spare_turns == old @spare_turns
-
-  @release(call)
-  @retries.swap_remove(call)
-}
-
-// The call has failed, at `now`.
-pub fn Dispatcher.retry_later(edit self, call: Call, now: MonotonicTime, delay: Duration) {
-  claim releases(old self, call, self)
-  claim @retries[call].failures == ((old @retries).get(call)?.failures else 0) + 1
-  claim @retries[call].failed_at == now
-
-  // However often it has failed, it's ready again once the delay is over.
-  claim every later: MonotonicTime { @can_start(call, later) == (now + delay <= later) }
-
-  // Only a stage that started out troubled earns a spare turn, and not if it was on one.
-  claim @spare_turns
-    == old @spare_turns + if (old @places).get(call)?.turn is some(:troubled) { 1 } else { 0 }
-
-  turn = @places.get(call)?.turn
-  @release(call)
-  if turn is some(:troubled) { @spare_turns += 1 }
-  @retries[call] = Retry { failures: @failures(call) + 1, failed_at: now, at: now + delay }
-}
-
-// The call is no longer under way, and nothing has changed for any other.
-spec fn releases(was: Dispatcher, call: Call, next: Dispatcher) -> Bool {
-  not next.is_under_way(call)
-    and next.was_last_stage_troubled == was.was_last_stage_troubled
-    and every other: Call {
-      other == call
-        or (next.places.get(other) == was.places.get(other)
-          and next.deliveries.has(other) == was.deliveries.has(other)
-          and next.retries.get(other) == was.retries.get(other))
-    }
-}
-
-fn Dispatcher.release(edit self, call: Call) {
-  _ = @places.swap_remove(call)
-  @deliveries.swap_remove(call)
-}
-
-// Returns how many times in a row this call has failed.
-pub fn Dispatcher.failures(self, call: Call) -> Size { @retries.get(call)?.failures else 0 }
-
-fn Dispatcher.is_ready(self, call: Call, now: MonotonicTime) -> Bool {
-  if @retries.get(call) is some(retry) and now < retry.at { return false }
-  not @places.has(call) and not @deliveries.has(call)
 }
