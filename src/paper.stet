@@ -83,9 +83,8 @@ pub CannotResend is Shown {
 
 pub fn Paper.new() -> Paper { Paper {} }
 
-// Cutoffs and last calls that are due come before the event is looked at. So it doesn't matter how
-// long after one the next event comes, or whether the worker was running in between. A resend
-// leaves the last calls to the next event, since the cutoff may have come before anyone hears them.
+// Cutoffs and last calls that are due come before a plan or an answer is looked at. So it doesn't
+// matter how long after one the next event comes, or whether the worker was running in between.
 pub fn Paper.apply(edit self, event: Event, now: Moment) {
   // A due edition is made from the pages as they stood before this event.
   claim every name, due in old @open {
@@ -260,23 +259,30 @@ pub fn Paper.apply(edit self, event: Event, now: Moment) {
         and told.has(waiting))
   }
 
-  // A notice is known by its position among all that there have been. The same one may have been
-  // added again meanwhile, even by a save of this very event that seemed to fail.
-  if event is :announced(earlier_count, told)
-      and earlier_count == @announced_count
-      and @unannounced.first_items(told.size) == told {
-    @unannounced.remove_range(0, told.size)
-    @announced_count += told.size
-  }
-
-  @freeze_due(now)
-  if event is not :resent(_) { @give_last_calls(now) }
   match event {
-    :time_passed | :announced(_, _) => {}
-    :submitted(new_plan, is_forced) => @adopt(new_plan, is_forced, now)
-    :worked(name, outcome) => @record_work(name, outcome, now)
-    :delivered(name, resends, receipt) => @record_receipt(name, resends, receipt)
-    :resent(name) => @resend(name)
+    :time_passed => @pass_time(now)
+    :submitted(new_plan, is_forced) => {
+      @pass_time(now)
+      @adopt(new_plan, is_forced, now)
+    }
+    :worked(name, outcome) => {
+      @pass_time(now)
+      @record_work(name, outcome, now)
+    }
+    :delivered(name, resends, receipt) => {
+      @pass_time(now)
+      @record_receipt(name, resends, receipt)
+    }
+    // The last calls are left to the next event, as the cutoff may come before anyone hears them.
+    :resent(name) => {
+      @freeze_due(now)
+      @resend(name)
+    }
+    // The marking comes first, so that it can't take a new notice for one that was told.
+    :announced(earlier_count, told) => {
+      @mark_announced(earlier_count, told)
+      @pass_time(now)
+    }
   }
 }
 
@@ -376,6 +382,11 @@ pub fn Paper.outlook(self, name: Str) -> Outlook {
 fn Paper.next_edition_for(self, page_name: Str) -> Text? {
   carriers = @open.keys().filter(name => @open[name].pages.has(page_name))
   carriers.min_by(name => @open[name].cutoff)
+}
+
+fn Paper.pass_time(edit self, now: Moment) {
+  @freeze_due(now)
+  @give_last_calls(now)
 }
 
 fn Paper.freeze_due(edit self, now: Moment) {
@@ -574,6 +585,14 @@ fn Paper.resend(edit self, name: Str) {
   sheets = closed.refused_sheets.take() else fail CannotResend.not_kept(name)
   closed.fate = :frozen(sheets)
   closed.resends += 1
+}
+
+// A notice is known by its position among all that there have been. The same one may have been
+// added again meanwhile, even by a save of this very event that seemed to fail.
+fn Paper.mark_announced(edit self, earlier_count: Int, told: [Notice]) {
+  if earlier_count != @announced_count or @unannounced.first_items(told.size) != told { return }
+  @unannounced.remove_range(0, told.size)
+  @announced_count += told.size
 }
 
 fn notice_of(name: Str, fate: Fate) -> Notice {

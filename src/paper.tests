@@ -119,6 +119,13 @@ test "announcing a notice doesn't drop a later one that's the same" {
   expect state.unannounced == [:page_rejected("front", "copy", "too long")]
 }
 
+// That happens if an older copy of the folder is put in its place before the worker's next save.
+test "announcing a notice that this paper didn't have doesn't drop the one that its cutoff adds" {
+  var state = started(bare("storm"))
+  state.apply(:announced(0, [:blocked("first", ["front"])]), minute(10))
+  expect state.unannounced == [:blocked("first", ["front"])]
+}
+
 test "a rejection is announced only if it's of the current draft" {
   var state = started(covered("flood"))
   for text in ["storm", "flood"] {
