@@ -431,8 +431,7 @@ fn Paper.give_last_calls(edit self, now: Moment) {
   @closing = Set.of(@closing_at(now))
 }
 
-// The plan takes the place of the last one. It may go on listing closed editions, with the cutoffs
-// and the pages that they had.
+// The plan takes the place of the last one, unless it's too late or the guard objects.
 fn Paper.adopt(edit self, new_plan: Plan, is_forced: Bool, now: Moment) {
   claim if succeeds { @slots.keys() == new_plan.pages.keys() }
   claim (fails TooLate)
@@ -476,6 +475,27 @@ fn Paper.adopt(edit self, new_plan: Plan, is_forced: Bool, now: Moment) {
     if is_closing(old self, name, now) and not @open.has(name) { @unannounced.has(:canceled(name)) }
   }
 
+  open = @editions_left_open(new_plan, now)
+  slots = @revised_slots(new_plan)
+  next = Paper { slots, open }
+  if not is_forced and last_call.refusal(self, next, now) is some(reason) { fail reason }
+  @unannounced.append(last_call.plan_notices(self, next, now))
+  @closing = Set.of(next.closing_at(now))
+  @open = take next.open
+  @slots = take next.slots
+}
+
+// Returns the plan's editions that haven't closed, or fails if it's too late for any. A plan may go
+// on listing closed editions, with the cutoffs and the pages that they had.
+fn Paper.editions_left_open(self, new_plan: Plan, now: Moment) -> Map<Text, Edition> {
+  claim fails
+    == any name, planned in new_plan.editions { is_too_late(planned, @closed.get(name), now) }
+  claim if succeeds {
+    every name: Text {
+      result.get(name) == if @closed.has(name) { none } else { new_plan.editions.get(name) }
+    }
+  }
+
   var open = Map<Text, Edition>()
   for name, planned in new_plan.editions {
     invariant every kept, same in open {
@@ -496,6 +516,17 @@ fn Paper.adopt(edit self, new_plan: Plan, is_forced: Bool, now: Moment) {
     }
   }
 
+  open
+}
+
+// Returns the plan's pages, each with the work that still counts for its draft.
+fn Paper.revised_slots(self, new_plan: Plan) -> Map<Text, Slot> {
+  claim result.keys() == new_plan.pages.keys()
+  claim every name, _ in new_plan.pages { result.has(name) }
+  claim every name, slot in result {
+    new_plan.pages.get(name) is some(planned) and follows_plan(slot, planned, @slots.get(name))
+  }
+
   var slots = Map<Text, Slot>()
   for name, planned in new_plan.pages {
     invariant every done, _ in new_plan.pages { _rest.has(done) or slots.has(done) }
@@ -511,12 +542,7 @@ fn Paper.adopt(edit self, new_plan: Plan, is_forced: Bool, now: Moment) {
     slots[name] = Slot { page: current, fallback: planned.fallback, is_urgent: planned.is_urgent }
   }
 
-  next = Paper { slots, open }
-  if not is_forced and last_call.refusal(self, next, now) is some(reason) { fail reason }
-  @unannounced.append(last_call.plan_notices(self, next, now))
-  @closing = Set.of(next.closing_at(now))
-  @open = take next.open
-  @slots = take next.slots
+  slots
 }
 
 fn Paper.record_work(edit self, name: Str, outcome: Outcome, now: Moment) {
