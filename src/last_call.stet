@@ -1,10 +1,10 @@
-// The rules for an edition's last minutes. `was` is the paper before a plan, and `next` has the
-// editions and the pages as that plan would leave them.
+// The rules for an edition's last minutes. `was` is the lineup before a plan, and `next` is the one
+// that the plan would leave.
 import system
 import ./edition { is_gap }
+import ./lineup { Lineup, is_closing }
 import ./notice { Notice }
 import ./outlook { Standing, standing, worst_standing }
-import ./paper { Paper }
 
 // Why a plan needs --force.
 pub type Guarded = cancels(edition: Text) | leaves_without(edition: Text, pages: List<Text>)
@@ -20,25 +20,20 @@ pub Guarded is Shown {
   }
 }
 
-pub spec fn is_closing(state: Paper, name: Text, now: Moment) -> Bool {
-  planned = state.open.get(name) else return false
-  planned.last_call is some(last_call) and now >= last_call and now < planned.cutoff
-}
-
 // The page is one of the edition's missing pages.
-pub spec fn lacks(state: Paper, name: Text, page: Text) -> Bool {
-  planned = state.open.get(name) else return false
-  planned.pages.has(page) and state.slots.get(page) is some(slot) and is_gap(slot)
+pub spec fn lacks(current: Lineup, name: Text, page: Text) -> Bool {
+  planned = current.open.get(name) else return false
+  planned.pages.has(page) and current.slots.get(page) is some(slot) and is_gap(slot)
 }
 
 // The plan cancels the edition, or gives it a missing page that it didn't have.
-pub spec fn harms(was: Paper, next: Paper, name: Text) -> Bool {
+pub spec fn harms(was: Lineup, next: Lineup, name: Text) -> Bool {
   planned = next.open.get(name) else return true
   any page in planned.pages { lacks(next, name, page) and not lacks(was, name, page) }
 }
 
 // An edition that a plan doesn't harm is still open, and still prints if it would have before.
-pub proof fn unharmed_edition_prints(was: Paper, next: Paper, name: Text) {
+pub proof fn unharmed_edition_prints(was: Lineup, next: Lineup, name: Text) {
   require was.open.has(name) and not harms(was, next, name)
   claim next.open.has(name)
   claim if was.open[name].freeze(was.slots) is :frozen(_) {
@@ -47,7 +42,7 @@ pub proof fn unharmed_edition_prints(was: Paper, next: Paper, name: Text) {
 }
 
 // The last accepted plan decides what's closing, so the new one can't lift the guard by itself.
-pub fn refusal(was: Paper, next: Paper, now: Moment) -> Guarded? {
+pub fn refusal(was: Lineup, next: Lineup, now: Moment) -> Guarded? {
   claim (result is none)
     == every name, _ in was.open { not (is_closing(was, name, now) and harms(was, next, name)) }
 
@@ -69,7 +64,7 @@ pub fn refusal(was: Paper, next: Paper, now: Moment) -> Guarded? {
   none
 }
 
-fn newly_missing_pages(was: Paper, next: Paper, name: Text) -> List<Text> {
+fn newly_missing_pages(was: Lineup, next: Lineup, name: Text) -> List<Text> {
   require was.open.has(name) and next.open.has(name)
   claim result
     == next.open[name].pages.filter(page => lacks(next, name, page) and not lacks(was, name, page))
@@ -85,17 +80,17 @@ pub spec fn has_last_call(notices: [Notice], name: Text) -> Bool {
   any news in notices { news is :last_call(called, _) and called == name }
 }
 
-spec fn is_complete(state: Paper, page: Text) -> Bool {
-  state.slots.get(page) is some(slot) and slot.page.proof is :done(_)
+spec fn is_complete(current: Lineup, page: Text) -> Bool {
+  current.slots.get(page) is some(slot) and slot.page.proof is :done(_)
 }
 
-pub spec fn is_unfinished(state: Paper, name: Text) -> Bool {
-  state.open.get(name) is some(planned)
-    and any page in planned.pages { not is_complete(state, page) }
+pub spec fn is_unfinished(current: Lineup, name: Text) -> Bool {
+  current.open.get(name) is some(planned)
+    and any page in planned.pages { not is_complete(current, page) }
 }
 
 // The plan adds an incomplete page to the edition, or makes one of its pages worse.
-spec fn sets_back(was: Paper, next: Paper, name: Text) -> Bool {
+spec fn sets_back(was: Lineup, next: Lineup, name: Text) -> Bool {
   earlier = was.open.get(name) else return false
   planned = next.open.get(name) else return false
   any page in planned.pages {
@@ -106,7 +101,7 @@ spec fn sets_back(was: Paper, next: Paper, name: Text) -> Bool {
   }
 }
 
-pub spec fn plan_needs_alert(was: Paper, next: Paper, name: Text, now: Moment) -> Bool {
+pub spec fn plan_needs_alert(was: Lineup, next: Lineup, name: Text, now: Moment) -> Bool {
   is_closing(next, name, now)
     and if is_closing(was, name, now) {
       sets_back(was, next, name)
@@ -115,21 +110,22 @@ pub spec fn plan_needs_alert(was: Paper, next: Paper, name: Text, now: Moment) -
     }
 }
 
-pub spec fn clock_needs_alert(state: Paper, name: Text, now: Moment) -> Bool {
-  is_closing(state, name, now) and not state.closing.has(name) and is_unfinished(state, name)
+pub spec fn clock_needs_alert(current: Lineup, called: Set<Text>, name: Text, now: Moment) -> Bool {
+  is_closing(current, name, now) and not called.has(name) and is_unfinished(current, name)
 }
 
-// Returns the alerts for the editions that have started closing since last calls were last given.
-pub fn clock_notices(state: Paper, now: Moment) -> List<Notice> {
+// Returns the alerts for the editions that have started closing since last calls were last given,
+// when just those in `called` were.
+pub fn clock_notices(current: Lineup, called: Set<Text>, now: Moment) -> List<Notice> {
   claim every name: Text {
-    has_last_call(result, name) == clock_needs_alert(state, name, now)
+    has_last_call(result, name) == clock_needs_alert(current, called, name, now)
   }
 
-  started = state.closing_at(now).filter(name => not state.closing.has(name))
-  started.filter_map(name => starting_alert(state, name))
+  started = current.closing_at(now).filter(name => not called.has(name))
+  started.filter_map(name => starting_alert(current, name))
 }
 
-pub fn plan_notices(was: Paper, next: Paper, now: Moment) -> List<Notice> {
+pub fn plan_notices(was: Lineup, next: Lineup, now: Moment) -> List<Notice> {
   claim every name: Text {
     has_last_call(result, name) == plan_needs_alert(was, next, name, now)
   }
@@ -144,7 +140,7 @@ pub fn plan_notices(was: Paper, next: Paper, now: Moment) -> List<Notice> {
 }
 
 // Returns what the desk is told about an edition that's closing under the new plan.
-fn plan_notice(was: Paper, next: Paper, name: Text, now: Moment) -> Notice? {
+fn plan_notice(was: Lineup, next: Lineup, name: Text, now: Moment) -> Notice? {
   was_closing = was.open.get(name) is some(earlier) and earlier.is_closing(now)
   if not was_closing { return starting_alert(next, name) }
   if worsens_a_page(was, next, name) { return :last_call(name, next.outlook(name)) }
@@ -153,27 +149,27 @@ fn plan_notice(was: Paper, next: Paper, name: Text, now: Moment) -> Notice? {
 
 // Returns the progress from a page that has just been completed, and stood at `earlier` before. It
 // moved an outlook if it was worse than all that's left.
-pub fn page_notices(state: Paper, page: Str, earlier: Standing, now: Moment) -> List<Notice> {
-  carriers = state.closing_at(now).filter(name => state.open[name].pages.has(page))
-  carriers.filter_map(name => progress(state, name, earlier))
+pub fn page_notices(current: Lineup, page: Str, earlier: Standing, now: Moment) -> List<Notice> {
+  carriers = current.closing_at(now).filter(name => current.open[name].pages.has(page))
+  carriers.filter_map(name => progress(current, name, earlier))
 }
 
-fn progress(state: Paper, name: Text, earlier: Standing) -> Notice? {
-  expected = state.outlook(name)
+fn progress(current: Lineup, name: Text, earlier: Standing) -> Notice? {
+  expected = current.outlook(name)
   if earlier.is_worse_than(worst_standing(expected)) { :improved(name, expected) } else { none }
 }
 
-fn starting_alert(state: Paper, name: Text) -> Notice? {
-  require state.open.has(name)
-  claim (result is not none) == is_unfinished(state, name)
-  claim if result is some(news) { news == :last_call(name, state.outlook(name)) }
+fn starting_alert(current: Lineup, name: Text) -> Notice? {
+  require current.open.has(name)
+  claim (result is not none) == is_unfinished(current, name)
+  claim if result is some(news) { news == :last_call(name, current.outlook(name)) }
 
-  expected = state.outlook(name)
+  expected = current.outlook(name)
   if expected is :complete { none } else { :last_call(name, expected) }
 }
 
 // Adding a page that's incomplete counts as making it worse.
-fn worsens_a_page(was: Paper, next: Paper, name: Text) -> Bool {
+fn worsens_a_page(was: Lineup, next: Lineup, name: Text) -> Bool {
   require was.open.has(name) and next.open.has(name)
   claim result == sets_back(was, next, name)
 

@@ -4,6 +4,7 @@ import ./edition { Edition }
 import ./plan { Plan, PlannedPage }
 import ./samples { bare, covered, good_outcome, minute }
 import ./status
+import ./paper { Event, Paper }
 
 const page_names: List<Text> = ["front", "sport", "arts"]
 
@@ -138,7 +139,7 @@ test "every refusal, outlook and last-call line of a drawn night is the model's"
         next.complete =
           model.complete.filter(page => next.pages[page].text == model.pages[page].text)
         is_forced = rng.below(2) == 0
-        submitted = paper.Event.submitted(Plan.new(next.editions, next.pages), is_forced)
+        submitted = Event.submitted(Plan.new(next.editions, next.pages), is_forced)
         var refused: Text? = none
         state.apply(submitted, minute(next.now)) catch e { refused = "{e}" }
         expect refused == if is_forced { none } else { model.refusal(next) }
@@ -167,7 +168,7 @@ test "a drawn night has the same last-call lines with resends as without" (seed:
       0 | 1 => model.now += 1
       2 => {
         for _ in 0..rng.below(4) { model.revise(edit rng) }
-        submitted = paper.Event.submitted(Plan.new(model.editions, model.pages), true)
+        submitted = Event.submitted(Plan.new(model.editions, model.pages), true)
         plain.apply(submitted, now)
         resent.apply(submitted, now)
       }

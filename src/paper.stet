@@ -1,9 +1,10 @@
 // All that's known about the paper, and the one way that it changes. Nothing here uses a port.
 import bytes { Bytes }
 import ./edition { Edition, Fate, Sheet, Slot }
-import ./last_call { clock_needs_alert, harms, has_last_call, is_closing, plan_needs_alert }
+import ./last_call { clock_needs_alert, harms, has_last_call, plan_needs_alert }
+import ./lineup { Lineup, is_closing }
 import ./notice { Notice }
-import ./outlook { Outlook, outlook_of, standing }
+import ./outlook { standing }
 import ./page { Content, Outcome, Page }
 import ./plan { Plan, PlannedPage }
 
@@ -190,7 +191,9 @@ pub fn Paper.apply(edit self, event: Event, now: Moment) {
   // Without force, no plan cancels a closing edition, or gives it a new missing page.
   claim if succeeds and event is :submitted(_, false) {
     every name, _ in old @open {
-      if is_closing(old self, name, now) { not harms(old self, self, name) }
+      if is_closing((old self).lineup(), name, now) {
+        not harms((old self).lineup(), @lineup(), name)
+      }
     }
   }
 
@@ -227,23 +230,29 @@ pub fn Paper.apply(edit self, event: Event, now: Moment) {
   // A last call that has come leaves an alert, and is remembered, so that it doesn't come again.
   claim if event is not :resent(_) {
     every name: Text {
-      if clock_needs_alert(old self, name, now) { has_last_call(@unannounced, name) }
+      if clock_needs_alert((old self).lineup(), old @closing, name, now) {
+        has_last_call(@unannounced, name)
+      }
     }
   }
 
   claim if event is not :resent(_) {
-    every name: Text { @closing.has(name) == is_closing(self, name, now) }
+    every name: Text { @closing.has(name) == is_closing(@lineup(), name, now) }
   }
 
   // So does a plan that starts an edition closing, or sets a closing one back, or cancels it.
   claim if succeeds and event is :submitted(_, _) {
     every name: Text {
-      if plan_needs_alert(old self, self, name, now) { has_last_call(@unannounced, name) }
+      if plan_needs_alert((old self).lineup(), @lineup(), name, now) {
+        has_last_call(@unannounced, name)
+      }
     }
   }
 
   claim every name: Text {
-    if is_closing(old self, name, now) and not @open.has(name) { @unannounced.has(:canceled(name)) }
+    if is_closing((old self).lineup(), name, now) and not @open.has(name) {
+      @unannounced.has(:canceled(name))
+    }
   }
 
   // A resend neither gives a last call nor uses one up. It only tells of the cutoffs that have
@@ -338,6 +347,8 @@ spec fn follows_plan(slot: Slot, planned: PlannedPage, earlier: Slot?) -> Bool {
     }
 }
 
+pub fn Paper.lineup(self) -> Lineup { Lineup.new(@open, @slots) }
+
 pub fn Paper.next_cutoff(self) -> Moment? {
   // A worker that waits for this misses no cutoff.
   claim every _, planned in @open { result is some(next) and next <= planned.cutoff }
@@ -353,29 +364,14 @@ pub fn Paper.open_by_cutoff(self) -> List<Text> {
   @open.keys().sorted_by(name => @open[name].cutoff)
 }
 
-// Returns the names of the editions that are closing, in the same order.
-pub fn Paper.closing_at(self, now: Moment) -> List<Text> {
-  claim every name: Text { result.has(name) == is_closing(self, name, now) }
-
-  names =
-    @open.filter_map((name, planned) => if planned.is_closing(now) { some(name) } else { none })
-  names.sorted_by(name => @open[name].cutoff)
-}
-
 // Returns true if the clock has crossed a cutoff or a last call that isn't recorded yet.
 pub fn Paper.is_behind(self, now: Moment) -> Bool {
   claim every name, planned in @open {
-    if planned.cutoff <= now or clock_needs_alert(self, name, now) { result }
+    if planned.cutoff <= now or clock_needs_alert(@lineup(), @closing, name, now) { result }
   }
 
   (@next_cutoff() is some(cutoff) and cutoff <= now)
     or @open.any((name, planned) => planned.is_closing(now) != @closing.has(name))
-}
-
-pub fn Paper.outlook(self, name: Str) -> Outlook {
-  require @open.has(name)
-
-  outlook_of(@open[name], @slots)
 }
 
 // Returns the name of the first open edition that carries this page.
@@ -422,13 +418,15 @@ fn Paper.freeze_due(edit self, now: Moment) {
 fn Paper.give_last_calls(edit self, now: Moment) {
   claim identical(self, Paper { ..old self, unannounced: @unannounced, closing: @closing })
   claim every waiting in old @unannounced { @unannounced.has(waiting) }
-  claim every name: Text { @closing.has(name) == is_closing(self, name, now) }
+  claim every name: Text { @closing.has(name) == is_closing(@lineup(), name, now) }
   claim every name: Text {
-    if clock_needs_alert(old self, name, now) { has_last_call(@unannounced, name) }
+    if clock_needs_alert((old self).lineup(), old @closing, name, now) {
+      has_last_call(@unannounced, name)
+    }
   }
 
-  @unannounced.append(last_call.clock_notices(self, now))
-  @closing = Set.of(@closing_at(now))
+  @unannounced.append(last_call.clock_notices(@lineup(), @closing, now))
+  @closing = Set.of(@lineup().closing_at(now))
 }
 
 // The plan takes the place of the last one, unless it's too late or the guard objects.
@@ -457,32 +455,38 @@ fn Paper.adopt(edit self, new_plan: Plan, is_forced: Bool, now: Moment) {
 
   claim if succeeds and not is_forced {
     every name, _ in old @open {
-      if is_closing(old self, name, now) { not harms(old self, self, name) }
+      if is_closing((old self).lineup(), name, now) {
+        not harms((old self).lineup(), @lineup(), name)
+      }
     }
   }
 
   claim if succeeds {
-    every name: Text { @closing.has(name) == is_closing(self, name, now) }
+    every name: Text { @closing.has(name) == is_closing(@lineup(), name, now) }
   }
 
   claim if succeeds {
     every name: Text {
-      if plan_needs_alert(old self, self, name, now) { has_last_call(@unannounced, name) }
+      if plan_needs_alert((old self).lineup(), @lineup(), name, now) {
+        has_last_call(@unannounced, name)
+      }
     }
   }
 
   claim every name: Text {
-    if is_closing(old self, name, now) and not @open.has(name) { @unannounced.has(:canceled(name)) }
+    if is_closing((old self).lineup(), name, now) and not @open.has(name) {
+      @unannounced.has(:canceled(name))
+    }
   }
 
   open = @editions_left_open(new_plan, now)
   slots = @revised_slots(new_plan)
-  next = Paper { slots, open }
-  if not is_forced and last_call.refusal(self, next, now) is some(reason) { fail reason }
-  @unannounced.append(last_call.plan_notices(self, next, now))
+  next = Lineup.new(open, slots)
+  if not is_forced and last_call.refusal(@lineup(), next, now) is some(reason) { fail reason }
+  @unannounced.append(last_call.plan_notices(@lineup(), next, now))
   @closing = Set.of(next.closing_at(now))
-  @open = take next.open
-  @slots = take next.slots
+  @open = open
+  @slots = slots
 }
 
 // Returns the plan's editions that haven't closed, or fails if it's too late for any. A plan may go
@@ -562,7 +566,7 @@ fn Paper.record_work(edit self, name: Str, outcome: Outcome, now: Moment) {
     :edited(_, _) | :prepared(_, _) => {}
     :passed(_) => {
       @unannounced.push(:page_complete(name, @next_edition_for(name)))
-      @unannounced.append(last_call.page_notices(self, name, earlier, now))
+      @unannounced.append(last_call.page_notices(@lineup(), name, earlier, now))
     }
     :rejected(work, reason) =>
       @unannounced.push(:page_rejected(name, page.stage_name(work), reason))

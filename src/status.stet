@@ -19,7 +19,9 @@ pub fn report(state: Paper) -> Text {
 }
 
 pub fn outlooks(state: Paper) -> Text {
-  state.open_by_cutoff().map(name => "{describe_outlook(name, state.outlook(name))}\n").join("")
+  state.open_by_cutoff()
+    .map(name => "{describe_outlook(name, state.lineup().outlook(name))}\n")
+    .join("")
 }
 
 pub fn cancellations(editions: [Text]) -> Text {
