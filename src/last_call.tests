@@ -1,10 +1,10 @@
 // A model of outlooks, last calls and the guard, written from the rules in README.md.
 import random { Rng }
 import ./edition { Edition }
+import ./paper { Event, Paper }
 import ./plan { Plan, PlannedPage }
 import ./samples { bare, covered, good_outcome, minute }
 import ./status
-import ./paper { Event, Paper }
 
 const page_names: List<Text> = ["front", "sport", "arts"]
 

@@ -87,41 +87,80 @@ pub fn Paper.new() -> Paper { Paper {} }
 // Cutoffs and last calls that are due come before a plan or an answer is looked at. So it doesn't
 // matter how long after one the next event comes, or whether the worker was running in between.
 pub fn Paper.apply(edit self, event: Event, now: Moment) {
-  // A due edition is made from the pages as they stood before this event.
-  claim every name, due in old @open {
-    if due.cutoff <= now and not is_receipt_for(event, name) {
-      @closed.get(name) == Closed { edition: due, fate: due.freeze(old @slots) }
-    }
-  }
+  // ## Every event
 
-  // No edition closes early.
-  claim every name, _ in @closed {
-    (old @closed).has(name) or ((old @open).get(name) is some(due) and due.cutoff <= now)
-  }
-
+  // An edition closes at its cutoff and no earlier, with the pages as they stood before this event.
   // After that, only the printer's answer or the desk's resend changes it. So a printed or blocked
   // edition stays so, a refused one waits for the desk, and no earlier answer can undo a resend.
-  claim every name, was in old @closed {
-    @closed.get(name) is some(closed)
-      and closed.edition == was.edition
-      and (closed == was
-        or (was.fate is :frozen(_)
-          and closed.fate is :printed(_) | :refused(_)
-          and closed.resends == was.resends
-          and event is :delivered(answered, resends, _)
-          and answered == name
-          and resends == was.resends)
-        or (was.fate is :refused(_) and event == :resent(name) and succeeds))
+  claim every name: Text {
+    if closed_by(old self, name, now) is some(was) {
+      @closed.get(name) is some(closed)
+        and closed.edition == was.edition
+        and (closed == was
+          or is_settled_by(was, name, event, closed)
+          or (was.fate is :refused(_) and event == :resent(name) and succeeds))
+    } else {
+      not @closed.has(name)
+    }
   }
 
   // However often it's refused and resent, it holds the sheets of its cutoff until it's printed.
   claim every name, closed in @closed {
     closed.fate is :printed(_)
-      or ((old @closed).get(name) is some(was) and held_sheets(closed) == held_sheets(was))
-      or ((old @open).get(name) is some(due)
-        and held_sheets(closed)
-          == held_sheets(Closed { edition: due, fate: due.freeze(old @slots) }))
+      or (closed_by(old self, name, now) is some(was) and held_sheets(closed) == held_sheets(was))
   }
+
+  // Blocking an edition leaves an alert.
+  claim alerts_blocked_editions(old self, now, self)
+
+  // A notice stays until it has been announced.
+  claim every waiting in old @unannounced {
+    @unannounced.has(waiting)
+      or (event is :announced(earlier_count, told)
+        and earlier_count == old @announced_count
+        and told.has(waiting))
+  }
+
+  // Except in a resend, the last calls that have come are given.
+  claim if event is not :resent(_) { gives_last_calls(old self, now, self) }
+
+  // Only a plan or a resend is ever refused, and a forced plan only for being too late.
+  claim if fails { fails TooLate or event is :submitted(_, false) | :resent(_) }
+
+  // Only an accepted plan or a stage's answer changes a page, so a late page is there for the next
+  // edition.
+  claim if fails or event is not :submitted(_, _) | :worked(_, _) { identical(@slots, old @slots) }
+
+  // Only an accepted plan adds, cancels or moves an edition.
+  claim if fails or event is not :submitted(_, _) { leaves_open_until_cutoff(old self, now, self) }
+
+  // ## A plan
+
+  claim (fails TooLate)
+    == (event is :submitted(new_plan, _) and is_too_late_for(new_plan, @closed, now))
+  claim if succeeds and event is :submitted(new_plan, is_forced) {
+    adopts(old self, new_plan, self) and protects_closing_editions(old self, is_forced, now, self)
+  }
+
+  // ## A stage's answer
+
+  claim if event is :worked(name, outcome) { records_work(old self, name, outcome, self) }
+
+  // ## The printer's answer
+
+  // It's recorded as it was given, so it ends the deliveries.
+  claim if event is :delivered(name, resends, receipt)
+      and (old @closed).get(name) is some(was)
+      and was.resends == resends
+      and was.fate is :frozen(_) {
+    match receipt {
+      :printed => @closed[name].fate is :printed(_)
+      :refused(reason) =>
+        @closed[name].fate == :refused(reason) and @unannounced.has(:print_refused(name, reason))
+    }
+  }
+
+  // ## A resend
 
   // Just the refused editions whose sheets were kept can be resent, and each is a new sending.
   claim if event is :resent(name) {
@@ -134,138 +173,9 @@ pub fn Paper.apply(edit self, event: Event, now: Moment) {
     }
   }
 
-  // The printer's answer is recorded as it was given, so it ends the deliveries.
-  claim if event is :delivered(name, resends, receipt)
-      and (old @closed).get(name) is some(was)
-      and was.resends == resends
-      and was.fate is :frozen(_) {
-    match receipt {
-      :printed => @closed[name].fate is :printed(_)
-      :refused(reason) =>
-        @closed[name].fate == :refused(reason) and @unannounced.has(:print_refused(name, reason))
-    }
-  }
-
-  // Cutoffs, deliveries and resends change no page, so a late one is there for the next edition.
-  claim if event is not :submitted(_, _) | :worked(_, _) { @slots == old @slots }
-
-  // An answer changes only its own page, as `Page.record` does.
-  claim if event is :worked(name, outcome) { records_in(old @slots, name, outcome, @slots) }
-
-  // A page that stops at a rejection leaves an alert.
-  claim if event is :worked(name, :rejected(work, reason))
-      and (old @slots).get(name) is some(was)
-      and was.page.needs(work) {
-    @unannounced.has(:page_rejected(name, page.stage_name(work), reason))
-  }
-
-  // A plan's drafts and fallbacks replace the old ones, and an unchanged page keeps its work.
-  claim if succeeds and event is :submitted(new_plan, _) {
-    every name, slot in @slots {
-      new_plan.pages.get(name) is some(planned)
-        and follows_plan(slot, planned, (old @slots).get(name))
-    }
-  }
-
-  // All of its pages are kept, in its order, which breaks ties between them.
-  claim if succeeds and event is :submitted(new_plan, _) {
-    every name, _ in new_plan.pages { @slots.has(name) }
-  }
-
-  claim if succeeds and event is :submitted(new_plan, _) { @slots.keys() == new_plan.pages.keys() }
-
-  // The open editions are the plan's, as it gives them, apart from those that have closed.
-  claim if succeeds and event is :submitted(new_plan, _) {
-    every name: Text {
-      @open.get(name) == if @closed.has(name) { none } else { new_plan.editions.get(name) }
-    }
-  }
-
-  // Besides a resend, only a plan is ever refused: if it's too late for one of its editions, or
-  // else by the guard.
-  claim if fails { fails TooLate or event is :submitted(_, false) | :resent(_) }
-  claim (fails TooLate)
-    == (event is :submitted(new_plan, _)
-      and any name, planned in new_plan.editions { is_too_late(planned, @closed.get(name), now) })
-
-  // Without force, no plan cancels a closing edition, or gives it a new missing page.
-  claim if succeeds and event is :submitted(_, false) {
-    every name, _ in old @open {
-      if is_closing((old self).lineup(), name, now) {
-        not harms((old self).lineup(), @lineup(), name)
-      }
-    }
-  }
-
-  // A refused plan changes nothing of the last one. Nor does any other event cancel or move an
-  // edition.
-  claim if fails { identical(@slots, old @slots) }
-  claim if fails or event is not :submitted(_, _) {
-    every name: Text {
-      @open.get(name)
-        == if (old @open).get(name) is some(planned) and planned.cutoff > now {
-          some(planned)
-        } else {
-          none
-        }
-    }
-  }
-
-  // Blocking an edition leaves an alert, which stays until it has been announced.
-  claim every name, closed in @closed {
-    if not (old @closed).has(name) and closed.fate is :blocked(missing) {
-      @unannounced.has(:blocked(name, missing))
-    }
-  }
-
-  // The alert names just the pages that had neither a proof nor an approved fallback at cutoff.
-  claim every name, due in old @open {
-    if due.cutoff <= now and due.pages.any(listed => edition.is_gap((old @slots)[listed])) {
-      @unannounced.has(
-        :blocked(name, due.pages.filter(listed => edition.is_gap((old @slots)[listed])))
-      )
-    }
-  }
-
-  // A last call that has come leaves an alert, and is remembered, so that it doesn't come again.
-  claim if event is not :resent(_) {
-    every name: Text {
-      if clock_needs_alert((old self).lineup(), old @closing, name, now) {
-        has_last_call(@unannounced, name)
-      }
-    }
-  }
-
-  claim if event is not :resent(_) {
-    every name: Text { @closing.has(name) == is_closing(@lineup(), name, now) }
-  }
-
-  // So does a plan that starts an edition closing, or sets a closing one back, or cancels it.
-  claim if succeeds and event is :submitted(_, _) {
-    every name: Text {
-      if plan_needs_alert((old self).lineup(), @lineup(), name, now) {
-        has_last_call(@unannounced, name)
-      }
-    }
-  }
-
-  claim every name: Text {
-    if is_closing((old self).lineup(), name, now) and not @open.has(name) {
-      @unannounced.has(:canceled(name))
-    }
-  }
-
-  // A resend neither gives a last call nor uses one up. It only tells of the cutoffs that have
-  // come.
+  // It neither gives a last call nor uses one up. It only tells of the cutoffs that have come.
   claim if event is :resent(_) {
     @closing == old @closing and adds_only_cutoffs(old @unannounced, @unannounced)
-  }
-
-  claim every waiting in old @unannounced {
-    @unannounced.has(waiting)
-      or (event is :announced(earlier_count, told)
-        and earlier_count == old @announced_count
-        and told.has(waiting))
   }
 
   match event {
@@ -295,57 +205,7 @@ pub fn Paper.apply(edit self, event: Event, now: Moment) {
   }
 }
 
-spec fn is_receipt_for(event: Event, name: Str) -> Bool {
-  event is :delivered(answered, _, _) and answered == name
-}
-
-spec fn adds_only_cutoffs(earlier: [Notice], notices: [Notice]) -> Bool {
-  earlier.is_prefix_of(notices)
-    and every at in earlier.size..notices.size { notices[at] is :frozen(_, _) | :blocked(_, _) }
-}
-
-// What the printer is being sent, or would be after a resend.
-spec fn held_sheets(closed: Closed) -> List<Sheet>? {
-  if closed.fate is :frozen(sheets) { sheets } else { closed.refused_sheets }
-}
-
-spec fn records_in(
-  earlier: Map<Text, Slot>,
-  name: Str,
-  outcome: Outcome,
-  slots: Map<Text, Slot>,
-) -> Bool {
-  slots.keys() == earlier.keys() and every other, was in earlier {
-    slots.get(other) is some(slot)
-      and if other == name {
-        page.records(was.page, outcome, slot.page) and slot == Slot { ..was, page: slot.page }
-      } else {
-        slot == was
-      }
-  }
-}
-
-spec fn is_too_late(planned: Edition, closed: Closed?, now: Moment) -> Bool {
-  was = closed?.edition else return planned.cutoff <= now
-  planned.cutoff != was.cutoff or planned.pages != was.pages
-}
-
-// Each stage keeps its result if its input is the same. Otherwise nothing of the old draft is left.
-spec fn follows_plan(slot: Slot, planned: PlannedPage, earlier: Slot?) -> Bool {
-  made = slot.page
-  slot.fallback == planned.fallback
-    and slot.is_urgent == planned.is_urgent
-    and made.draft.text == planned.text
-    and made.draft.pictures == planned.pictures
-    and if earlier?.page is some(was) {
-      made.text == (if was.draft.text == planned.text { was.text } else { :waiting })
-        and made.pictures
-          == (if was.draft.pictures == planned.pictures { was.pictures } else { :waiting })
-        and made.proof == (if was.draft == made.draft { was.proof } else { :waiting })
-    } else {
-      made.text is :waiting and made.pictures is :waiting and made.proof is :waiting
-    }
-}
+// ## Questions about the paper
 
 pub fn Paper.lineup(self) -> Lineup { Lineup.new(@open, @slots) }
 
@@ -380,28 +240,18 @@ fn Paper.next_edition_for(self, page_name: Str) -> Text? {
   carriers.min_by(name => @open[name].cutoff)
 }
 
+// ## The steps of `apply`
+
 fn Paper.pass_time(edit self, now: Moment) {
   @freeze_due(now)
   @give_last_calls(now)
 }
 
 fn Paper.freeze_due(edit self, now: Moment) {
-  claim @slots == old @slots
-  claim every name: Text {
-    @closed.get(name)
-      == if (old @open).get(name) is some(due) and due.cutoff <= now {
-        some(Closed { edition: due, fate: due.freeze(@slots) })
-      } else {
-        (old @closed).get(name)
-      }
-  }
-
-  claim every name, closed in @closed {
-    if not (old @closed).has(name) and closed.fate is :blocked(missing) {
-      @unannounced.has(:blocked(name, missing))
-    }
-  }
-
+  claim identical(@slots, old @slots) and identical(@closing, old @closing)
+  claim leaves_open_until_cutoff(old self, now, self)
+  claim every name: Text { @closed.get(name) == closed_by(old self, name, now) }
+  claim alerts_blocked_editions(old self, now, self)
   claim every waiting in old @unannounced { @unannounced.has(waiting) }
   claim adds_only_cutoffs(old @unannounced, @unannounced)
 
@@ -418,12 +268,7 @@ fn Paper.freeze_due(edit self, now: Moment) {
 fn Paper.give_last_calls(edit self, now: Moment) {
   claim identical(self, Paper { ..old self, unannounced: @unannounced, closing: @closing })
   claim every waiting in old @unannounced { @unannounced.has(waiting) }
-  claim every name: Text { @closing.has(name) == is_closing(@lineup(), name, now) }
-  claim every name: Text {
-    if clock_needs_alert((old self).lineup(), old @closing, name, now) {
-      has_last_call(@unannounced, name)
-    }
-  }
+  claim gives_last_calls(old self, now, self)
 
   @unannounced.append(last_call.clock_notices(@lineup(), @closing, now))
   @closing = Set.of(@lineup().closing_at(now))
@@ -431,9 +276,7 @@ fn Paper.give_last_calls(edit self, now: Moment) {
 
 // The plan takes the place of the last one, unless it's too late or the guard objects.
 fn Paper.adopt(edit self, new_plan: Plan, is_forced: Bool, now: Moment) {
-  claim if succeeds { @slots.keys() == new_plan.pages.keys() }
-  claim (fails TooLate)
-    == any name, planned in new_plan.editions { is_too_late(planned, @closed.get(name), now) }
+  claim (fails TooLate) == is_too_late_for(new_plan, @closed, now)
   claim if fails {
     identical(self, old self) and (fails TooLate or not is_forced)
   }
@@ -441,42 +284,9 @@ fn Paper.adopt(edit self, new_plan: Plan, is_forced: Bool, now: Moment) {
   claim identical(@closed, old @closed)
   claim every waiting in old @unannounced { @unannounced.has(waiting) }
   claim if succeeds {
-    every name, slot in @slots {
-      new_plan.pages.get(name) is some(planned)
-        and follows_plan(slot, planned, (old @slots).get(name))
-    }
-  }
-
-  claim if succeeds {
-    every name: Text {
-      @open.get(name) == if @closed.has(name) { none } else { new_plan.editions.get(name) }
-    }
-  }
-
-  claim if succeeds and not is_forced {
-    every name, _ in old @open {
-      if is_closing((old self).lineup(), name, now) {
-        not harms((old self).lineup(), @lineup(), name)
-      }
-    }
-  }
-
-  claim if succeeds {
-    every name: Text { @closing.has(name) == is_closing(@lineup(), name, now) }
-  }
-
-  claim if succeeds {
-    every name: Text {
-      if plan_needs_alert((old self).lineup(), @lineup(), name, now) {
-        has_last_call(@unannounced, name)
-      }
-    }
-  }
-
-  claim every name: Text {
-    if is_closing((old self).lineup(), name, now) and not @open.has(name) {
-      @unannounced.has(:canceled(name))
-    }
+    adopts(old self, new_plan, self)
+      and protects_closing_editions(old self, is_forced, now, self)
+      and every name: Text { @closing.has(name) == is_closing(@lineup(), name, now) }
   }
 
   open = @editions_left_open(new_plan, now)
@@ -492,8 +302,7 @@ fn Paper.adopt(edit self, new_plan: Plan, is_forced: Bool, now: Moment) {
 // Returns the plan's editions that haven't closed, or fails if it's too late for any. A plan may go
 // on listing closed editions, with the cutoffs and the pages that they had.
 fn Paper.editions_left_open(self, new_plan: Plan, now: Moment) -> Map<Text, Edition> {
-  claim fails
-    == any name, planned in new_plan.editions { is_too_late(planned, @closed.get(name), now) }
+  claim fails == is_too_late_for(new_plan, @closed, now)
   claim if succeeds {
     every name: Text {
       result.get(name) == if @closed.has(name) { none } else { new_plan.editions.get(name) }
@@ -552,12 +361,7 @@ fn Paper.revised_slots(self, new_plan: Plan) -> Map<Text, Slot> {
 fn Paper.record_work(edit self, name: Str, outcome: Outcome, now: Moment) {
   claim identical(self, Paper { ..old self, slots: @slots, unannounced: @unannounced })
   claim every waiting in old @unannounced { @unannounced.has(waiting) }
-  claim records_in(old @slots, name, outcome, @slots)
-  claim if outcome is :rejected(work, reason)
-      and (old @slots).get(name) is some(was)
-      and was.page.needs(work) {
-    @unannounced.has(:page_rejected(name, page.stage_name(work), reason))
-  }
+  claim records_work(old self, name, outcome, self)
 
   edit slot = @slots.get(name) else return  // The desk dropped the page during the call.
   earlier = standing(slot)
@@ -632,4 +436,161 @@ fn notice_of(name: Str, fate: Fate) -> Notice {
     :printed(_) => :printed(name)
     :refused(reason) => :print_refused(name, reason)
   }
+}
+
+// ## The terms of the claims
+// `was` is the paper before an event, and `next` is the paper after it.
+
+// Returns the edition as its cutoff leaves it, or none if that hasn't come by `now`.
+spec fn closed_by(was: Paper, name: Text, now: Moment) -> Closed? {
+  if was.open.get(name) is some(due) and due.cutoff <= now {
+    some(Closed { edition: due, fate: due.freeze(was.slots) })
+  } else {
+    was.closed.get(name)
+  }
+}
+
+spec fn leaves_open_until_cutoff(was: Paper, now: Moment, next: Paper) -> Bool {
+  every name: Text {
+    next.open.get(name)
+      == if was.open.get(name) is some(planned) and planned.cutoff > now {
+        some(planned)
+      } else {
+        none
+      }
+  }
+}
+
+// The event is the printer's answer to this very sending of the edition.
+spec fn is_settled_by(sent: Closed, name: Text, event: Event, settled: Closed) -> Bool {
+  sent.fate is :frozen(_)
+    and settled.fate is :printed(_) | :refused(_)
+    and settled.resends == sent.resends
+    and event is :delivered(answered, resends, _)
+    and answered == name
+    and resends == sent.resends
+}
+
+// What the printer is being sent, or would be after a resend.
+spec fn held_sheets(closed: Closed) -> List<Sheet>? {
+  if closed.fate is :frozen(sheets) { sheets } else { closed.refused_sheets }
+}
+
+// Each alert names just the pages that had neither a proof nor an approved fallback at cutoff.
+spec fn alerts_blocked_editions(was: Paper, now: Moment, next: Paper) -> Bool {
+  every name, due in was.open {
+    if due.cutoff <= now and due.pages.any(listed => edition.is_gap(was.slots[listed])) {
+      next.unannounced.has(
+        :blocked(name, due.pages.filter(listed => edition.is_gap(was.slots[listed])))
+      )
+    }
+  }
+}
+
+spec fn adds_only_cutoffs(earlier: [Notice], notices: [Notice]) -> Bool {
+  earlier.is_prefix_of(notices)
+    and every at in earlier.size..notices.size { notices[at] is :frozen(_, _) | :blocked(_, _) }
+}
+
+// A last call that has come leaves an alert, and is remembered, so that it doesn't come again.
+spec fn gives_last_calls(was: Paper, now: Moment, next: Paper) -> Bool {
+  alerts = every name: Text {
+    if clock_needs_alert(was.lineup(), was.closing, name, now) {
+      has_last_call(next.unannounced, name)
+    }
+  }
+
+  alerts and every name: Text {
+    next.closing.has(name) == is_closing(next.lineup(), name, now)
+  }
+}
+
+spec fn is_too_late_for(new_plan: Plan, closed: Map<Text, Closed>, now: Moment) -> Bool {
+  any name, planned in new_plan.editions { is_too_late(planned, closed.get(name), now) }
+}
+
+spec fn is_too_late(planned: Edition, closed: Closed?, now: Moment) -> Bool {
+  was = closed?.edition else return planned.cutoff <= now
+  planned.cutoff != was.cutoff or planned.pages != was.pages
+}
+
+spec fn adopts(was: Paper, new_plan: Plan, next: Paper) -> Bool {
+  // All of the plan's pages are kept, in its order, which breaks ties between them.
+  has_pages = next.slots.keys() == new_plan.pages.keys()
+    and every name, _ in new_plan.pages { next.slots.has(name) }
+
+  // Its drafts and fallbacks replace the old ones, and an unchanged page keeps its work.
+  has_drafts = every name, slot in next.slots {
+    new_plan.pages.get(name) is some(planned) and follows_plan(slot, planned, was.slots.get(name))
+  }
+
+  // The open editions are the plan's, as it gives them, apart from those that have closed.
+  has_editions = every name: Text {
+    next.open.get(name) == if next.closed.has(name) { none } else { new_plan.editions.get(name) }
+  }
+
+  has_pages and has_drafts and has_editions
+}
+
+// Each stage keeps its result if its input is the same. Otherwise nothing of the old draft is left.
+spec fn follows_plan(slot: Slot, planned: PlannedPage, earlier: Slot?) -> Bool {
+  made = slot.page
+  slot.fallback == planned.fallback
+    and slot.is_urgent == planned.is_urgent
+    and made.draft.text == planned.text
+    and made.draft.pictures == planned.pictures
+    and if earlier?.page is some(was) {
+      made.text == (if was.draft.text == planned.text { was.text } else { :waiting })
+        and made.pictures
+          == (if was.draft.pictures == planned.pictures { was.pictures } else { :waiting })
+        and made.proof == (if was.draft == made.draft { was.proof } else { :waiting })
+    } else {
+      made.text is :waiting and made.pictures is :waiting and made.proof is :waiting
+    }
+}
+
+spec fn protects_closing_editions(was: Paper, is_forced: Bool, now: Moment, next: Paper) -> Bool {
+  // Without force, no plan cancels a closing edition, or gives it a new missing page.
+  is_guarded = is_forced or every name, _ in was.open {
+    if is_closing(was.lineup(), name, now) { not harms(was.lineup(), next.lineup(), name) }
+  }
+
+  // A plan leaves an alert if it starts an edition closing, sets a closing one back, or cancels it.
+  alerts_setbacks = every name: Text {
+    if plan_needs_alert(was.lineup(), next.lineup(), name, now) {
+      has_last_call(next.unannounced, name)
+    }
+  }
+
+  alerts_cancellations = every name: Text {
+    if is_closing(was.lineup(), name, now) and not next.open.has(name) {
+      next.unannounced.has(:canceled(name))
+    }
+  }
+
+  is_guarded and alerts_setbacks and alerts_cancellations
+}
+
+spec fn records_work(was: Paper, name: Str, outcome: Outcome, next: Paper) -> Bool {
+  // An answer changes only its own page, as `Page.record` does.
+  is_recorded = next.slots.keys() == was.slots.keys() and every other, earlier in was.slots {
+    next.slots.get(other) is some(slot)
+      and if other == name {
+        page.records(earlier.page, outcome, slot.page)
+          and slot == Slot { ..earlier, page: slot.page }
+      } else {
+        slot == earlier
+      }
+  }
+
+  // A page that stops at a rejection leaves an alert.
+  is_alerted = if outcome is :rejected(work, reason)
+      and was.slots.get(name) is some(earlier)
+      and earlier.page.needs(work) {
+    next.unannounced.has(:page_rejected(name, page.stage_name(work), reason))
+  } else {
+    true
+  }
+
+  is_recorded and is_alerted
 }
