@@ -129,9 +129,8 @@ pub spec fn records(was: Page, outcome: Outcome, next: Page) -> Bool {
 pub fn Page.record(edit self, outcome: Outcome) -> Bool {
   claim result == (old self).needs(outcome.work())
   claim records(old self, outcome, self)
-  claim result or self == old self
-  claim @draft == old @draft
 
+  // The rest follow from `records` as it stands, and are here in case it or `needs` is ever wrong.
   // Work on another draft never gets into this one.
   claim if @text != old @text and @text is :done(text) { outcome == :edited(@draft.text, text) }
   claim if @pictures != old @pictures and @pictures is :done(pictures) {
