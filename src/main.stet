@@ -8,7 +8,7 @@ import sockets
 import tasks
 import unix { Process }
 import web
-import ./paper { Event, Paper }
+import ./paper { Event }
 import ./plan
 import ./printer { Printer }
 import ./production { Production }
@@ -90,17 +90,11 @@ fn resend(folder: Path, name: Str) {
 
   claim never uses web.Http.send
 
-  _ = store.load(folder)  // A folder that isn't there has no turn to wait for.
+  store.check_usable(folder)  // A folder that isn't there has no turn to wait for.
   _ = store.change(folder, [Event.resent(name)])
   io.write_stdout("edition {name} will be sent again\n") catch e {
     fail error.other("edition {name} will be sent again, but the output was lost: {e}")
   }
-}
-
-fn current_paper(folder: Path) -> Paper {
-  var state = store.load(folder)
-  state.apply(:time_passed, Clock.now())  // A cutoff counts even if no worker has saved it yet.
-  state
 }
 
 fn connect(timeout: Duration) -> Services {
@@ -119,9 +113,9 @@ fn connect(timeout: Duration) -> Services {
   Services { production: Production { api: production_api }, printer: Printer { api: printer_api } }
 }
 
-// Loading first reports a mistyped folder now, so that it isn't waited on all night.
+// Checking first reports a mistyped folder now, so that it isn't waited on all night.
 fn claim_folder(folder: Path) -> WorkerLock {
-  _ = store.load(folder)
+  store.check_usable(folder)
   WorkerLock.new(folder)
 }
 
@@ -162,7 +156,7 @@ fn run(command: Command) -> u8 {
     :submit(desk, plan_file, options) => submit(desk.path(), plan_file.path(), options)
     :run(desk, limits) => return run_worker(desk.path(), limits)
     :status(desk) => io.write_stdout(status.report(store.load_settled(desk.path())))
-    :outlook(desk) => io.write_stdout(status.outlooks(current_paper(desk.path())))
+    :outlook(desk) => io.write_stdout(status.outlooks(store.load_current(desk.path())))
     :resend(desk, name) => resend(desk.path(), name)
   }
 

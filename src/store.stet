@@ -42,6 +42,7 @@ claim every state: Paper {
 // Starting afresh from a damaged file would forget which editions have been printed.
 fn decode(saved: [u8]) -> Paper { bytes.try_decode<Paper>(saved) else fail Unusable.damaged }
 
+// Returns the paper as it was last saved.
 pub fn load(folder: Path) -> Paper {
   saved = io.read(state_file(folder)) catch io.Error { reason: :missing, .. } {
     fail Unusable.no_plan
@@ -50,7 +51,20 @@ pub fn load(folder: Path) -> Paper {
   decode(saved)
 }
 
-// Returns the paper with the cutoffs that have come, saved or not. What they did is final.
+// Fails unless the folder has a paper that can be read. It takes no turn, and creates nothing.
+pub fn check_usable(folder: Path) { _ = load(folder) }
+
+// Returns the paper as it stands now, since a cutoff counts even if no worker has saved it yet. It
+// never waits, so a save that's under way may still change what that cutoff did. That suits
+// `outlook`, which only shows the editions that are still open.
+pub fn load_current(folder: Path) -> Paper {
+  var state = load(folder)
+  state.apply(:time_passed, Clock.now())
+  state
+}
+
+// Does the same, but waits for such a save, so what each cutoff did is final. `status` needs that,
+// since a desk that's wrongly told that an edition is blocked may print it again under a new name.
 pub fn load_settled(folder: Path) -> Paper {
   claim never uses files except [files.read, take_turn, io.sync]
 
