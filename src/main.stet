@@ -8,6 +8,7 @@ import sockets
 import tasks
 import unix { Process }
 import web
+import ./locked_folder { LockedFolder }
 import ./paper { Event }
 import ./plan
 import ./printer { Printer }
@@ -17,14 +18,13 @@ import ./service
 import ./status
 import ./store
 import ./worker { Services }
-import ./worker_lock { WorkerLock }
 
-// The saved paper only changes through `store.change`, and the services are only called by `ask`.
+// The saved paper only changes through the store, and the services are only called by `ask`.
 claim never uses files except [
   files.read,
   io.make_folders,
   io.lock,
-  store.change,
+  store.change_checked,
   store.load_settled,
   reporter.Reporter.write_log,
 ]
@@ -85,7 +85,7 @@ fn submit(folder: Path, plan_file: Path, options: Submit) {
 fn resend(folder: Path, name: Str) {
   // The desk is only told once it's saved, and the sending is left to the worker.
   claim before io.write_stdout(_) {
-    any store.change(_, events, _) returned _ { events == [Event.resent(name)] }
+    any store.change(_, events) returned _ { events == [Event.resent(name)] }
   }
 
   claim never uses web.Http.send
@@ -111,12 +111,6 @@ fn connect(timeout: Duration) -> Services {
   }
 
   Services { production: Production { api: production_api }, printer: Printer { api: printer_api } }
-}
-
-// Checking first reports a mistyped folder now, so that it isn't waited on all night.
-fn claim_folder(folder: Path) -> WorkerLock {
-  store.check_usable(folder)
-  WorkerLock.new(folder)
 }
 
 // Enough for the runtime, the desk's folder and the deliveries.
@@ -145,10 +139,10 @@ fn run_worker(folder: Path, limits: Limits) -> u8 {
 }
 
 fn work(folder: Path, services: Services, jobs: Jobs) {
-  lock = tasks.uncanceled(forever, () => claim_folder(folder))
+  locked = tasks.uncanceled(forever, () => LockedFolder.new(folder))
 
   // The worker reports failed calls itself.
-  with Http = client.new_pool(quiet: true) { worker.run(folder, lock, services, jobs) }
+  with Http = client.new_pool(quiet: true) { worker.run(locked, services, jobs) }
 }
 
 fn run(command: Command) -> u8 {

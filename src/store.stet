@@ -3,7 +3,6 @@
 import bytes
 import io
 import ./paper { Event, Paper }
-import ./worker_lock { WorkerLock }
 
 // A command that was suspended in the middle of a change mustn't hang the others.
 const turn_wait = 10s
@@ -96,13 +95,17 @@ fn apply_now(take state: Paper, events: [Event]) -> Change {
 }
 
 // Saves all of the events or none, and returns the paper as it was saved. They happen at the time
-// when this run gets its turn, so nothing can be slipped in behind a cutoff. A worker passes its
-// lock, since the folder may be replaced while it waits for that turn.
-pub fn change(folder: Path, events: [Event], lock: read WorkerLock? = none) -> Change {
+// when this run gets its turn, so nothing can be slipped in behind a cutoff.
+pub fn change(folder: Path, events: [Event]) -> Change {
+  change_checked(folder, events, () => {})
+}
+
+// Does the same, but calls `check` once it has its turn, and saves nothing if that fails.
+pub fn change_checked<E>(folder: Path, events: [Event], check: fn() fails E) -> Change {
   _turn = take_turn(folder)
   var made = Change { state: Paper.new() }
   io.update(state_file(folder), wait: turn_wait, contents => {
-    if lock is some(held) { held.check() }
+    check()
     if contents is none and events is not [:submitted(_, _)] { fail Unusable.no_plan }
     state = if contents is some(saved) { decode(saved) } else { Paper.new() }
     made = apply_now(state, events)

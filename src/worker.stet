@@ -6,15 +6,14 @@ import queue
 import system
 import tasks
 import ./dispatcher { Dispatcher, troubled_after }
+import ./locked_folder { LockedFolder, Taken }
 import ./paper { Event, Paper }
 import ./printer { Printer }
 import ./production { Production }
 import ./reporter { Reporter, Unprinted }
 import ./schedule { Call }
 import ./service { Setback }
-import ./store
 import ./switchboard { Lines, Switchboard }
-import ./worker_lock { Taken, WorkerLock }
 
 // How often to look for a new plan, a cutoff or a retry, if no call ends sooner.
 const poll_interval = 1s
@@ -40,8 +39,7 @@ fn calls(take request: queue.Request<Call>) -> queue.Response<Call> { Calls.hand
 fn replies(take request: queue.Request<Reply>) -> queue.Response<Reply> { Replies.handle(request) }
 
 type Worker {
-  folder: Path,
-  lock: WorkerLock,
+  folder: LockedFolder,
   dispatcher: Dispatcher,
   reporter: Reporter,
   unsaved: List<Event> = [],
@@ -51,12 +49,11 @@ type Worker {
 
 // Works until it's canceled, and then saves the answers that have come. Fails if another
 // worker takes over the folder's name.
-pub fn run(folder: Path, take lock: WorkerLock, services: Services, jobs: Int) {
+pub fn run(take folder: LockedFolder, services: Services, jobs: Int) {
   var worker = Worker {
-    folder,
-    lock,
+    reporter: Reporter.new(folder.path),
     dispatcher: Dispatcher.new(jobs),
-    reporter: Reporter.new(folder),
+    folder,
   }
 
   // The dispatcher limits the calls, so neither their queues nor the pool has to. Lines only pile
@@ -253,21 +250,25 @@ fn Worker.wind_up(edit self) {
 
 // After a failure, the folder may not be this worker's any more.
 fn Worker.log_alerts(edit self, lock_wait: Duration) {
-  if not @lock.is_superseded() { @reporter.write_log(lock_wait) }
+  if not @folder.is_superseded() { @reporter.write_log(lock_wait) }
 }
 
 // Saves the replies that have come, and any cutoff or last call that's due. Returns the paper as
 // it's saved.
 fn Worker.catch_up(edit self) -> Paper {
+  // The paper is the saved one, from the folder that this worker has locked.
+  claim never uses files except [LockedFolder.follow_name, LockedFolder.load, LockedFolder.change]
   claim if succeeds {
-    (any store.load(_) returned saved { identical(saved, result) })
-      or (any store.change(_, _, _) returned saved { identical(saved.state, result) })
+    LockedFolder.load never failed
+      and LockedFolder.change never failed
+      and ((any LockedFolder.load(_) returned saved { identical(saved, result) })
+        or (any LockedFolder.change(_, _) returned saved { identical(saved, result) }))
   }
 
   // An answer is only forgotten once it's saved.
   claim if succeeds { @unsaved.is_empty() } else { (old @unsaved).is_prefix_of(@unsaved) }
   claim if succeeds and not (old @unsaved).is_empty() {
-    any store.change(_, events, _) returned _ { (old @unsaved).is_prefix_of(events) }
+    any LockedFolder.change(_, events) returned _ { (old @unsaved).is_prefix_of(events) }
   }
 
   // That goes for one that has just come, too.
@@ -275,31 +276,29 @@ fn Worker.catch_up(edit self) -> Paper {
     if fails and reply is :answered(_, event) { @unsaved.has(event) }
   }
 
-  claim before store.change(_, events, _) {
+  claim before LockedFolder.change(_, events) {
     every Worker.receive(_, reply) returned _ {
       if reply is :answered(_, event) { events.has(event) }
     }
   }
 
-  // Nothing is done with a paper until it's known to be from the folder that this worker has
-  // locked.
-  claim after store.load(_) returned _ { WorkerLock.check called }
-  claim after store.change(_, _, _) returned _ { WorkerLock.check called }
-  claim if succeeds { WorkerLock.check never failed }
-
   for reply in queue.drain(replies) { @receive(reply) }
-  @lock.follow()
-  if @unsaved.is_empty() {
-    state = store.load(@folder)
-    @lock.check()
-    if not state.is_behind(Clock.now()) { return state }
-    @unsaved.push(:time_passed)
-  }
+  @folder.follow_name()
+  if @unsaved.is_empty() { @load_or_save_time() } else { @save_events() }
+}
 
-  saved = store.change(@folder, @unsaved, @lock)
-  @lock.check()
+// With no answer to save, it only writes if a cutoff or a last call has come.
+fn Worker.load_or_save_time(edit self) -> Paper {
+  state = @folder.load()
+  if not state.is_behind(Clock.now()) { return state }
+  @unsaved.push(:time_passed)
+  @save_events()
+}
+
+fn Worker.save_events(edit self) -> Paper {
+  saved = @folder.change(@unsaved)
   @unsaved.clear()
-  saved.state
+  saved
 }
 
 fn Worker.receive(edit self, reply: Reply) {
