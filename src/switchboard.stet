@@ -8,7 +8,7 @@ const has_ended = tasks.Notify.new()
 // The calls that have been sent off and haven't ended, and those of them that are being hung up on.
 pub type Switchboard { open: Set<Call> = Set(), cut: Set<Call> = Set() }
 
-pub shared port Lines = Switchboard { connect, cut_off, disconnect, is_cut, is_any_cut }
+pub shared port OpenCalls = Switchboard { connect, cut_off, disconnect, is_cut, is_any_cut }
 
 pub fn Switchboard.new() -> Switchboard { Switchboard {} }
 
@@ -29,16 +29,16 @@ fn Switchboard.is_cut(self, call: Call) -> Bool { @cut.has(call) }
 fn Switchboard.is_any_cut(self) -> Bool { not @cut.is_empty() }
 
 // Even a task that panics ends its call, or `hang_up` would wait for it all night.
-unique type Line { call: Call } cleanup Lines.disconnect(call)
+unique type OpenCall { call: Call } cleanup OpenCalls.disconnect(call)
 
 // Runs `make` for a call that has been connected, and cancels it if the worker hangs up.
 pub fn until_hung_up<R>(call: Call, make: fn() -> R) -> R {
-  _line = Line { call }
-  tasks.cancel_when(make, () => { _ = was_cut.wait_until(() => Lines.is_cut(call)) })
+  _open = OpenCall { call }
+  tasks.cancel_when(make, () => { _ = was_cut.wait_until(() => OpenCalls.is_cut(call)) })
 }
 
 // Returns once these calls have ended, which takes no answer from the service.
 pub fn hang_up(calls: [Call]) {
-  Lines.cut_off(calls)
-  _ = has_ended.wait_until(() => not Lines.is_any_cut())
+  OpenCalls.cut_off(calls)
+  _ = has_ended.wait_until(() => not OpenCalls.is_any_cut())
 }

@@ -13,7 +13,7 @@ import ./production { Production }
 import ./reporter { Reporter, Unprinted }
 import ./schedule { Call }
 import ./service { Setback }
-import ./switchboard { Lines, Switchboard }
+import ./switchboard { OpenCalls, Switchboard }
 
 // How often to look for a new plan, a cutoff or a retry, if no call ends sooner.
 const poll_interval = 1s
@@ -32,6 +32,7 @@ type Reply = answered(Call, Event) | failed(Call, Setback)
 
 data Failure { call: Call, setback: Setback, at: MonotonicTime }
 
+// The calls that are waiting for a task, and the replies that are waiting for the next round.
 shared port Calls = queue.Queue<Call> { handle }
 shared port Replies = queue.Queue<Reply> { handle }
 
@@ -56,11 +57,12 @@ pub fn run(take folder: LockedFolder, services: Services, jobs: Int) {
     folder,
   }
 
-  // The dispatcher limits the calls, so neither their queues nor the pool has to. Lines only pile
-  // up while the output is paused, at a few for each draft and edition.
+  // Nothing here needs a limit of its own. The dispatcher limits the calls, and so their replies
+  // and their tasks. `Unprinted` only grows while the output is paused, by a few lines for each
+  // draft and edition.
   with Calls = queue.Queue<Call>.new(system.no_limit),
       Replies = queue.Queue<Reply>.new(system.no_limit),
-      Lines = Switchboard.new(),
+      OpenCalls = Switchboard.new(),
       Unprinted = queue.Queue<Text>.new(system.no_limit) {
     {
       _ = tasks.all(
@@ -233,7 +235,7 @@ fn Worker.run_round(edit self) {
 }
 
 fn send_off(take call: Call) {
-  if call is :stage(_, _) { Lines.connect(call) }
+  if call is :stage(_, _) { OpenCalls.connect(call) }
   if not queue.try_put(calls, call) { panic("the queue has no limit, and is never closed") }
 }
 
