@@ -67,6 +67,36 @@ pub fn Dispatcher.new(jobs: Int) -> Dispatcher {
   Dispatcher { jobs }
 }
 
+// The stages that lost their places, to be hung up on, and the calls to make.
+pub data Moves { ended: List<Call> = [], started: List<Call> = [] }
+
+// Chooses a round's moves, from the calls that `state` needs.
+pub fn Dispatcher.choose(edit self, state: Paper, needed: [Call], now: MonotonicTime) -> Moves {
+  proved require needed.all_distinct(call => call),
+    is_in_order(state, needed),
+    every call in needed { is_needed(state, call) }
+
+  // Each step goes by the same calls, and the moves are just what the three of them chose.
+  claim before Dispatcher.drop_needless(_, given) { given == needed }
+  claim before Dispatcher.start(_, given, _) { given == needed }
+  claim before Dispatcher.give_way(_, paper, given, _) {
+    identical(paper, state) and given == needed
+  }
+
+  claim last Dispatcher.drop_needless returned needless
+    and last Dispatcher.start returned placed
+    and last Dispatcher.give_way returned giving_way
+    and result.ended == needless + giving_way.ended
+    and result.started == placed + giving_way.started
+  claim result.started.all_distinct(call => call)
+
+  // No stage gives way while a place is free, or is only held by a needless call.
+  needless = @drop_needless(needed)
+  placed = @start(needed, now)
+  giving_way = @give_way(state, needed, now)
+  Moves { ended: needless + giving_way.ended, started: placed + giving_way.started }
+}
+
 // Returns how many times in a row this call has failed.
 pub fn Dispatcher.failures(self, call: Call) -> Size { @retries.get(call)?.failures else 0 }
 
@@ -122,7 +152,7 @@ fn Dispatcher.release(edit self, call: Call) {
 }
 
 // Frees the places of the stages that are no longer needed, and returns those, to be hung up on.
-pub fn Dispatcher.drop_needless(edit self, needed: [Call]) -> List<Call> {
+fn Dispatcher.drop_needless(edit self, needed: [Call]) -> List<Call> {
   claim every call: Call {
     result.has(call) == ((old @places).has(call) and not needed.has(call))
   }
@@ -143,7 +173,7 @@ pub fn Dispatcher.drop_needless(edit self, needed: [Call]) -> List<Call> {
 
 // Returns the calls to make now, from `needed`, which has the most pressing first. Deliveries
 // aren't limited, so they never wait behind the stages.
-pub fn Dispatcher.start(edit self, needed: [Call], now: MonotonicTime) -> List<Call> {
+fn Dispatcher.start(edit self, needed: [Call], now: MonotonicTime) -> List<Call> {
   proved require needed.all_distinct(call => call)
 
   // No needless call can keep another waiting.
@@ -431,16 +461,8 @@ spec fn Dispatcher.may_give_way(self, call: Call, now: MonotonicTime) -> Bool {
   @places.get(call) is some(place) and now - place.since >= 5s
 }
 
-// The stages that gave way, to be hung up on, and the ones that took their places.
-pub data GivingWay { ended: List<Call> = [], started: List<Call> = [] }
-
 // Has less pressing stages give way to untroubled ones that found no place free.
-pub fn Dispatcher.give_way(
-  edit self,
-  state: Paper,
-  needed: [Call],
-  now: MonotonicTime,
-) -> GivingWay {
+fn Dispatcher.give_way(edit self, state: Paper, needed: [Call], now: MonotonicTime) -> Moves {
   proved require needed.all_distinct(call => call),
     is_in_order(state, needed),
     every call in needed { is_needed(state, call) }
@@ -462,7 +484,7 @@ pub fn Dispatcher.give_way(
     }
   }
 
-  if not @places.any((_, place) => place.may_give_way(now)) { return GivingWay {} }
+  if not @places.any((_, place) => place.may_give_way(now)) { return Moves {} }
 
   var waiting = needed.filter(
     call => call is :stage(_, _) and @is_ready(call, now) and @failures(call) < troubled_after
@@ -486,7 +508,7 @@ pub fn Dispatcher.give_way(
     if @may_give_way(call, now) { could_give_way[count..].has(call) }
   }
 
-  GivingWay { ended: giving_way, started: waiting }
+  Moves { ended: giving_way, started: waiting }
 }
 
 fn Dispatcher.give_way_in_pairs(edit self, from: [Call], to: [Call], now: MonotonicTime) {

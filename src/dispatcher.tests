@@ -200,7 +200,7 @@ test "whatever has failed, each place goes to the call whose turn it is" (seed: 
       expected.push(calls[at].call)
     }
 
-    var giving_way = GivingWay {}
+    var giving_way = Moves {}
     while next_to_give_way(calls) is some((taker, giver)) {
       (calls[taker].place, calls[taker].rounds_held) = (:held_untroubled, 0)
       calls[giver].place = :not_held

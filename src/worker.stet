@@ -158,79 +158,60 @@ fn Worker.coordinate(edit self) {
 }
 
 fn Worker.run_round(edit self) {
-  // A call only starts if the dispatcher chose it, from what the saved paper needs.
+  // The failures are judged, and then the calls are chosen, by what the saved paper needs.
   claim before schedule.needed_calls(state) {
     last Worker.catch_up returned saved and identical(saved, state)
   }
 
-  claim before Dispatcher.start(_, needed, _) {
-    last schedule.needed_calls returned listed and listed == needed
-  }
-
-  claim before Dispatcher.drop_needless(_, needed) {
-    last schedule.needed_calls returned listed and listed == needed
-  }
-
-  claim before Dispatcher.give_way(_, state, needed, _) {
-    (last Worker.catch_up returned saved and identical(saved, state))
-      and (last schedule.needed_calls returned listed and listed == needed)
-  }
-
-  claim before send_off(call) { not send_off(call) called }
-  claim before send_off(call) {
-    last Dispatcher.start returned chosen
-      and last Dispatcher.give_way returned giving_way
-      and (chosen + giving_way.started).has(call)
-  }
-
-  // Failures are judged by that same paper, while the calls still have their places.
   claim before Worker.count_failures(_, needed) {
     last schedule.needed_calls returned listed and listed == needed
   }
 
-  claim before Dispatcher.drop_needless(_, _) { Worker.count_failures returned _ }
-
-  // The worker hangs up on just the calls that lost their places, before any other starts.
-  claim before switchboard.hang_up(ended) {
-    last Dispatcher.drop_needless returned needless
-      and last Dispatcher.give_way returned giving_way
-      and ended == needless + giving_way.ended
+  claim before Dispatcher.choose(_, state, needed, _) {
+    Worker.count_failures returned _
+      and (last Worker.catch_up returned saved and identical(saved, state))
+      and (last schedule.needed_calls returned listed and listed == needed)
   }
 
-  claim before send_off(_) { switchboard.hang_up returned _ }
+  // The worker hangs up on just the calls that lost their places. After that, it makes just those
+  // that were chosen, once each.
+  claim before switchboard.hang_up(ended) {
+    last Dispatcher.choose returned moves and ended == moves.ended
+  }
+
+  claim before send_off(call) {
+    switchboard.hang_up returned _
+      and not send_off(call) called
+      and last Dispatcher.choose returned moves
+      and moves.started.has(call)
+  }
 
   // Once the paper is saved, each of those calls starts, whatever becomes of the alerts.
   claim Worker.catch_up called
-  claim after Worker.catch_up(_) returned _ {
-    Dispatcher.start called and Dispatcher.give_way called
+  claim after Worker.catch_up(_) returned _ { Dispatcher.choose called }
+  claim after Dispatcher.choose(_, _, _, _) returned moves {
+    every call in moves.started { send_off(call) called }
   }
 
-  claim after Dispatcher.start(_, _, _) returned chosen {
-    every call in chosen { send_off(call) called }
-  }
-
-  claim after Dispatcher.give_way(_, _, _, _) returned giving_way {
-    every call in giving_way.started { send_off(call) called }
-  }
-
+  // Saving comes first, so that a crash can't leave the printer with an edition that the folder
+  // would freeze differently.
   state = @catch_up()
   needed = schedule.needed_calls(state)
-  @count_failures(needed)
-  now = Clock.monotonic()
-  needless = @dispatcher.drop_needless(needed)
-  placed = @dispatcher.start(needed, now)
-  giving_way = @dispatcher.give_way(state, needed, now)
-  switchboard.hang_up(needless + giving_way.ended)
 
-  started = placed + giving_way.started
-  prove started.all_distinct(call => call)
-  for at, call in started {
-    invariant every earlier in started[..at] { send_off(earlier) called }
+  // A failed call gives up its place here, in time for this round to give that to another.
+  @count_failures(needed)
+  moves = @dispatcher.choose(state, needed, Clock.monotonic())
+
+  // Hanging up comes before starting, so that the service never has more than `--jobs` calls.
+  switchboard.hang_up(moves.ended)
+  for at, call in moves.started {
+    invariant every earlier in moves.started[..at] { send_off(earlier) called }
 
     send_off(call)
   }
 
-  // The reporter says if it can't write the log, and the notices wait for the next round.
+  // This comes last, so that trouble with the log holds up no call. The reporter says if it can't
+  // write there, and the notices wait for the next round.
   @announce(state, lock_wait: 0s) catch _ {}
 }
 
