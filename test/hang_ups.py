@@ -1,18 +1,11 @@
-#!/usr/bin/env python3
+#!/usr/bin/env -S python3 -B
 # Runs the built program, $PROGRAM, against a service that sees when the worker hangs up, which the
 # fakes can't. It never answers a call for a stuck draft, nor the first delivery.
-import datetime
 import json
-import os
 import pathlib
 import select
-import subprocess
-import sys
-import time
 
-sys.dont_write_bytecode = True
-sys.path.insert(0, str(pathlib.Path(__file__).resolve().parent.parent / "demo"))
-from services import Handler, Services
+from harness import Handler, Running, after, serve, status, submit
 
 JOBS = 4
 
@@ -47,41 +40,24 @@ def held(prefix):
     return sorted(name for name, line in calls if not select.select([line], [], [], 0)[0])
 
 
-def submit(editions, pages):
-    pathlib.Path("plan.json").write_text(json.dumps({"editions": editions, "pages": pages}))
-    subprocess.run([program, "submit", "desk", "plan.json"], check=True)
-
-
 def is_complete(page):
-    shown = subprocess.run([program, "status", "desk"], check=True, stdout=subprocess.PIPE, text=True)
-    return f"page {page}: complete" in shown.stdout
+    return f"page {page}: complete" in status()
 
 
-def wait_until(is_done):
-    deadline = time.monotonic() + 30
-    while not is_done():
-        assert worker.poll() is None and time.monotonic() < deadline, held("")
-        time.sleep(0.05)
-
-
-program = os.environ["PROGRAM"]
 stalled, over_jobs = [], []
-services = Services(int(os.environ["PORT"]))
-services.RequestHandlerClass = Stalling
-os.environ["PRODUCTION_URL"] = os.environ["PRINTER_URL"] = f"http://127.0.0.1:{services.server_port}"
+serve(handler=Stalling)
 
-cutoff = (datetime.datetime.now(datetime.timezone.utc) + datetime.timedelta(seconds=3)).isoformat()
 stuck = {"text": "stuck", "pictures": ["stuck"], "fallback": {"text": "Standby", "approved_by": "Ann"}}
-submit({"city": {"cutoff": cutoff, "pages": ["a"]}}, {"a": stuck, "b": stuck})
+submit({"city": {"cutoff": after(3), "pages": ["a"]}}, {"a": stuck, "b": stuck})
 
-with open("output", "w") as output:
-    worker = subprocess.Popen([program, "run", "desk", "--jobs", str(JOBS), "--timeout", "2m"], stdout=output)
-try:
-    wait_until(lambda: held("") == ["copy a", "copy b", "editions/city", "picture a", "picture b"])
+output = open("output", "w")
+options = ["--jobs", str(JOBS), "--timeout", "2m"]
+with Running("run", "desk", *options, output=output, explain=lambda: held("")) as worker:
+    worker.wait_until(lambda: held("") == ["copy a", "copy b", "editions/city", "picture a", "picture b"])
 
     # A plan drops one page and changes the other's text, so only that one's picture carries on.
     submit({}, {"b": {**stuck, "text": "Storm"}, "c": {"text": "Flood"}})
-    wait_until(lambda: is_complete("c"))
+    worker.wait_until(lambda: is_complete("c"))
     assert held("") == ["editions/city", "picture b"] and len(stalled) == 5
 
     # Two more stuck pages fill the places, and the one that isn't urgent gives way to a page that is.
@@ -89,13 +65,10 @@ try:
     pages = {"b": {**urgent, "text": "Storm"}, "d": urgent, "e": {**stuck, "pictures": []}}
     submit({}, pages)
     filled = ["copy d", "copy e", "editions/city", "picture b", "picture d"]
-    wait_until(lambda: held("") == filled)
+    worker.wait_until(lambda: held("") == filled)
     submit({}, {**pages, "f": {**urgent, "text": "Gale", "pictures": []}})
-    wait_until(lambda: is_complete("f") and held("") == filled)
+    worker.wait_until(lambda: is_complete("f") and held("") == filled)
     assert [name for name, _ in stalled[8:]] == ["copy e"]
 
     assert not over_jobs
     assert "fail" not in pathlib.Path("output").read_text()
-finally:
-    worker.kill()
-    worker.wait()

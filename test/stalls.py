@@ -1,17 +1,9 @@
-#!/usr/bin/env python3
+#!/usr/bin/env -S python3 -B
 # Runs the built program, $PROGRAM, through stalls that only real sockets and pipes can show. Nobody
 # reads its output, and the one host that has both services never finishes a production answer.
-import datetime
-import json
-import os
-import pathlib
-import subprocess
-import sys
 import time
 
-sys.dont_write_bytecode = True
-sys.path.insert(0, str(pathlib.Path(__file__).resolve().parent.parent / "demo"))
-from services import Handler, Services
+from harness import ALERTS, Handler, Running, after, full_pipe, serve, submit
 
 
 class Trickling(Handler):
@@ -29,56 +21,23 @@ class Trickling(Handler):
             pass
 
 
-def full_pipe():
-    reader, writer = os.pipe()
-    os.set_blocking(writer, False)
-    try:
-        while True:
-            os.write(writer, b"\n")
-    except BlockingIOError:
-        os.set_blocking(writer, True)
-        return reader, writer
-
-
-def wait_until(is_done):
-    deadline = time.monotonic() + 40
-    while not is_done():
-        assert worker.poll() is None and time.monotonic() < deadline
-        time.sleep(0.05)
-
-
-def after(seconds):
-    return (datetime.datetime.now(datetime.timezone.utc) + datetime.timedelta(seconds=seconds)).isoformat()
-
-
-program = os.environ["PROGRAM"]
 calls = []
-services = Services(int(os.environ["PORT"]))
-services.RequestHandlerClass = Trickling
-os.environ["PRODUCTION_URL"] = os.environ["PRINTER_URL"] = f"http://127.0.0.1:{services.server_port}"
+services = serve(handler=Trickling)
 
 fallback = {"text": "Standby", "approved_by": "Ann"}
-pathlib.Path("plan.json").write_text(json.dumps({
-    "editions": {
-        "county": {"cutoff": after(3), "pages": ["sport"]},
-        "city": {"cutoff": after(5), "pages": ["front"]},
-    },
-    "pages": {"front": {"text": "Storm", "fallback": fallback}, "sport": {"text": "Draw"}},
-}))
-subprocess.run([program, "submit", "desk", "plan.json"], check=True)
+editions = {
+    "county": {"cutoff": after(3), "pages": ["sport"]},
+    "city": {"cutoff": after(5), "pages": ["front"]},
+}
+submit(editions, {"front": {"text": "Storm", "fallback": fallback}, "sport": {"text": "Draw"}})
 
 _reader, output = full_pipe()
-worker = subprocess.Popen([program, "run", "desk", "--jobs", "3", "--timeout", "15s"], stdout=output)
-try:
+with Running("run", "desk", "--jobs", "3", "--timeout", "15s", output=output) as worker:
     # The edition goes out while the first calls still hold every place.
-    wait_until(lambda: services.print_runs and len(calls) >= 3)
+    worker.wait_until(lambda: services.print_runs and len(calls) >= 3, seconds=40)
     assert list(services.print_runs) == ["city"] and len(calls) == 3
 
-    # The timeout covers a whole answer, so those calls give way, though bytes keep coming.
-    wait_until(lambda: len(calls) > 3)
-    worker.terminate()
-    assert worker.wait(40) == 0
-    assert "ALERT edition county is blocked" in pathlib.Path("desk/alerts.log").read_text()
-finally:
-    worker.kill()
-    worker.wait()
+    # The timeout covers a whole answer, so those calls time out, though bytes keep coming.
+    worker.wait_until(lambda: len(calls) > 3, seconds=40)
+    worker.stop()
+    assert "ALERT edition county is blocked" in ALERTS.read_text()
