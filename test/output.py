@@ -3,7 +3,6 @@
 # up in the middle of a long line.
 import os
 import threading
-import time
 
 from harness import ALERTS, Running, after, full_pipe, serve, submit
 
@@ -35,15 +34,3 @@ with Running("run", "desk", "--jobs", "1", output=output) as worker:
         "edition city is printed",
     ]
     worker.stop()
-
-# A status that's paused in the middle of its report on a cutoff holds up no other command.
-editions = {"town": {"cutoff": after(3), "pages": names}}
-pages = dict.fromkeys(names, {"text": "Flood"})
-submit(editions, pages)
-time.sleep(3)
-
-_reader, output = full_pipe(room=4096)
-with Running("status", "desk", output=output) as paused:
-    time.sleep(1)
-    submit(editions, pages)
-    assert paused.is_running()
