@@ -1,17 +1,28 @@
 # Edition deadline page runner
 
-A worker that moves newspaper pages through copy, picture and proof, and delivers each edition to
-the printer at its cutoff. An incomplete page gives way to its approved fallback, and if it has
-none, the edition is blocked and the desk is alerted. A page that finishes late goes in the next
-edition. [SERVICES.md](SERVICES.md) has the two services' APIs, and [NOTES.md](NOTES.md) the finer
-rules.
+This is a command for a newspaper's production desk to leave running overnight, so that each edition
+goes to print on time.
+
+The desk submits a *plan*, which lists the pages and the *editions*, or print runs, that carry them.
+The *worker* then has a production service edit each page's text (*copy*), prepare its images
+(*picture*) and check both (*proof*). A page that has passed its proof is *complete*. At an
+edition's *cutoff*, the worker delivers it to a printing service. An incomplete page is replaced by
+its *fallback*, a standby version that an editor has approved. If it has none, the edition is
+*blocked* and the desk is alerted. A page that finishes late goes in the next edition.
+
+[SERVICES.md](SERVICES.md) has the two services' APIs, and [NOTES.md](NOTES.md) has the finer rules.
+[How we know it works](#how-we-know-it-works) says what's proved and what's only tested.
 
 ## Try it
-Build it with `stet build`, which writes tmp/main. Then this prints an edition in 10 seconds, with
-a fallback for the page that fails its proof.
+Run this from the top of the project, on Linux with Python 3. It builds the program, starts
+stand-ins for both services, and runs the worker for 15 seconds, through a cutoff.
 
 ```sh
-python3 demo/services.py 8080 20 &
+stet build
+python3 demo/services.py 8080 60 &
+until python3 -c 'import socket; socket.create_connection(("127.0.0.1", 8080))' 2> /dev/null
+do sleep 0.1; done  # Wait for the services to start.
+
 cat > tmp/plan.json <<END
 {
   "editions": {
@@ -26,13 +37,39 @@ cat > tmp/plan.json <<END
   }
 }
 END
+rm -rf tmp/desk  # A folder only lets an edition's name be used once.
 tmp/main submit tmp/desk tmp/plan.json
 export PRODUCTION_URL=http://127.0.0.1:8080 PRINTER_URL=http://127.0.0.1:8080
-timeout 15 tmp/main run tmp/desk
+timeout --preserve-status 15 tmp/main run tmp/desk
 tmp/main status tmp/desk
+kill $!
 ```
 
-An edition's name can only be used once, so remove tmp/desk before you try it again.
+`submit` warns that the edition would be blocked, since no work has been done yet. The worker then
+completes the front page. The sport page fails its proof, so the desk is alerted and its fallback is
+printed. At the end, `status` says:
+
+    edition monday-city: printed, with the fallback for sport
+    page front: complete
+    page sport: copy done, picture done, proof REJECTED "there's a typo", fallback approved
+
+## The plan
+A plan is a JSON object with two fields, `editions` and `pages`. Both are needed, and each is an
+object that maps names to entries, and may be empty. A name is made of ASCII letters, digits, `-`
+and `_`. A plan with any field that isn't listed here is refused.
+
+| Entry | Field | Needed | What it holds |
+|-|-|-|-|
+| Edition | `cutoff` | Yes | This is when its contents freeze, as in `2027-03-01T23:00:00Z` or `2027-03-02T00:00:00+01:00`. |
+| | `pages` | Yes | This lists its pages' names in print order. There must be at least one, all from the plan's `pages`, and none twice. |
+| | `last_call` | No | This is when the desk is warned of incomplete pages. See [Last call](#last-call). |
+| Page | `text` | Yes | This is the text to edit. |
+| | `pictures` | No | This lists the ids of its images in the production service. There are none by default. |
+| | `urgent` | No | If this is `true`, the page goes ahead of others that are otherwise as pressing. |
+| | `fallback` | No | This is its standby version, with the three fields below. |
+| Fallback | `text` | Yes | This is printed as it stands, without going through the stages. |
+| | `pictures` | No | This lists the ids of its images. There are none by default. |
+| | `approved_by` | No | This names the editor who approved it, and is taken on trust. It can't be blank. Without it, the fallback is never printed. |
 
 ## Commands
 | Command | What it does |
@@ -50,6 +87,20 @@ line. If a stop leaves half a line in output that's paused, it exits with 101.
 
 Folders from before there were last calls or `resend` go on working, but an older program can't read
 what this one saves. So restart the worker with this one before you use its `submit` or `resend`.
+
+## How large a paper it can take
+The worker slows down sharply beyond a few hundred pages, because it saves the whole paper each time
+that answers come. These times are for pages of 20 KB, the default `--jobs` and services that answer
+at once.
+
+| Pages | Time to proof them all |
+|-|-|
+| 120 | They took under 3 s. |
+| 400 | They took 14 to 25 s, and the worker wrote 4.9 GB. |
+| 2,000 | Only 1,238 were proofed in 180 s. |
+
+A higher `--jobs` helps if the service can take it, since each save then covers more answers. With
+`--jobs 200`, the 2,000 pages took about 20 s.
 
 ## Sending a refused edition again
 Once the printer's trouble is mended, `resend desk city` prints `edition city will be sent again`.
@@ -159,11 +210,25 @@ Deliveries take no place, never wait for one and never give way, and there's no 
 run at once.
 
 ## How we know it works
+In short, the program's decisions are proved, and carrying them out is only tested.
+
+- **It's proved** that an edition freezes with just the proofed pages or approved fallbacks that it
+  had at its cutoff, or else is blocked, and that nothing late gets into it. It's also proved that a
+  cutoff does what the outlook said, that an unforced plan can't cancel a closing edition or give it
+  a new missing page, and that calls are chosen in the order above.
+- **It's only tested** that editions really reach the printer on time, that saves survive a crash,
+  that alerts reach the desk, and that two workers can't share a folder. The same goes for all else
+  that depends on time, the disk or the network.
+- **It isn't guaranteed** by this program alone that no edition is printed twice. The printing
+  service has to recognize a repeated delivery.
+
+`stet prove --thorough` checks the proofs, and `stet test --thorough --scripts` runs the tests. The
+rest of this section has the details.
+
 ### Proved
 The *paper* is all that the folder keeps about pages and editions. A *change* to it is a plan, a
 service's answer, a resend or time passing. The proofs cover what one change does to the paper, and
-the alerts that it records there. That the change then reaches the disk, and that each alert reaches
-the desk, just once, is only tested.
+the alerts that it records there.
 
 **Pages and editions** (src/page, edition, plan and paper).
 - A page is complete only once a proof has passed its exact edited text and prepared pictures.
@@ -176,7 +241,7 @@ the desk, just once, is only tested.
   before its cutoff.
 - A plan that has been read is refused as too late exactly when it changes a closed edition's cutoff
   or pages, or gives any other edition a cutoff that has passed.
-- A refused plan changes nothing of the last plan. That a good plan is accepted is only tested.
+- A refused plan changes nothing of the last plan.
 - A frozen edition has each of its pages in order: the complete page, or else its approved fallback.
   An edition is blocked exactly when some page has neither.
 - An edition doesn't close early, and only a plan moves or cancels it. Work or a plan that arrives
@@ -192,27 +257,25 @@ the desk, just once, is only tested.
 - Blocking an edition records an alert that names just the missing pages. A rejected stage and a
   refused edition record one too. Each is kept until the worker marks it as reported.
 
-**Outlooks, last calls and the guard** (src/outlook, last_call, paper and main).
+**Outlooks, last calls and the guard** (src/outlook, lineup, last_call, paper and main).
 - With the same pages, a cutoff does what the outlook said: it's blocked by the same pages, or
   prints with the same fallbacks, in the same order.
 - Unless it's forced, no accepted plan cancels a closing edition or gives it a new missing page. So
   one that would have printed still would.
-- The guard's check objects to nothing else, and names just an edition's newly missing pages. That
-  `submit` gives the guard's refusal only when that check objects is only tested.
+- The guard's check objects to nothing else, and names just an edition's newly missing pages.
 - Whenever "Last call" above promises an alert, any change but a resend records one for that
-  edition. That it has the right outlook, and that there are no other last-call alerts, is only
-  tested.
+  edition.
 - A dry run writes no file and makes no folder.
 
-**Which calls are made** (src/schedule). The worker goes in *rounds*: it saves the answers that have
-come, and then starts calls. These are about one round.
+**Which calls are made** (src/schedule and dispatcher). The worker goes in *rounds*: it saves the
+answers that have come, and then starts calls. These are about one round.
 - The needed calls are exactly one delivery of each frozen edition, with its frozen contents, and
   one call for each waiting stage whose input is there. The printer's confirmation ends an edition's
   deliveries, and so does its refusal, until a resend. An incomplete page always needs a call,
   unless a stage rejected it.
 - Only needed, ready calls start, and none is under way twice. A ready delivery always starts.
 - Production calls never hold more places than there are, and no place is left empty while a call is
-  ready. That `--jobs` sets the number of places is only tested.
+  ready.
 - The free places go out in the order above, with its two exceptions, which are always applied.
 - Calls give way as described above: only to more pressing, untroubled ones, only after 5 s, and in
   that order. That changes no call's failures, no spare turn and no delivery. Afterwards no ready,
@@ -224,14 +287,15 @@ come, and then starts calls. These are about one round.
 - Before any call starts, every needless one loses its place. If one has failed, it isn't retried or
   reported, and earns no spare turn.
 
-**The worker and the services** (src/worker, printer, production, service, store and main).
-- A round hands over just the calls that were chosen, once each, and chooses them from the paper as
+**The worker and the services** (src/worker, locked_folder, printer, production, service, store and
+main).
+- A round sends off just the calls that were chosen, once each, and chooses them from the paper as
   it was loaded or saved. Answers that are waiting to be saved are kept if the save fails.
 - Before that, it asks to hang up on just the calls that lost their places.
 - The loop that runs the rounds never writes to standard output, and adds to the log without
   waiting for its lock.
 - No alert is marked as reported while lines are waiting for alerts.log, and those lines are kept
-  until they're written. That each alert gets its line is only tested.
+  until they're written.
 - A delivery's body depends only on the frozen pages, and has each of them in order, word for word,
   with the editor's name on a fallback.
 - Only a 200, 201, 409 or 422 settles a call. A proof passes only if the answer names the same text
@@ -243,10 +307,16 @@ come, and then starts calls. These are about one round.
   desk's folder and the worker's lock, and that every HTTP call goes through `service.ask`.
 
 ### Only tested
-Besides the gaps above, the proofs stop at time, tasks, the disk and the network. These are tested,
-mostly by running the real program against fake services, with lost answers, kills, power cuts and a
-failing disk:
-- That rounds keep coming, that a call which was handed over runs without waiting for another, and
+These steps lie right beside the proved rules, but are only tested:
+- That a change reaches the disk, and that each alert gets its line and reaches the desk just once.
+- That a good plan is accepted, and that `submit` gives the guard's refusal only when the guard's
+  check objects.
+- That a last-call alert has the right outlook, and that there are no other last-call alerts.
+- That `--jobs` sets the number of places.
+
+The proofs also stop at time, tasks, the disk and the network. These are tested, mostly by running
+the real program against fake services, with lost answers, kills, power cuts and a failing disk:
+- That rounds keep coming, that a call which was sent off runs without waiting for another, and
   that its answer comes back. So it's only tested that an edition really is delivered, and on time.
 - That hanging up ends a call, and does so before another takes its place.
 - That a healthy page gets its turn in the end, whatever failed before and however many are stuck.
@@ -270,9 +340,8 @@ failing disk:
   accepted and read correctly.
 - Reading the plan's JSON, what a refusal names, the rule for names, the command line and `status`.
 
-test/night.py runs the built program on 120 pages of 20 KB, test/stalls.py with answers that never
-end, test/hang_ups.py with a service that sees it hang up, test/output.py with its output paused,
-and test/last_call.py on 20 closing editions of 2,000 pages.
+The scripts in test/ run the built program, on real sockets and pipes. Among them, night.py takes
+120 pages of 20 KB through a night, and last_call.py has 20 closing editions of 2,000 pages.
 
 ### Checked as it runs
 A saved paper that breaks the rules on its types, such as a proof of other text, is refused as
@@ -287,6 +356,9 @@ A worker that dies before it has saved a refusal sends that edition again when i
 `resend`, as it would if the answer had been lost. So does a second worker that's started on a copy
 of the folder while that delivery is under way.
 
+A folder that's restored from an older copy forgets what was printed since, and may report a printed
+edition as blocked. Submitting that edition under a new name would print it twice.
+
 `status` goes by the clock for a cutoff that isn't saved yet. If the clock is set back to before it,
 and nothing has saved it meanwhile, that edition is open again. And `status` can't wait for an
 older program's save.
@@ -298,3 +370,16 @@ Enough stalled deliveries can hold up a cutoff. Each holds a file open, and only
 If the printer stalls with more editions waiting than there are files left, the worker can't open
 its state until some time out. That takes a low `ulimit -Hn` or a `--jobs` near it, such as 300
 editions with a limit of 256.
+
+## Finding your way in the code
+| Where | What's there |
+|-|-|
+| src/main | It reads the command line, and runs each command. |
+| src/paper | `Paper.apply` makes every change to the paper. It builds on page, edition, plan, lineup, outlook, last_call and notice. None of these does any input or output. |
+| src/store and locked_folder | They read and save the paper, and keep a second worker out of its folder. |
+| src/schedule and dispatcher | The first lists the needed calls in order, and the second chooses which start. |
+| src/worker | It runs the rounds. It hangs up through switchboard, and tells the desk through reporter. |
+| src/production, printer and service | They call the two services. |
+| src/status | It words the reports of `status`, `outlook` and `submit`. |
+| src/scenes/ | These tests run the whole program on a simulated machine, with a file for each subject. They share the helpers in src/desk.tests, plan_text.tests and fakes.tests. |
+| test/ | Each script says at its top what it tests. The Python ones share harness.py. |
