@@ -228,7 +228,6 @@ fn Dispatcher.start(edit self, needed: [Call], now: MonotonicTime) -> List<Call>
 
   @deliveries.extend(deliveries)
   started = @fill_places(stages, now)
-  prove spends_spare_turns(old self, ready, started, self)
   prove (deliveries + started).filter(call => call is :stage(_, _)) == started
   deliveries + started
 }

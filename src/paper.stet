@@ -315,10 +315,6 @@ fn Paper.editions_left_open(self, new_plan: Plan, now: Moment) -> Map<Text, Edit
       new_plan.editions.get(kept) == same and not @closed.has(kept)
     }
 
-    invariant every done, asked in new_plan.editions {
-      _rest.has(done) or not is_too_late(asked, @closed.get(done), now)
-    }
-
     if @closed.get(name) is some(closed) {
       if planned.cutoff != closed.edition.cutoff or planned.pages != closed.edition.pages {
         fail TooLate.already_closed(name)

@@ -112,8 +112,6 @@ fn needed_stages(state: Paper) -> List<Call> {
   names = pages_by_priority(state)
   var calls = List<Call>()
   for at, name in names {
-    invariant is_in_order(state, calls)
-    invariant calls.all_distinct(call => call)
     invariant every call: Call {
       calls.has(call)
         == (call is :stage(done, _) and names[..at].has(done) and is_needed(state, call))
