@@ -10,9 +10,9 @@
 4. A call that fails or stalls is tried again, and never holds up a cutoff or a delivery. The one
    exception is if so many deliveries stall that they use up the open files, since there's no limit
    on how many run at once, and none is hung up on before its timeout.
-5. No page is kept from its turn. Earlier failures never cost a pressing page its turn for good, and
-   whatever failed before, pages that always stall never shut out healthy ones. No needless or less
-   pressing call keeps an untroubled one waiting beyond about 6 s.
+5. Earlier failures never cost a pressing page its turn for good, nor let pages that always stall
+   shut out healthy ones. No needless or less pressing call keeps an untroubled one waiting beyond
+   about 6 s.
 6. No more production calls run at once than `--jobs` allows, and once calls stop failing, no more
    than that many further calls start on spare turns.
 7. What the desk is told of a cutoff is true. If no page or plan changes after an outlook, the
@@ -52,8 +52,9 @@
 - A `submit` or a `resend` that has waited 10 s for another command's change gives up, and says that
   the state is busy. `status` only waits if a cutoff has come that isn't saved yet, and needs no
   right to write. `outlook` never waits.
-- A `submit` or a `resend` that can't print its lines exits with 1, and says that it was accepted.
-  If the disk fails while a `resend` saves, it exits with 1, and `status` shows whether it counted.
+- A `submit` or a `resend` that can't print its lines exits with 1, and says that the plan was
+  accepted or that the edition will be sent again. If the disk fails while a `resend` saves, it
+  exits with 1, and `status` shows whether it counted.
 - An edition can be resent even if the plan now leaves it out. Its failures are counted afresh, and
   the worker prints no line for the `resend` itself. Until the worker has saved a refusal, that
   edition is still waiting for the printer.
