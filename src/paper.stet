@@ -207,7 +207,12 @@ pub fn Paper.apply(edit self, event: Event, now: Moment) {
 
 // ## Questions about the paper
 
-pub fn Paper.lineup(self) -> Lineup { Lineup.new(@open, @slots) }
+pub fn Paper.lineup(self) -> Lineup {
+  // The claims on last calls and the guard read the paper through this, as the code does.
+  claim identical(result.open, @open) and identical(result.slots, @slots)
+
+  Lineup.new(@open, @slots)
+}
 
 pub fn Paper.next_cutoff(self) -> Moment? {
   // A worker that waits for this misses no cutoff.
